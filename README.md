@@ -1,0 +1,3 @@
+# Score and Parts Together
+
+A TCP server that keeps a musical's changing score, and mirrors it into each player's transposed part.

@@ -1,0 +1,16 @@
+// Why a request was refused. The client is sent "ERR" and the text, whose first word is for
+// programs to read.
+pub type Rejection =
+  | unknown_command
+  | bad(expected: Text)
+  | part_exists
+  | over_limit(limit: Int, things: Text)
+
+pub fn Rejection.reply(self) -> Text {
+  match self {
+    :unknown_command => "ERR unknown command"
+    :bad(expected) => "ERR bad request, expected {expected}"
+    :part_exists => "ERR exists already"
+    :over_limit(limit, things) => "ERR limit of {limit} {things}"
+  }
+}
