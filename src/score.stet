@@ -1,20 +1,29 @@
 // The one score, which is all that the server saves.
 import server/saved_state
 import server/store
+import ./bar { Bar }
 import ./instrument { Instrument }
+import ./label { Label, Passage }
 import ./part { Part, PartName }
 import ./rejection { Rejection }
 
 const max_parts = 64
+const max_bars = 5_000
+const max_passage_bars = 500  // Other writers wait while one change goes through this many.
 
 pub type Score {
   pub readonly parts: store.Table<PartName, Part> = store.Table(max_rows: max_parts),
+  pub readonly bars: store.Table<Label, Bar> = store.Table(max_rows: max_bars),
 }
 
 pub Score is store.Tables
 
 pub Score is saved_state.Stored {
-  fn rules(_before: Score, _after: Score, edit _tx: saved_state.Tx) {}
+  // This runs after every change, and nothing is saved if the rule is broken.
+  fn rules(before: Score, after: Score, edit tx: saved_state.Tx) {
+    labels_stay = after.bars.all_changes(before.bars, (_, _, bar) => bar is not none)
+    tx.guard_rule("a bar's label never leaves the score", labels_stay)
+  }
 }
 
 pub const database = saved_state.Database<Score>.new()
@@ -27,4 +36,72 @@ pub fn Score.add_part(edit self, name: PartName, instrument: Instrument) {
   if @parts.has(name) { fail Rejection.part_exists }
   if @parts.size() >= max_parts { fail Rejection.over_limit(max_parts, "parts") }
   @parts.insert(name, Part { instrument })
+}
+
+// ## Adding bars
+
+pub type BarCount = Int where it >= 1
+
+// Adds numbered bars at the end, and returns their labels.
+pub fn Score.append(edit self, count: BarCount) -> List<Label> {
+  @check_room_for(count)
+  last_number = @bars.all().reversed().limit(1).keys().first()?.number else 0
+  labels = List.filled_by(count, at => Label { number: last_number + u16(at + 1) })
+  for label in labels { @bars.insert(label, Bar {}) }
+  labels
+}
+
+// Adds lettered bars after a bar, or after 0 for the very start, and returns their labels.
+pub fn Score.insert(edit self, after: Label, count: BarCount) -> List<Label> {
+  @check_room_for(count)
+  if after != (Label { number: 0 }) and @bar(after).is_cut { fail Rejection.bar_is_cut(after) }
+
+  // Letters go on from those of any inserts that were cut here, so after a cut 12A comes 12B.
+  var previous = after, next: Label? = none
+  for row in @bars.all().after(after) {
+    if row.key().number != after.number or not row.value().is_cut {
+      next = row.key()
+      break
+    }
+
+    previous = row.key()
+  }
+
+  var labels = List<Label>()
+  for _ in 0..count {
+    previous = previous.inserted_before(next) else fail Rejection.no_letters_left(after)
+    labels.push(previous)
+  }
+
+  for label in labels { @bars.insert(label, Bar {}) }
+  labels
+}
+
+fn Score.check_room_for(self, count: BarCount) {
+  if count > max_bars - @bars.size() { fail Rejection.over_limit(max_bars, "bars") }
+}
+
+// ## Reading and editing bars
+
+fn Score.bar(self, label: Label) -> Bar { @bars.get(label) else fail Rejection.no_bar(label) }
+
+fn Score.labels_in(self, passage: Passage, limit: Size) -> List<Label> {
+  if not @bars.has(passage.first) { fail Rejection.no_bar(passage.first) }
+  if not @bars.has(passage.last) { fail Rejection.no_bar(passage.last) }
+  labels = @bars.all().from(passage.first).through(passage.last).keys()
+  if labels.size > limit { fail Rejection.over_limit(limit, "bars at once") }
+  labels
+}
+
+// Cut bars are edited too, so that they match their neighbors if they're restored.
+pub fn Score.edit_bars(
+  edit self,
+  passage: Passage,
+  make_edit: fn(Label, edit Bar) fails Rejection,
+) {
+  for label in @labels_in(passage, max_passage_bars) {
+    var bar = @bar(label)
+    make_edit(label, edit bar)
+    @bars.put(label, bar)
+  }
 }
