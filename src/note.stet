@@ -1,0 +1,124 @@
+// Notes, rests and chords, and the meters that they fill.
+import bytes { Bytes }
+import ./pitch { Interval, Pitch }
+
+// This divides into 128th notes, and into tuplets of three, five, seven and nine.
+pub const whole_note = 128 * 9 * 5 * 7
+
+const max_beats = 32
+
+// A length of time, up to that of the longest bar.
+pub type Ticks = Int where 1 <= it <= max_beats * whole_note
+
+// Writes a length as a fraction of a whole note.
+pub fn length_text(ticks: Ticks) -> Text {
+  divisor = ticks.gcd(whole_note)
+  "{ticks / divisor}/{whole_note / divisor}"
+}
+
+fn parse_fraction(word: Str) -> (u32, u32)? {
+  (top, bottom) = word.cut('/')
+  (try u32.of(try top.parse_digits(10)), try u32.of(try (try bottom).parse_digits(10)))
+}
+
+fn parse_length(word: Str) -> Ticks? {
+  (top, bottom) = try parse_fraction(word)
+  if bottom == 0 or whole_note % Int(bottom) != 0 { return none }
+  Ticks.of(whole_note / Int(bottom) * Int(top))
+}
+
+// ## Meters
+
+pub type Beats = Int where 1 <= it <= max_beats
+pub type BeatUnit = Int where 1 <= it <= 32 and 32 % it == 0
+
+pub data Meter { beats: Beats = 4, unit: BeatUnit = 4 }
+
+pub Meter is Bytes
+
+pub Meter is Shown {
+  fn text(self) -> Text { "{@beats}/{@unit}" }
+}
+
+pub fn Meter.parse(word: Str) -> Meter? {
+  (beats, unit) = try parse_fraction(word)
+  Meter { beats: try Beats.of(beats), unit: try BeatUnit.of(unit) }
+}
+
+// How long one bar is.
+pub fn Meter.ticks(self) -> Ticks {
+  claim result * @unit == @beats * whole_note
+
+  whole_note / @unit * @beats
+}
+
+// ## Notes
+
+// A rest has no pitches, and a chord has several. A tie joins a note to the next.
+pub data Note { pitches: List<Pitch> = [], ticks: Ticks, is_tied: Bool = false }
+
+pub Note is Bytes
+
+pub Note is Shown {
+  fn text(self) -> Text {
+    "{pitches_text(@pitches)}:{length_text(@ticks)}{if @is_tied { "~" } else { "" }}"
+  }
+}
+
+pub fn Note.is_rest(self) -> Bool { @pitches.is_empty() }
+
+// Reads a note such as `F#4:1/4`, `C4+E4:3/8~` or `r:1/2`.
+pub fn Note.parse(word: Str) -> Note? {
+  (sound, length) = (word.strip_suffix("~") else word).cut(':')
+  note = Note {
+    pitches: try parse_pitches(sound),
+    ticks: try parse_length(try length),
+    is_tied: word.ends_with("~"),
+  }
+
+  if note.is_rest() and note.is_tied { none } else { note }
+}
+
+pub fn parse_pitches(word: Str) -> List<Pitch>? {
+  var pitches = List<Pitch>()
+  if word == "r" { return pitches }
+  for name in word.split('+') { pitches.push(try Pitch.parse(name)) }
+  pitches
+}
+
+pub fn pitches_text(pitches: [Pitch]) -> Text {
+  if pitches.is_empty() { "r" } else { pitches.map(pitch => pitch.text()).join("+") }
+}
+
+// ## Transposing
+
+// Whether `high` has the rhythm of `low`, with every pitch higher by this many semitones.
+pub spec fn is_above(high: [Note], low: [Note], semitones: Int) -> Bool {
+  high.size == low.size and every at in 0..low.size { is_note_above(high[at], low[at], semitones) }
+}
+
+pub spec fn is_note_above(high: Note, low: Note, semitones: Int) -> Bool {
+  high.ticks == low.ticks
+    and high.is_tied == low.is_tied
+    and high.pitches.size == low.pitches.size
+    and every at in 0..low.pitches.size {
+      high.pitches[at].height() == low.pitches[at].height() + semitones
+    }
+}
+
+pub fn Note.transposed(self, interval: Interval) -> Note {
+  claim is_note_above(result, self, interval.semitones)
+
+  Note {
+    pitches: @pitches.map(pitch => pitch.transposed(interval)),
+    ticks: @ticks,
+    is_tied: @is_tied,
+  }
+}
+
+pub fn transposed(notes: [Note], interval: Interval) -> List<Note> {
+  claim is_above(result, notes, interval.semitones)
+  claim result.sum(note => note.ticks) == notes.sum(note => note.ticks)
+
+  notes.map(note => note.transposed(interval))
+}
