@@ -1,4 +1,80 @@
-// One bar of the score.
+// One bar of the score, with what every part plays in it. Notes are kept only at concert pitch, and
+// every view is worked out from those.
+import bytes { Bytes }
+import ./instrument { Instrument }
+import ./measure { Measure, Setting }
+import ./note { Note, are_pitches_above, is_above, transposed }
+import ./part { PartName }
+import ./pitch { Interval, Pitch }
+import ./rejection { BarFault }
+
+pub const max_noteheads = 128  // for one part in one bar, counting rests
 
 // A cut bar stays in the score, so that it can be restored and its label is never used again.
-pub data Bar { is_cut: Bool = false }
+pub type Bar {
+  pub is_cut: Bool = false,
+  pub readonly setting: Setting,
+  notes: Map<PartName, List<Note>> = Map(),
+}
+  // Every part's notes fill the bar exactly.
+  claim every _, phrase in @notes { phrase.sum(note => note.ticks) == @setting.meter.ticks() }
+
+pub Bar is Bytes
+
+pub fn Bar.new() -> Bar { Bar { setting: Setting {} } }
+
+// ## Reading
+
+pub fn Bar.measure(self, part: PartName, instrument: Instrument) -> Measure {
+  claim result.setting == @setting
+
+  Measure(@setting, instrument, @sounding(part))
+}
+
+// What a part plays, at concert pitch.
+fn Bar.sounding(self, part: PartName) -> List<Note> {
+  claim result.sum(note => note.ticks) == @setting.meter.ticks()
+
+  @notes.get(part) else [Note { ticks: @setting.meter.ticks() }]
+}
+
+// ## Writing notes
+
+// Replaces a part's notes with ones that are written `transposition` semitones above their sound.
+pub fn Bar.write(edit self, part: PartName, notes: [Note], transposition: i16) {
+  claim if succeeds { is_above(notes, @sounding(part), transposition) }
+
+  @set_notes(part, transposed(notes, @interval_to_concert(transposition)))
+}
+
+// Changes the pitches of one note or rest, where the first is at 0.
+pub fn Bar.repitch(edit self, part: PartName, at: Size, pitches: [Pitch], transposition: i16) {
+  claim if succeeds {
+    at < @sounding(part).size
+      and are_pitches_above(pitches, @sounding(part)[at].pitches, transposition)
+  }
+
+  var notes = @sounding(part)
+  if at >= notes.size { fail BarFault.no_note }
+  is_tied = notes[at].is_tied and not pitches.is_empty()
+  written = Note { pitches, ticks: notes[at].ticks, is_tied }
+  notes[at] = written.transposed(@interval_to_concert(transposition))
+  @set_notes(part, notes)
+}
+
+pub fn Bar.clear(edit self, part: PartName) { @notes.swap_remove(part) }
+
+// This undoes the interval that a written view uses, so that notes read back as they were spelled.
+fn Bar.interval_to_concert(self, transposition: i16) -> Interval {
+  @setting.key.transposed(transposition).1.reversed()
+}
+
+fn Bar.set_notes(edit self, part: PartName, take notes: List<Note>) {
+  if notes.sum(note => note.ticks) != @setting.meter.ticks() { fail BarFault.wrong_length }
+  if notes.sum(note => max(note.pitches.size, 1)) > max_noteheads { fail BarFault.too_many_notes }
+  if not notes.all(note => note.pitches.all(pitch => 0 <= pitch.height() <= 127)) {
+    fail BarFault.extreme_pitch
+  }
+
+  @notes[part] = notes
+}

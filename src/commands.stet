@@ -1,6 +1,8 @@
 // The requests that change the score. Each edits a draft, which is discarded if it's refused.
-import ./label { Label }
-import ./protocol { Command }
+import ./bar { Bar }
+import ./label { Label, Passage }
+import ./protocol { Command, Target }
+import ./rejection { BarFault, Rejection }
 import ./score { Score }
 
 // Returns the reply.
@@ -9,11 +11,32 @@ pub fn run(edit score: Score, command: Command) -> Text {
     :add_part(name, instrument) => score.add_part(name, instrument)
     :append(count) => return added(score.append(count))
     :insert(after, count) => return added(score.insert(after, count))
-    :cut(passage) => score.edit_bars(passage, (_, bar) => { bar.is_cut = true })
-    :restore(passage) => score.edit_bars(passage, (_, bar) => { bar.is_cut = false })
+    :cut(passage) => score.edit_bars(passage, bar => { bar.is_cut = true })
+    :restore(passage) => score.edit_bars(passage, bar => { bar.is_cut = false })
+    :write(target, notes) => edit_notes(edit score, target, (bar, transposition) => {
+      bar.write(target.part, notes, transposition)
+    })
+    :repitch(target, at, pitches) => edit_notes(edit score, target, (bar, transposition) => {
+      bar.repitch(target.part, at, pitches, transposition)
+    })
+    :clear(part, passage) => {
+      _ = score.part(part)
+      score.edit_bars(passage, bar => bar.clear(part))
+    }
   }
 
   "OK"
 }
 
 fn added(labels: [Label]) -> Text { "OK {labels.map(label => label.text()).join(" ")}" }
+
+// Gives `make_edit` the bar, and how many semitones above their sound the client's notes are.
+fn edit_notes(edit score: Score, target: Target, make_edit: fn(edit Bar, i16) fails BarFault) {
+  part = score.part(target.part)
+  if score.bar(target.bar).is_cut { fail Rejection.bar_is_cut(target.bar) }
+  score.edit_bars(Passage { first: target.bar, last: target.bar }, bar => {
+    instrument = target.written_for else return make_edit(edit bar, 0)
+    if instrument != part.instrument { fail BarFault.other_instrument }
+    make_edit(edit bar, instrument.transposition)
+  })
+}

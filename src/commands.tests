@@ -1,10 +1,12 @@
 // These tests give requests to a score, with no server around it.
+import ./queries
 
 // Returns the reply. As in the server, a refused command's edits are discarded.
 fn Score.ask(edit self, request: Str) -> Text {
   var draft = copy self
   reply = {
     match protocol.parse(request) {
+      :query(query) => queries.run(draft, query)
       :command(command) => run(edit draft, command)
     }
   } catch reason {
@@ -13,6 +15,14 @@ fn Score.ask(edit self, request: Str) -> Text {
 
   self = draft
   reply
+}
+
+// Returns the lines of a listing, without its heading.
+fn Score.lines(edit self, request: Str) -> List<Text> {
+  reply = @ask(request)
+  lines = reply.lines()
+  expect lines[0] == "OK {lines.size - 1}"
+  lines[1..].map(line => copy line)
 }
 
 fn Score.make(edit self, commands: [Str]) {
@@ -57,4 +67,64 @@ test "bars that don't exist, or are too many, are refused" {
   expect score.ask("APPEND 1001") == "ERR limit of 5000 bars"
   expect score.ask("INSERT 1 {Int.max_value()}") == "ERR limit of 5000 bars"
   expect score.ask("INSERT 1 833") == "ERR limit of letters after bar 1"
+}
+
+// ## Notes
+
+test "notes that are written in a transposed part reach the score at concert pitch" {
+  var score = score_after(["PART reed alto_sax", "PART bass double_bass", "APPEND 2", "CUT 2"])
+  score.make(["WRITE reed 1 alto_sax A4:1/2 C#5:1/2~", "WRITE bass 1 concert r:1/2 C2:1/2"])
+  expect score.lines("PARTS") == ["bass double_bass", "reed alto_sax"]
+  expect score.lines("SCORE 1-2") == [
+    "1 bar C 4/4 120",
+    "1 part bass double_bass C 4/4 120 r:1/2 C2:1/2",
+    "1 part reed alto_sax C 4/4 120 C4:1/2 E4:1/2~",
+    "2 cut",
+  ]
+
+  score.make(["NOTE reed 1 alto_sax 2 C5", "CLEAR bass 1-2"])
+  expect score.lines("SCORE 1")[1..] == ["1 part reed alto_sax C 4/4 120 C4:1/2 Eb4:1/2~"]
+}
+
+test "each transposing instrument's written C5 sounds where the textbooks say" {
+  for (instrument, sound) in [
+    ("piccolo", "C6"),
+    ("alto_flute", "G4"),
+    ("english_horn", "F4"),
+    ("eb_clarinet", "Eb5"),
+    ("clarinet", "Bb4"),
+    ("a_clarinet", "A4"),
+    ("bass_clarinet", "Bb3"),
+    ("soprano_sax", "Bb4"),
+    ("alto_sax", "Eb4"),
+    ("tenor_sax", "Bb3"),
+    ("baritone_sax", "Eb3"),
+    ("horn", "F4"),
+    ("trumpet", "Bb4"),
+    ("flugelhorn", "Bb4"),
+    ("glockenspiel", "C7"),
+    ("xylophone", "C6"),
+    ("celesta", "C6"),
+    ("guitar", "C4"),
+    ("bass_guitar", "C4"),
+    ("double_bass", "C4"),
+  ] {
+    var score = score_after(["PART a {instrument}", "APPEND 1", "WRITE a 1 {instrument} C5:1/1"])
+    expect score.lines("SCORE 1")[1] == "1 part a {instrument} C 4/4 120 {sound}:1/1"
+  }
+}
+
+test "notes that don't belong in a bar are refused" {
+  var score = score_after(["PART reed clarinet", "APPEND 2", "CUT 2"])
+  expect score.ask("WRITE reed 1 concert C4:{each("3/4", "5/4")}")
+    == "ERR length of the notes doesn't match the meter in bar 1"
+  expect score.ask("WRITE reed 1 flute C4:1/1")
+    == "ERR instrument isn't the one that the part has in bar 1"
+  expect score.ask("WRITE reed 1 clarinet C-1:1/1")
+    == "ERR pitch would sound outside C-1 to G9 in bar 1"
+  expect score.ask("WRITE reed 1 concert {"C4+".repeat(128)}C4:1/1")
+    == "ERR limit of notes in bar 1"
+  expect score.ask("WRITE reed 2 concert C4:1/1") == "ERR cut bar 2"
+  expect score.ask("WRITE tuba 1 concert C4:1/1") == "ERR missing part tuba"
+  expect score.ask("NOTE reed 1 concert 2 C4") == "ERR missing note in bar 1"
 }

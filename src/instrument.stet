@@ -4,7 +4,7 @@
 // - `lowest` and `highest` are sounding pitches, as MIDI numbers, where middle C is 60.
 // - `voices` is how many notes it can sound at once.
 // - `handling` is how long it takes to pick up, or to put down.
-pub table Instrument | transposition: Int | lowest: Int | highest: Int | voices: Int
+pub table Instrument | transposition: i16 | lowest: Int | highest: Int | voices: Int
     | handling: Duration {
   piccolo       | -12 | 74 | 108 | 1  | 2s
   flute         | 0   | 60 | 98  | 1  | 2s

@@ -100,10 +100,12 @@ pub spec fn is_above(high: [Note], low: [Note], semitones: Int) -> Bool {
 pub spec fn is_note_above(high: Note, low: Note, semitones: Int) -> Bool {
   high.ticks == low.ticks
     and high.is_tied == low.is_tied
-    and high.pitches.size == low.pitches.size
-    and every at in 0..low.pitches.size {
-      high.pitches[at].height() == low.pitches[at].height() + semitones
-    }
+    and are_pitches_above(high.pitches, low.pitches, semitones)
+}
+
+pub spec fn are_pitches_above(high: [Pitch], low: [Pitch], semitones: Int) -> Bool {
+  high.size == low.size
+    and every at in 0..low.size { high[at].height() == low[at].height() + semitones }
 }
 
 pub fn Note.transposed(self, interval: Interval) -> Note {

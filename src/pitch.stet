@@ -38,6 +38,8 @@ fn parse_spelling(word: Str) -> Spelling? {
 pub type Interval { pub readonly semitones: i16, fifths: i16 }
   claim (@semitones - 7 * @fifths) % 12 == 0
 
+pub fn Interval.reversed(self) -> Interval { Interval { semitones: -@semitones, fifths: -@fifths } }
+
 // ## Pitches
 
 // Middle C is C4.

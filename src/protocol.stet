@@ -1,11 +1,19 @@
 // Reads a request, which is one line of words. README.md describes each.
+import ./bar { max_noteheads }
 import ./instrument { Instrument }
 import ./label { Label, Passage }
+import ./note { Note, parse_pitches }
 import ./part { PartName }
+import ./pitch { Pitch }
 import ./rejection { Rejection }
 import ./score { BarCount }
 
-pub type Request = command(Command)
+pub type Request = query(Query) | command(Command)
+
+pub type Query = parts | score(Passage)
+
+// The bar that notes are meant for. They're at concert pitch unless `written_for` is set.
+pub data Target { part: PartName, bar: Label, written_for: Instrument? }
 
 // A request that changes the score.
 pub type Command =
@@ -14,12 +22,33 @@ pub type Command =
   | insert(after: Label, count: BarCount)
   | cut(Passage)
   | restore(Passage)
+  | write(Target, List<Note>)
+  | repitch(target: Target, at: Size, pitches: List<Pitch>)
+  | clear(PartName, Passage)
+
+// A message of several lines begins with how many follow.
+pub fn listing(heading: Str, lines: [Text]) -> Text {
+  var text = "{heading} {lines.size}"
+  for line in lines { text.add("\n{line}") }
+  text
+}
 
 pub fn parse(line: [u8]) -> Request {
   text = line.utf8() else fail Rejection.unknown_command
   words = text.words().list()
   verb = words.first() else fail Rejection.unknown_command
-  :command(parse_command(verb, words[1..]))
+  arguments = words[1..]
+  match verb {
+    "PARTS" => {
+      if not arguments.is_empty() { fail Rejection.bad("PARTS") }
+      :query(:parts)
+    }
+    "SCORE" => {
+      [bars] = arguments else fail Rejection.bad("SCORE bars")
+      :query(:score(parse_passage(bars)))
+    }
+    else => :command(parse_command(verb, arguments))
+  }
 }
 
 fn parse_command(verb: Str, arguments: [Str]) -> Command {
@@ -43,6 +72,25 @@ fn parse_command(verb: Str, arguments: [Str]) -> Command {
     "RESTORE" => {
       [bars] = arguments else fail Rejection.bad("RESTORE bars")
       :restore(parse_passage(bars))
+    }
+    "WRITE" => {
+      [part, bar, written_for, _, ..] =
+        arguments else fail Rejection.bad("WRITE part bar for note...")
+      :write(parse_target(part, bar, written_for), arguments[3..].map(word => parse_note(word)))
+    }
+    "NOTE" => {
+      [part, bar, written_for, position, sound] =
+        arguments else fail Rejection.bad("NOTE part bar for position pitch")
+      pitches = parse_pitches(sound) else fail Rejection.bad("a pitch such as F#4")
+      :repitch(
+        parse_target(part, bar, written_for),
+        parse_number(position, 1, max_noteheads) - 1,
+        pitches,
+      )
+    }
+    "CLEAR" => {
+      [part, bars] = arguments else fail Rejection.bad("CLEAR part bars")
+      :clear(parse_name(part), parse_passage(bars))
     }
     else => fail Rejection.unknown_command
   }
@@ -69,4 +117,23 @@ fn parse_passage(word: Str) -> Passage {
 fn parse_count(word: Str) -> BarCount {
   if word.to_int() is some(count) and count >= 1 { return count }
   fail Rejection.bad("a count of 1 or more")
+}
+
+fn parse_number(word: Str, low: Int, high: Int) -> Int {
+  claim if succeeds { low <= result <= high }
+
+  if word.to_int() is some(number) and low <= number <= high { return number }
+  fail Rejection.bad("a number from {low} to {high}")
+}
+
+fn parse_note(word: Str) -> Note {
+  Note.parse(word) else fail Rejection.bad("a note such as F#4:1/4")
+}
+
+fn parse_target(part: Str, bar: Str, written_for: Str) -> Target {
+  Target {
+    part: parse_name(part),
+    bar: parse_label(bar),
+    written_for: if written_for == "concert" { none } else { parse_instrument(written_for) },
+  }
 }

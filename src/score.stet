@@ -5,7 +5,7 @@ import ./bar { Bar }
 import ./instrument { Instrument }
 import ./label { Label, Passage }
 import ./part { Part, PartName }
-import ./rejection { Rejection }
+import ./rejection { BarFault, Rejection }
 
 const max_parts = 64
 const max_bars = 5_000
@@ -32,6 +32,10 @@ pub fn Score.new() -> Score { Score {} }
 
 // ## Parts
 
+pub fn Score.part(self, name: PartName) -> Part {
+  @parts.get(name) else fail Rejection.no_part(name)
+}
+
 pub fn Score.add_part(edit self, name: PartName, instrument: Instrument) {
   if @parts.has(name) { fail Rejection.part_exists }
   if @parts.size() >= max_parts { fail Rejection.over_limit(max_parts, "parts") }
@@ -47,7 +51,7 @@ pub fn Score.append(edit self, count: BarCount) -> List<Label> {
   @check_room_for(count)
   last_number = @bars.all().reversed().limit(1).keys().first()?.number else 0
   labels = List.filled_by(count, at => Label { number: last_number + u16(at + 1) })
-  for label in labels { @bars.insert(label, Bar {}) }
+  for label in labels { @bars.insert(label, Bar()) }
   labels
 }
 
@@ -73,7 +77,7 @@ pub fn Score.insert(edit self, after: Label, count: BarCount) -> List<Label> {
     labels.push(previous)
   }
 
-  for label in labels { @bars.insert(label, Bar {}) }
+  for label in labels { @bars.insert(label, Bar()) }
   labels
 }
 
@@ -83,9 +87,9 @@ fn Score.check_room_for(self, count: BarCount) {
 
 // ## Reading and editing bars
 
-fn Score.bar(self, label: Label) -> Bar { @bars.get(label) else fail Rejection.no_bar(label) }
+pub fn Score.bar(self, label: Label) -> Bar { @bars.get(label) else fail Rejection.no_bar(label) }
 
-fn Score.labels_in(self, passage: Passage, limit: Size) -> List<Label> {
+pub fn Score.labels_in(self, passage: Passage, limit: Size) -> List<Label> {
   if not @bars.has(passage.first) { fail Rejection.no_bar(passage.first) }
   if not @bars.has(passage.last) { fail Rejection.no_bar(passage.last) }
   labels = @bars.all().from(passage.first).through(passage.last).keys()
@@ -94,14 +98,10 @@ fn Score.labels_in(self, passage: Passage, limit: Size) -> List<Label> {
 }
 
 // Cut bars are edited too, so that they match their neighbors if they're restored.
-pub fn Score.edit_bars(
-  edit self,
-  passage: Passage,
-  make_edit: fn(Label, edit Bar) fails Rejection,
-) {
+pub fn Score.edit_bars(edit self, passage: Passage, make_edit: fn(edit Bar) fails BarFault) {
   for label in @labels_in(passage, max_passage_bars) {
     var bar = @bar(label)
-    make_edit(label, edit bar)
+    make_edit(edit bar) catch fault { fail Rejection.in_bar(label, fault) }
     @bars.put(label, bar)
   }
 }

@@ -6,6 +6,7 @@ import server/listener
 import server/rules
 import ./commands
 import ./protocol
+import ./queries
 import ./rejection { Rejection }
 import ./score { database }
 
@@ -40,6 +41,7 @@ pub fn handle_connection(edit connection: listener.Connection) {
 
 fn respond(line: [u8]) -> Text {
   match protocol.parse(line) {
+    :query(query) => queries.run(database.state(), query)
     :command(command) =>
       database.change(rules.no_caller(), (score, _) => commands.run(edit score, command))
   }

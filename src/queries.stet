@@ -1,0 +1,35 @@
+// The requests that only read the score.
+import ./label { Passage }
+import ./protocol { Query }
+import ./score { Score }
+
+const max_bars_shown = 50  // This keeps a reply to a few megabytes.
+
+// Returns the reply.
+pub fn run(score: Score, query: Query) -> Text {
+  lines = match query {
+    :parts => score.parts.all().map(row => "{row.key()} {row.value().instrument.name}")
+    :score(passage) => full_score(score, passage)
+  }
+
+  protocol.listing("OK", lines)
+}
+
+fn full_score(score: Score, passage: Passage) -> List<Text> {
+  var lines = List<Text>()
+  for label in score.labels_in(passage, max_bars_shown) {
+    bar = score.bar(label)
+    if bar.is_cut {
+      lines.push("{label} cut")
+      continue
+    }
+
+    lines.push("{label} bar {bar.setting}")
+    for (name, part) in score.parts.all().to_list() {
+      measure = bar.measure(name, part.instrument)
+      if not measure.is_silent() { lines.push("{label} part {name} {measure.text(:concert)}") }
+    }
+  }
+
+  lines
+}
