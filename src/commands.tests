@@ -128,3 +128,37 @@ test "notes that don't belong in a bar are refused" {
   expect score.ask("WRITE tuba 1 concert C4:1/1") == "ERR missing part tuba"
   expect score.ask("NOTE reed 1 concert 2 C4") == "ERR missing note in bar 1"
 }
+
+// ## Parts
+
+test "a part is transposed, and its silent bars are counted" {
+  var score = score_after(["PART reed clarinet", "APPEND 8"])
+  score.make(["WRITE reed 2 concert r:1/2 r:1/2", "WRITE reed 5 concert E4:1/2 r:1/2"])
+  expect score.lines("SHOW reed") == [
+    "1-4 rest 4 clarinet D 4/4 120",
+    "5 play clarinet D 4/4 120 F#4:1/2 r:1/2",
+    "6-8 rest 3 clarinet D 4/4 120",
+  ]
+  expect score.lines("SHOW reed concert")[1] == "5 play clarinet C 4/4 120 E4:1/2 r:1/2"
+}
+
+test "a rest is broken at cuts and inserts, and joins up when a cut is restored" {
+  var score = score_after(["PART a flute", "APPEND 9", "INSERT 2 3", "CUT 5-7"])
+  expect score.lines("SHOW a") == [
+    "1-2 rest 2 flute C 4/4 120",
+    "2A-2C rest 3 flute C 4/4 120",
+    "3-4 rest 2 flute C 4/4 120",
+    "5-7 cut",
+    "8-9 rest 2 flute C 4/4 120",
+  ]
+
+  score.make(["RESTORE 5-7"])
+  expect score.lines("SHOW a")[2..] == ["3-9 rest 7 flute C 4/4 120"]
+}
+
+test "a restored bar has its notes back" {
+  var score = score_after(["PART a flute", "APPEND 1", "WRITE a 1 flute C5:1/1", "CUT 1"])
+  expect score.lines("SHOW a") == ["1 cut"]
+  score.make(["RESTORE 1"])
+  expect score.lines("SHOW a") == ["1 play flute C 4/4 120 C5:1/1"]
+}

@@ -64,6 +64,8 @@ pub fn Label.counts_on_to(self, next: Label) -> Bool {
   letter = @letters.bytes.last()
     else return next.letters.is_empty() and Int(next.number) == Int(@number) + 1
 
-  stem = @letters.bytes[..@letters.size - 1]
-  next.number == @number and next.letters.bytes == concat([stem, [letter + 1]])
+  next_letter = next.letters.bytes.last() else return false
+  next.number == @number
+    and Int(next_letter) == Int(letter) + 1
+    and next.letters.bytes[..next.letters.size - 1] == @letters.bytes[..@letters.size - 1]
 }

@@ -2,6 +2,7 @@
 import ./bar { max_noteheads }
 import ./instrument { Instrument }
 import ./label { Label, Passage }
+import ./measure { View }
 import ./note { Note, parse_pitches }
 import ./part { PartName }
 import ./pitch { Pitch }
@@ -10,7 +11,7 @@ import ./score { BarCount }
 
 pub type Request = query(Query) | command(Command)
 
-pub type Query = parts | score(Passage)
+pub type Query = parts | score(Passage) | show(PartName, View)
 
 // The bar that notes are meant for. They're at concert pitch unless `written_for` is set.
 pub data Target { part: PartName, bar: Label, written_for: Instrument? }
@@ -46,6 +47,10 @@ pub fn parse(line: [u8]) -> Request {
     "SCORE" => {
       [bars] = arguments else fail Rejection.bad("SCORE bars")
       :query(:score(parse_passage(bars)))
+    }
+    "SHOW" => {
+      (part, view) = parse_part_and_view(verb, arguments)
+      :query(:show(part, view))
     }
     else => :command(parse_command(verb, arguments))
   }
@@ -135,5 +140,13 @@ fn parse_target(part: Str, bar: Str, written_for: Str) -> Target {
     part: parse_name(part),
     bar: parse_label(bar),
     written_for: if written_for == "concert" { none } else { parse_instrument(written_for) },
+  }
+}
+
+fn parse_part_and_view(verb: Str, arguments: [Str]) -> (PartName, View) {
+  match arguments {
+    [part] => (parse_name(part), :written)
+    [part, "concert"] => (parse_name(part), :concert)
+    else => fail Rejection.bad("{verb} part [concert]")
   }
 }

@@ -2,6 +2,7 @@
 import ./label { Passage }
 import ./protocol { Query }
 import ./score { Score }
+import ./sheet
 
 const max_bars_shown = 50  // This keeps a reply to a few megabytes.
 
@@ -10,6 +11,7 @@ pub fn run(score: Score, query: Query) -> Text {
   lines = match query {
     :parts => score.parts.all().map(row => "{row.key()} {row.value().instrument.name}")
     :score(passage) => full_score(score, passage)
+    :show(part, view) => sheet.lines(score.bars_of(part), view)
   }
 
   protocol.listing("OK", lines)

@@ -4,6 +4,7 @@ import server/store
 import ./bar { Bar }
 import ./instrument { Instrument }
 import ./label { Label, Passage }
+import ./layout { PartBar }
 import ./part { Part, PartName }
 import ./rejection { BarFault, Rejection }
 
@@ -40,6 +41,15 @@ pub fn Score.add_part(edit self, name: PartName, instrument: Instrument) {
   if @parts.has(name) { fail Rejection.part_exists }
   if @parts.size() >= max_parts { fail Rejection.over_limit(max_parts, "parts") }
   @parts.insert(name, Part { instrument })
+}
+
+// Every bar of the score, as one part has it.
+pub fn Score.bars_of(self, name: PartName) -> List<PartBar> {
+  instrument = @part(name).instrument
+  @bars.all().map(row => PartBar {
+    label: row.key(),
+    measure: row.read(bar => if bar.is_cut { none } else { some(bar.measure(name, instrument)) }),
+  })
 }
 
 // ## Adding bars
