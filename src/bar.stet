@@ -2,10 +2,10 @@
 // every view is worked out from those.
 import bytes { Bytes }
 import ./instrument { Instrument }
-import ./measure { Measure, Setting }
-import ./note { Note, are_pitches_above, is_above, transposed }
+import ./measure { Measure, Setting, Tempo }
+import ./note { Meter, Note, are_pitches_above, is_above, transposed, with_final_rest }
 import ./part { PartName }
-import ./pitch { Interval, Pitch }
+import ./pitch { Interval, Key, Pitch }
 import ./rejection { BarFault }
 
 pub const max_noteheads = 128  // for one part in one bar, counting rests
@@ -22,6 +22,9 @@ pub type Bar {
 pub Bar is Bytes
 
 pub fn Bar.new() -> Bar { Bar { setting: Setting {} } }
+
+// Returns a silent bar to go next to this one.
+pub fn Bar.blank_copy(self) -> Bar { Bar { setting: @setting } }
 
 // ## Reading
 
@@ -70,11 +73,46 @@ fn Bar.interval_to_concert(self, transposition: i16) -> Interval {
 }
 
 fn Bar.set_notes(edit self, part: PartName, take notes: List<Note>) {
-  if notes.sum(note => note.ticks) != @setting.meter.ticks() { fail BarFault.wrong_length }
+  check_notes(notes, @setting.meter)
+  @notes[part] = notes
+}
+
+fn check_notes(notes: [Note], meter: Meter) {
+  claim if succeeds { notes.sum(note => note.ticks) == meter.ticks() }
+
+  if notes.sum(note => note.ticks) != meter.ticks() { fail BarFault.wrong_length }
   if notes.sum(note => max(note.pitches.size, 1)) > max_noteheads { fail BarFault.too_many_notes }
   if not notes.all(note => note.pitches.all(pitch => 0 <= pitch.height() <= 127)) {
     fail BarFault.extreme_pitch
   }
+}
 
-  @notes[part] = notes
+// ## Keys, meters and tempos
+
+// Changes the signature, and leaves the notes where they sound.
+pub fn Bar.set_key(edit self, key: Key) { @setting.key = key }
+
+pub fn Bar.set_tempo(edit self, tempo: Tempo) { @setting.tempo = tempo }
+
+// Moves the key, and every part's notes with it.
+pub fn Bar.transpose(edit self, semitones: i16) {
+  (key, interval) = @setting.key.transposed(semitones)
+  @rewrite(Setting { ..@setting, key }, notes => transposed(notes, interval))
+}
+
+// Fails if a note would run past the end of the bar.
+pub fn Bar.set_meter(edit self, meter: Meter) {
+  @rewrite(Setting { ..@setting, meter }, notes => with_final_rest(notes, meter.ticks()))
+}
+
+fn Bar.rewrite(edit self, setting: Setting, rewritten: fn([Note]) -> List<Note>) {
+  var all_notes = Map<PartName, List<Note>>()
+  for part, before in @notes {
+    notes = rewritten(before)
+    check_notes(notes, setting.meter)
+    all_notes[part] = notes
+  }
+
+  @setting = setting
+  @notes = all_notes
 }

@@ -13,6 +13,10 @@ pub fn run(edit score: Score, command: Command) -> Text {
     :insert(after, count) => return added(score.insert(after, count))
     :cut(passage) => score.edit_bars(passage, bar => { bar.is_cut = true })
     :restore(passage) => score.edit_bars(passage, bar => { bar.is_cut = false })
+    :set_key(passage, key) => score.edit_bars(passage, bar => bar.set_key(key))
+    :set_meter(passage, meter) => score.edit_bars(passage, bar => bar.set_meter(meter))
+    :set_tempo(passage, tempo) => score.edit_bars(passage, bar => bar.set_tempo(tempo))
+    :transpose(passage, semitones) => score.edit_bars(passage, bar => bar.transpose(semitones))
     :write(target, notes) => edit_notes(edit score, target, (bar, transposition) => {
       bar.write(target.part, notes, transposition)
     })

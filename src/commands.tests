@@ -162,3 +162,51 @@ test "a restored bar has its notes back" {
   score.make(["RESTORE 1"])
   expect score.lines("SHOW a") == ["1 play flute C 4/4 120 C5:1/1"]
 }
+
+// ## Keys, meters and tempos
+
+test "KEY leaves the notes sounding as they did, and TRANSPOSE moves them" {
+  var score = score_after(["PART reed alto_sax", "APPEND 1", "WRITE reed 1 concert B3:1/1"])
+  expect score.lines("SHOW reed") == ["1 play alto_sax A 4/4 120 G#4:1/1"]
+  score.make(["KEY 1 B"])
+  expect score.lines("SHOW reed") == ["1 play alto_sax Ab 4/4 120 Ab4:1/1"]
+  score.make(["TRANSPOSE 1 -1"])
+  expect score.lines("SHOW reed") == ["1 play alto_sax G 4/4 120 G4:1/1"]
+  expect score.lines("SHOW reed concert") == ["1 play alto_sax Bb 4/4 120 Bb3:1/1"]
+}
+
+test "a rest is broken at each new key, meter and tempo, even if the change's first bar is cut" {
+  var score = score_after(["PART a flute", "APPEND 8"])
+  score.make(["KEY 3-8 Gm", "METER 5-8 6/8", "TEMPO 7-8 90", "CUT 3"])
+  expect score.lines("SHOW a") == [
+    "1-2 rest 2 flute C 4/4 120",
+    "3 cut",
+    "4 rest 1 flute Gm 4/4 120",
+    "5-6 rest 2 flute Gm 6/8 120",
+    "7-8 rest 2 flute Gm 6/8 90",
+  ]
+}
+
+test "a new bar takes after the one that's played before it" {
+  var score = score_after(["APPEND 3", "KEY 1 D", "METER 2 3/4", "TEMPO 3 60", "CUT 3"])
+  score.make(["INSERT 0 1", "INSERT 1 1", "APPEND 1"])
+  expect score.lines("SCORE 0A-4") == [
+    "0A bar D 4/4 120", "1 bar D 4/4 120", "1A bar D 4/4 120", "2 bar C 3/4 120", "3 cut",
+    "4 bar C 3/4 120",
+  ]
+}
+
+test "a cut bar is transposed with the bars around it" {
+  var score = score_after(["PART a flute", "APPEND 3", "WRITE a 2 flute C5:1/1", "CUT 2"])
+  score.make(["TRANSPOSE 1-3 2", "RESTORE 2"])
+  expect score.lines("SHOW a")[1] == "2 play flute D 4/4 120 D5:1/1"
+}
+
+test "a new meter adds or drops silence, and never drops a note" {
+  var score = score_after(["PART a flute", "APPEND 2", "WRITE a 2 flute r:1/4 C5:1/4 r:1/2"])
+  score.make(["METER 1-2 2/4"])
+  expect score.lines("SHOW a")[1] == "2 play flute C 2/4 120 r:1/4 C5:1/4"
+  score.make(["METER 1-2 7/8"])
+  expect score.lines("SHOW a")[1] == "2 play flute C 7/8 120 r:1/4 C5:1/4 r:3/8"
+  expect score.ask("METER 1-2 3/8") == "ERR length of the notes doesn't match the meter in bar 2"
+}

@@ -13,12 +13,25 @@ fn send(connection: Str, request: Str) -> Text {
   write_bytes(connection, "{request}\n", 10s).bytes().utf8_lossy().trim_end()
 }
 
+fn make(commands: [Str]) {
+  for command in commands { expect send("orchestrator", command).starts_with("OK") }
+}
+
 test "a confirmed change survives a power failure" {
   with_server(() => {
     expect send("before", "PART reed clarinet") == "OK"
     power_loss()
     start([])
     expect send("after", "PART reed flute") == "ERR exists already"
+  })
+}
+
+test "a command that's refused partway changes nothing" {
+  with_server(() => {
+    make(["PART a flute", "APPEND 2", "WRITE a 2 flute G9:1/1"])
+    before = send("client", "SCORE 1-2")
+    expect send("client", "TRANSPOSE 1-2 1") == "ERR pitch would sound outside C-1 to G9 in bar 2"
+    expect send("client", "SCORE 1-2") == before
   })
 }
 

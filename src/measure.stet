@@ -4,8 +4,11 @@ import ./instrument { Instrument }
 import ./note { Meter, Note, is_above, transposed }
 import ./pitch { Key }
 
+pub const min_tempo = 10
+pub const max_tempo = 600
+
 // In quarter notes a minute, whatever the meter.
-pub type Tempo = Int where 10 <= it <= 600
+pub type Tempo = Int where min_tempo <= it <= max_tempo
 
 // Each bar has its own, so that a cut can't take a change of key, meter or tempo away with it.
 pub data Setting { key: Key = Key {}, meter: Meter = Meter {}, tempo: Tempo = 120 }

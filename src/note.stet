@@ -90,6 +90,18 @@ pub fn pitches_text(pitches: [Pitch]) -> Text {
   if pitches.is_empty() { "r" } else { pitches.map(pitch => pitch.text()).join("+") }
 }
 
+// Changes the silence at the end of these notes, so that they last as near to `ticks` as they can.
+pub fn with_final_rest(notes: [Note], ticks: Ticks) -> List<Note> {
+  if notes.sum(note => note.ticks) == ticks { return notes }
+  var fitted = copy notes
+  while fitted.last() is some(last) and last.is_rest() { _ = fitted.pop() }
+  if Ticks.of(ticks - fitted.sum(note => note.ticks)) is some(silence) {
+    fitted.push(Note { ticks: silence })
+  }
+
+  fitted
+}
+
 // ## Transposing
 
 // Whether `high` has the rhythm of `low`, with every pitch higher by this many semitones.

@@ -2,10 +2,10 @@
 import ./bar { max_noteheads }
 import ./instrument { Instrument }
 import ./label { Label, Passage }
-import ./measure { View }
-import ./note { Note, parse_pitches }
+import ./measure { Tempo, View, max_tempo, min_tempo }
+import ./note { Meter, Note, parse_pitches }
 import ./part { PartName }
-import ./pitch { Pitch }
+import ./pitch { Key, Pitch }
 import ./rejection { Rejection }
 import ./score { BarCount }
 
@@ -23,6 +23,10 @@ pub type Command =
   | insert(after: Label, count: BarCount)
   | cut(Passage)
   | restore(Passage)
+  | set_key(Passage, Key)
+  | set_meter(Passage, Meter)
+  | set_tempo(Passage, Tempo)
+  | transpose(bars: Passage, semitones: i16)
   | write(Target, List<Note>)
   | repitch(target: Target, at: Size, pitches: List<Pitch>)
   | clear(PartName, Passage)
@@ -77,6 +81,24 @@ fn parse_command(verb: Str, arguments: [Str]) -> Command {
     "RESTORE" => {
       [bars] = arguments else fail Rejection.bad("RESTORE bars")
       :restore(parse_passage(bars))
+    }
+    "KEY" => {
+      [bars, word] = arguments else fail Rejection.bad("KEY bars key")
+      key = Key.parse(word) else fail Rejection.bad("a key such as Bb or F#m")
+      :set_key(parse_passage(bars), key)
+    }
+    "METER" => {
+      [bars, word] = arguments else fail Rejection.bad("METER bars meter")
+      meter = Meter.parse(word) else fail Rejection.bad("a meter such as 6/8")
+      :set_meter(parse_passage(bars), meter)
+    }
+    "TEMPO" => {
+      [bars, tempo] = arguments else fail Rejection.bad("TEMPO bars tempo")
+      :set_tempo(parse_passage(bars), parse_number(tempo, min_tempo, max_tempo))
+    }
+    "TRANSPOSE" => {
+      [bars, semitones] = arguments else fail Rejection.bad("TRANSPOSE bars semitones")
+      :transpose(parse_passage(bars), i16(parse_number(semitones, -127, 127)))
     }
     "WRITE" => {
       [part, bar, written_for, _, ..] =

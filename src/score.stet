@@ -61,7 +61,7 @@ pub fn Score.append(edit self, count: BarCount) -> List<Label> {
   @check_room_for(count)
   last_number = @bars.all().reversed().limit(1).keys().first()?.number else 0
   labels = List.filled_by(count, at => Label { number: last_number + u16(at + 1) })
-  for label in labels { @bars.insert(label, Bar()) }
+  @add_bars(labels)
   labels
 }
 
@@ -73,7 +73,7 @@ pub fn Score.insert(edit self, after: Label, count: BarCount) -> List<Label> {
   // Letters go on from those of any inserts that were cut here, so after a cut 12A comes 12B.
   var previous = after, next: Label? = none
   for row in @bars.all().after(after) {
-    if row.key().number != after.number or not row.value().is_cut {
+    if row.key().number != after.number or not row.read(bar => bar.is_cut) {
       next = row.key()
       break
     }
@@ -87,8 +87,26 @@ pub fn Score.insert(edit self, after: Label, count: BarCount) -> List<Label> {
     labels.push(previous)
   }
 
-  for label in labels { @bars.insert(label, Bar()) }
+  @add_bars(labels)
   labels
+}
+
+fn Score.add_bars(edit self, labels: [Label]) {
+  blank = @blank_bar_at(labels[0])
+  for label in labels { @bars.insert(label, blank) }
+}
+
+// A new bar takes after the one that's played before it, or at the very start, the one after it.
+fn Score.blank_bar_at(self, label: Label) -> Bar {
+  for row in @bars.all().before(label).reversed() {
+    if not row.read(bar => bar.is_cut) { return row.value().blank_copy() }
+  }
+
+  for row in @bars.all().after(label) {
+    if not row.read(bar => bar.is_cut) { return row.value().blank_copy() }
+  }
+
+  Bar()
 }
 
 fn Score.check_room_for(self, count: BarCount) {
