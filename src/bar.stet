@@ -10,11 +10,15 @@ import ./rejection { BarFault }
 
 pub const max_noteheads = 128  // for one part in one bar, counting rests
 
+// A part that doubles another plays whatever that one does, this many octaves higher.
+pub data Doubling { source: PartName, octaves: i8 }
+
 // A cut bar stays in the score, so that it can be restored and its label is never used again.
 pub type Bar {
   pub is_cut: Bool = false,
   pub readonly setting: Setting,
   notes: Map<PartName, List<Note>> = Map(),
+  doublings: Map<PartName, Doubling> = Map(),
 }
   // Every part's notes fill the bar exactly.
   claim every _, phrase in @notes { phrase.sum(note => note.ticks) == @setting.meter.ticks() }
@@ -38,6 +42,13 @@ pub fn Bar.measure(self, part: PartName, instrument: Instrument) -> Measure {
 fn Bar.sounding(self, part: PartName) -> List<Note> {
   claim result.sum(note => note.ticks) == @setting.meter.ticks()
 
+  if not @doublings.has(part) { return @own_notes(part) }
+  chain = @chain_from(part)
+  (_, interval) = @setting.key.transposed(i16(12 * chain.sum(link => Int(link.octaves))))
+  transposed(@own_notes(chain[chain.size - 1].source), interval)
+}
+
+fn Bar.own_notes(self, part: PartName) -> List<Note> {
   @notes.get(part) else [Note { ticks: @setting.meter.ticks() }]
 }
 
@@ -65,7 +76,10 @@ pub fn Bar.repitch(edit self, part: PartName, at: Size, pitches: [Pitch], transp
   @set_notes(part, notes)
 }
 
-pub fn Bar.clear(edit self, part: PartName) { @notes.swap_remove(part) }
+pub fn Bar.clear(edit self, part: PartName) {
+  @notes.swap_remove(part)
+  @doublings.swap_remove(part)
+}
 
 // This undoes the interval that a written view uses, so that notes read back as they were spelled.
 fn Bar.interval_to_concert(self, transposition: i16) -> Interval {
@@ -75,6 +89,7 @@ fn Bar.interval_to_concert(self, transposition: i16) -> Interval {
 fn Bar.set_notes(edit self, part: PartName, take notes: List<Note>) {
   check_notes(notes, @setting.meter)
   @notes[part] = notes
+  @doublings.swap_remove(part)
 }
 
 fn check_notes(notes: [Note], meter: Meter) {
@@ -85,6 +100,37 @@ fn check_notes(notes: [Note], meter: Meter) {
   if not notes.all(note => note.pitches.all(pitch => 0 <= pitch.height() <= 127)) {
     fail BarFault.extreme_pitch
   }
+}
+
+// ## Doubling
+
+pub fn Bar.doubling(self, part: PartName) -> Doubling? { @doublings.get(part) }
+
+// The doubling takes the place of the part's own notes.
+pub fn Bar.double(edit self, part: PartName, doubling: Doubling) {
+  if doubling.source == part or @chain_from(doubling.source).any(link => link.source == part) {
+    fail BarFault.doubles_itself
+  }
+
+  @notes.swap_remove(part)
+  @doublings[part] = doubling
+}
+
+// The part keeps what it was playing, as notes of its own.
+pub fn Bar.undouble(edit self, part: PartName) {
+  if @doublings.has(part) { @set_notes(part, @sounding(part)) }
+}
+
+// The doublings that lead from a part to the one whose notes it plays.
+fn Bar.chain_from(self, part: PartName) -> List<Doubling> {
+  var chain = List<Doubling>(), next = @doubling(part)
+  while next is some(link) {
+    if chain.size >= @doublings.size { panic("`double` refuses a loop") }
+    chain.push(link)
+    next = @doubling(link.source)
+  }
+
+  chain
 }
 
 // ## Keys, meters and tempos

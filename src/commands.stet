@@ -24,8 +24,17 @@ pub fn run(edit score: Score, command: Command) -> Text {
       bar.repitch(target.part, at, pitches, transposition)
     })
     :clear(part, passage) => {
-      _ = score.part(part)
+      score.check_has_part(part)
       score.edit_bars(passage, bar => bar.clear(part))
+    }
+    :double(part, passage, doubling) => {
+      score.check_has_part(part)
+      score.check_has_part(doubling.source)
+      score.edit_bars(passage, bar => bar.double(part, doubling))
+    }
+    :undouble(part, passage) => {
+      score.check_has_part(part)
+      score.edit_bars(passage, bar => bar.undouble(part))
     }
   }
 

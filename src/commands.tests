@@ -210,3 +210,49 @@ test "a new meter adds or drops silence, and never drops a note" {
   expect score.lines("SHOW a")[1] == "2 play flute C 7/8 120 r:1/4 C5:1/4 r:3/8"
   expect score.ask("METER 1-2 3/8") == "ERR length of the notes doesn't match the meter in bar 2"
 }
+
+// ## Doubling
+
+fn doubled_score() -> Score {
+  score_after([
+    "PART a violin",
+    "PART b clarinet",
+    "PART c piccolo",
+    "APPEND 1",
+    "DOUBLE b 1 a -1",
+    "DOUBLE c 1 b 2",
+    "WRITE a 1 violin E5:1/1",
+  ])
+}
+
+test "an edit reaches every part that doubles it, each in its own key" {
+  var score = doubled_score()
+  expect score.lines("SHOW b") == ["1 play clarinet D 4/4 120 F#4:1/1"]
+  expect score.lines("SHOW c") == ["1 play piccolo C 4/4 120 E5:1/1"]
+  expect score.lines("SCORE 1")[4..] == ["1 double c b 2", "1 part c piccolo C 4/4 120 E6:1/1"]
+}
+
+test "an edit to a doubling part ends its doubling, and leaves the source alone" {
+  var score = doubled_score()
+  score.make(["NOTE b 1 clarinet 1 A4"])
+  expect score.lines("SCORE 1")[1..] == [
+    "1 part a violin C 4/4 120 E5:1/1",
+    "1 part b clarinet C 4/4 120 G4:1/1",
+    "1 double c b 2",
+    "1 part c piccolo C 4/4 120 G6:1/1",
+  ]
+}
+
+test "UNDOUBLE keeps the notes, and CLEAR doesn't" {
+  var score = doubled_score()
+  score.make(["UNDOUBLE b 1", "WRITE a 1 violin C5:1/1", "CLEAR c 1"])
+  expect score.lines("SHOW b") == ["1 play clarinet D 4/4 120 F#4:1/1"]
+  expect score.lines("SHOW c") == ["1 rest 1 piccolo C 4/4 120"]
+}
+
+test "no part can end up doubling itself, or a part that isn't there" {
+  var score = doubled_score()
+  expect score.ask("DOUBLE a 1 {each("a", "b", "c")} 0") == "ERR loop of doublings in bar 1"
+  expect score.ask(each("DOUBLE a 1 d 0", "DOUBLE d 1 a 0", "UNDOUBLE d 1", "CLEAR d 1"))
+    == "ERR missing part d"
+}

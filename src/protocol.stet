@@ -1,5 +1,5 @@
 // Reads a request, which is one line of words. README.md describes each.
-import ./bar { max_noteheads }
+import ./bar { Doubling, max_noteheads }
 import ./instrument { Instrument }
 import ./label { Label, Passage }
 import ./measure { Tempo, View, max_tempo, min_tempo }
@@ -30,6 +30,8 @@ pub type Command =
   | write(Target, List<Note>)
   | repitch(target: Target, at: Size, pitches: List<Pitch>)
   | clear(PartName, Passage)
+  | double(PartName, Passage, Doubling)
+  | undouble(PartName, Passage)
 
 // A message of several lines begins with how many follow.
 pub fn listing(heading: Str, lines: [Text]) -> Text {
@@ -118,6 +120,20 @@ fn parse_command(verb: Str, arguments: [Str]) -> Command {
     "CLEAR" => {
       [part, bars] = arguments else fail Rejection.bad("CLEAR part bars")
       :clear(parse_name(part), parse_passage(bars))
+    }
+    "DOUBLE" => {
+      [part, bars, source, octaves] =
+        arguments else fail Rejection.bad("DOUBLE part bars source octaves")
+      doubling = Doubling {
+        source: parse_name(source),
+        octaves: i8(parse_number(octaves, -10, 10)),
+      }
+
+      :double(parse_name(part), parse_passage(bars), doubling)
+    }
+    "UNDOUBLE" => {
+      [part, bars] = arguments else fail Rejection.bad("UNDOUBLE part bars")
+      :undouble(parse_name(part), parse_passage(bars))
     }
     else => fail Rejection.unknown_command
   }

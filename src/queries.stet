@@ -28,6 +28,10 @@ fn full_score(score: Score, passage: Passage) -> List<Text> {
 
     lines.push("{label} bar {bar.setting}")
     for (name, part) in score.parts.all().to_list() {
+      if bar.doubling(name) is some(doubling) {
+        lines.push("{label} double {name} {doubling.source} {doubling.octaves}")
+      }
+
       measure = bar.measure(name, part.instrument)
       if not measure.is_silent() { lines.push("{label} part {name} {measure.text(:concert)}") }
     }

@@ -18,6 +18,7 @@ pub table BarFault | message: Str {
   wrong_length     | "length of the notes doesn't match the meter"
   too_many_notes   | "limit of notes"
   extreme_pitch    | "pitch would sound outside C-1 to G9"
+  doubles_itself   | "loop of doublings"
   no_note          | "missing note"
   other_instrument | "instrument isn't the one that the part has"
 }

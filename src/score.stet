@@ -37,6 +37,8 @@ pub fn Score.part(self, name: PartName) -> Part {
   @parts.get(name) else fail Rejection.no_part(name)
 }
 
+pub fn Score.check_has_part(self, name: PartName) { _ = @part(name) }
+
 pub fn Score.add_part(edit self, name: PartName, instrument: Instrument) {
   if @parts.has(name) { fail Rejection.part_exists }
   if @parts.size() >= max_parts { fail Rejection.over_limit(max_parts, "parts") }
