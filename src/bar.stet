@@ -19,6 +19,7 @@ pub type Bar {
   pub readonly setting: Setting,
   notes: Map<PartName, List<Note>> = Map(),
   doublings: Map<PartName, Doubling> = Map(),
+  swaps: Map<PartName, Instrument> = Map(),
 }
   // Every part's notes fill the bar exactly.
   claim every _, phrase in @notes { phrase.sum(note => note.ticks) == @setting.meter.ticks() }
@@ -28,14 +29,18 @@ pub Bar is Bytes
 pub fn Bar.new() -> Bar { Bar { setting: Setting {} } }
 
 // Returns a silent bar to go next to this one.
-pub fn Bar.blank_copy(self) -> Bar { Bar { setting: @setting } }
+pub fn Bar.blank_copy(self) -> Bar { Bar { setting: @setting, swaps: @swaps } }
 
 // ## Reading
 
-pub fn Bar.measure(self, part: PartName, instrument: Instrument) -> Measure {
+pub fn Bar.measure(self, part: PartName, main_instrument: Instrument) -> Measure {
   claim result.setting == @setting
 
-  Measure(@setting, instrument, @sounding(part))
+  Measure(@setting, @instrument(part, main_instrument), @sounding(part))
+}
+
+pub fn Bar.instrument(self, part: PartName, main_instrument: Instrument) -> Instrument {
+  @swaps.get(part) else main_instrument
 }
 
 // What a part plays, at concert pitch.
@@ -101,6 +106,11 @@ fn check_notes(notes: [Note], meter: Meter) {
     fail BarFault.extreme_pitch
   }
 }
+
+// ## Instruments
+
+// The part's notes go on sounding as they did.
+pub fn Bar.swap_to(edit self, part: PartName, instrument: Instrument) { @swaps[part] = instrument }
 
 // ## Doubling
 

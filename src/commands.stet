@@ -36,6 +36,10 @@ pub fn run(edit score: Score, command: Command) -> Text {
       score.check_has_part(part)
       score.edit_bars(passage, bar => bar.undouble(part))
     }
+    :swap(part, passage, instrument) => {
+      score.check_has_part(part)
+      score.edit_bars(passage, bar => bar.swap_to(part, instrument))
+    }
   }
 
   "OK"
@@ -49,7 +53,9 @@ fn edit_notes(edit score: Score, target: Target, make_edit: fn(edit Bar, i16) fa
   if score.bar(target.bar).is_cut { fail Rejection.bar_is_cut(target.bar) }
   score.edit_bars(Passage { first: target.bar, last: target.bar }, bar => {
     instrument = target.written_for else return make_edit(edit bar, 0)
-    if instrument != part.instrument { fail BarFault.other_instrument }
+
+    // Someone may have swapped the instrument since the client last saw this bar.
+    if instrument != bar.instrument(target.part, part.instrument) { fail BarFault.other_instrument }
     make_edit(edit bar, instrument.transposition)
   })
 }

@@ -256,3 +256,47 @@ test "no part can end up doubling itself, or a part that isn't there" {
   expect score.ask(each("DOUBLE a 1 d 0", "DOUBLE d 1 a 0", "UNDOUBLE d 1", "CLEAR d 1"))
     == "ERR missing part d"
 }
+
+// ## Swaps and warnings
+
+fn Score.warnings(edit self, part: Str) -> List<Text> {
+  @lines("SHOW {part}").filter(line => line.contains(" warn "))
+}
+
+test "a swap rewrites the part, and notes for the old instrument are refused" {
+  var score = score_after(["PART a clarinet", "APPEND 3", "WRITE a 3 clarinet D5:1/1"])
+  score.make(["SWAP a 2-3 alto_sax", "INSERT 3 1"])
+  expect score.lines("SHOW a") == [
+    "1 rest 1 clarinet D 4/4 120",
+    "2 rest 1 alto_sax A 4/4 120",
+    "3 play alto_sax A 4/4 120 A5:1/1",
+    "3A rest 1 alto_sax A 4/4 120",
+  ]
+  expect score.ask("NOTE a 3 clarinet 1 E5")
+    == "ERR instrument isn't the one that the part has in bar 3"
+}
+
+test "notes just past either end of the range are flagged, and so is a chord for a clarinet" {
+  var score = score_after(["PART a clarinet", "PART b piano", "APPEND 1", "DOUBLE b 1 a 0"])
+  score.make(["WRITE a 1 clarinet Eb3:1/8 E3:1/8 C7:1/8 C#7:1/8 C5+E5:1/2"])
+  expect score.warnings("a") == ["1 warn chord at note 5", "1 warn range at note 1 4"]
+  expect score.warnings("b") == []
+  score.make(["DOUBLE b 1 a 2"])
+  expect score.warnings("b") == ["1 warn range at note 3 4"]
+}
+
+test "a swap with just enough time becomes rushed by a cut or a faster tempo" {
+  var score = score_after(["PART a clarinet", "APPEND 3", "TEMPO 1-3 90", "SWAP a 3 flute"])
+  score.make(["WRITE a 1 clarinet C5:3/4 r:1/4", "WRITE a 3 flute r:1/4 C5:3/4"])
+  expect score.warnings("a") == []
+  score.make(["CUT 2"])
+  expect score.warnings("a") == ["3 warn swap clarinet to flute has 1333ms needs 4000ms"]
+  score.make(["RESTORE 2", "TEMPO 2 91"])
+  expect score.warnings("a") == ["3 warn swap clarinet to flute has 3970ms needs 4000ms"]
+}
+
+test "an instrument that's never played needn't be picked up" {
+  var score = score_after(["PART a clarinet", "APPEND 3", "SWAP a 2 flute"])
+  score.make(["WRITE a 1 clarinet C5:1/1", "WRITE a 3 clarinet C5:1/1"])
+  expect score.warnings("a") == []
+}

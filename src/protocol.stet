@@ -32,6 +32,7 @@ pub type Command =
   | clear(PartName, Passage)
   | double(PartName, Passage, Doubling)
   | undouble(PartName, Passage)
+  | swap(PartName, Passage, Instrument)
 
 // A message of several lines begins with how many follow.
 pub fn listing(heading: Str, lines: [Text]) -> Text {
@@ -134,6 +135,10 @@ fn parse_command(verb: Str, arguments: [Str]) -> Command {
     "UNDOUBLE" => {
       [part, bars] = arguments else fail Rejection.bad("UNDOUBLE part bars")
       :undouble(parse_name(part), parse_passage(bars))
+    }
+    "SWAP" => {
+      [part, bars, instrument] = arguments else fail Rejection.bad("SWAP part bars instrument")
+      :swap(parse_name(part), parse_passage(bars), parse_instrument(instrument))
     }
     else => fail Rejection.unknown_command
   }
