@@ -33,9 +33,18 @@ pub fn Bar.blank_copy(self) -> Bar { Bar { setting: @setting, swaps: @swaps } }
 
 // ## Reading
 
-pub fn Bar.measure(self, part: PartName, main_instrument: Instrument) -> Measure {
-  claim result.setting == @setting
+pub fn Bar.measure(self, part: PartName, main_instrument: Instrument) -> Measure? {
+  claim (result is none) == @is_cut
+  claim if result is some(played) {
+    played.setting == @setting
+      and if @sounding(part).all(note => note.is_rest()) {
+        played.is_silent()
+      } else {
+        played.notes == @sounding(part)
+      }
+  }
 
+  if @is_cut { return none }
   Measure(@setting, @instrument(part, main_instrument), @sounding(part))
 }
 

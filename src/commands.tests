@@ -8,6 +8,7 @@ fn Score.ask(edit self, request: Str) -> Text {
     match protocol.parse(request) {
       :query(query) => queries.run(draft, query)
       :command(command) => run(edit draft, command)
+      :subscribe(_, _) | :unsubscribe(_) => panic("that takes a connection")
     }
   } catch reason {
     return reason.reply()

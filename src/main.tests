@@ -1,6 +1,6 @@
 // These tests run the real main on a simulated network, disk and clock.
 import tasks
-import server/scenarios { checkpoint, power_loss, send_sigterm, start, write_bytes }
+import server/scenarios { checkpoint, close, power_loss, send_sigterm, start, wait, write_bytes }
 
 with scenarios
 
@@ -65,5 +65,75 @@ test "a shutdown doesn't wait for an idle client" {
     send_sigterm()
     expect since.exit_codes() == [0]
     expect checkpoint().at - since.at < 1000
+  })
+}
+
+// ## Subscribers
+
+fn receive(connection: Str) -> List<Text> {
+  text = write_bytes(connection, "", 1s).bytes().utf8_lossy()
+  text.lines().map(line => copy line)
+}
+
+test "a subscriber is sent just the lines of their own part that changed" {
+  with_server(() => {
+    make(["PART reed clarinet", "PART horn horn", "PART bass tuba", "APPEND 8"])
+    make(["WRITE reed 1 concert C4:1/1", "DOUBLE horn 8 reed 0"])
+    for part in ["reed", "horn", "bass"] {
+      expect send(part, "SUBSCRIBE {part}") == send("reader", "SHOW {part}")
+    }
+
+    // Only subscribers may stay idle for this long.
+    wait(1h)
+    expect write_bytes("orchestrator", "", 1s).is_closed()
+    close("orchestrator")
+
+    make(["WRITE reed 8 clarinet D4:1/1"])
+    expect receive("reed") == [
+      "CHANGE reed 3",
+      "- 2-8 rest 7 clarinet D 4/4 120",
+      "+ 2-7 rest 6 clarinet D 4/4 120",
+      "+ 8 play clarinet D 4/4 120 D4:1/1",
+    ]
+    expect receive("horn").last() == "+ 8 play horn G 4/4 120 G4:1/1"
+    expect receive("bass") == []
+
+    make(["WRITE reed 8 concert C4:1/1", "PART harp harp"])
+    expect receive("reed") == []
+  })
+}
+
+test "a warning is sent with its note, and withdrawn when the note is mended" {
+  with_server(() => {
+    make(["PART a flute", "APPEND 1", "WRITE a 1 flute C4:1/1"])
+    _ = send("copyist", "SUBSCRIBE a")
+    make(["NOTE a 1 flute 1 B3"])
+    expect receive("copyist").last() == "+ 1 warn range at note 1"
+    expect send("copyist", "NOTE a 1 flute 1 B4").lines() == [
+      "OK",
+      "CHANGE a 3",
+      "- 1 play flute C 4/4 120 B3:1/1",
+      "- 1 warn range at note 1",
+      "+ 1 play flute C 4/4 120 B4:1/1",
+    ]
+  })
+}
+
+test "a client can follow several parts, in either view, until it unsubscribes" {
+  with_server(() => {
+    make(["PART a horn", "PART b horn"])
+    for request in ["SUBSCRIBE a", "SUBSCRIBE b concert"] {
+      expect send("copyist", request) == "OK 0"
+    }
+
+    make(["APPEND 1"])
+    expect receive("copyist")
+      == ["CHANGE a 1", "+ 1 rest 1 horn G 4/4 120", "CHANGE b 1", "+ 1 rest 1 horn C 4/4 120"]
+
+    expect send("copyist", "UNSUBSCRIBE a") == "OK"
+    expect send("copyist", "UNSUBSCRIBE a") == "ERR missing subscription"
+    expect send("copyist", "SUBSCRIBE c") == "ERR missing part c"
+    make(["CUT 1"])
+    expect receive("copyist") == ["CHANGE b 2", "- 1 rest 1 horn C 4/4 120", "+ 1 cut"]
   })
 }

@@ -9,7 +9,11 @@ import ./pitch { Key, Pitch }
 import ./rejection { Rejection }
 import ./score { BarCount }
 
-pub type Request = query(Query) | command(Command)
+pub type Request =
+  | query(Query)
+  | command(Command)
+  | subscribe(PartName, View)
+  | unsubscribe(PartName)
 
 pub type Query = parts | score(Passage) | show(PartName, View)
 
@@ -58,6 +62,14 @@ pub fn parse(line: [u8]) -> Request {
     "SHOW" => {
       (part, view) = parse_part_and_view(verb, arguments)
       :query(:show(part, view))
+    }
+    "SUBSCRIBE" => {
+      (part, view) = parse_part_and_view(verb, arguments)
+      :subscribe(part, view)
+    }
+    "UNSUBSCRIBE" => {
+      [part] = arguments else fail Rejection.bad("UNSUBSCRIBE part")
+      :unsubscribe(parse_name(part))
     }
     else => :command(parse_command(verb, arguments))
   }

@@ -2,7 +2,7 @@
 import ./label { Passage }
 import ./protocol { Query }
 import ./score { Score }
-import ./sheet
+import ./sheet { Sheet }
 
 const max_bars_shown = 50  // This keeps a reply to a few megabytes.
 
@@ -11,7 +11,7 @@ pub fn run(score: Score, query: Query) -> Text {
   lines = match query {
     :parts => score.parts.all().map(row => "{row.key()} {row.value().instrument.name}")
     :score(passage) => full_score(score, passage)
-    :show(part, view) => sheet.lines(score.bars_of(part), view)
+    :show(part, view) => Sheet(score, part, view).lines
   }
 
   protocol.listing("OK", lines)
@@ -32,8 +32,9 @@ fn full_score(score: Score, passage: Passage) -> List<Text> {
         lines.push("{label} double {name} {doubling.source} {doubling.octaves}")
       }
 
-      measure = bar.measure(name, part.instrument)
-      if not measure.is_silent() { lines.push("{label} part {name} {measure.text(:concert)}") }
+      if bar.measure(name, part.instrument) is some(measure) and not measure.is_silent() {
+        lines.push("{label} part {name} {measure.text(:concert)}")
+      }
     }
   }
 

@@ -11,6 +11,8 @@ pub type Rejection =
   | bar_is_cut(Label)
   | no_letters_left(Label)
   | in_bar(Label, BarFault)
+  | not_subscribed
+  | no_memory
   | over_limit(limit: Int, things: Text)
 
 // Why a bar can't be edited as asked.
@@ -33,6 +35,8 @@ pub fn Rejection.reply(self) -> Text {
     :bar_is_cut(label) => "ERR cut bar {label}"
     :no_letters_left(label) => "ERR limit of letters after bar {label}"
     :in_bar(label, fault) => "ERR {fault.message} in bar {label}"
+    :not_subscribed => "ERR missing subscription"
+    :no_memory => "ERR busy"
     :over_limit(limit, things) => "ERR limit of {limit} {things}"
   }
 }

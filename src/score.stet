@@ -45,12 +45,21 @@ pub fn Score.add_part(edit self, name: PartName, instrument: Instrument) {
   @parts.insert(name, Part { instrument })
 }
 
+pub fn Score.has_changed(self, name: PartName, since: Int) -> Bool {
+  @parts.get(name)?.revision != since
+}
+
+fn Score.mark_changed(edit self, name: PartName) {
+  edit part = @parts.get_to_edit(name) else panic("parts are never removed")
+  part.revision += 1
+}
+
 // Every bar of the score, as one part has it.
 pub fn Score.bars_of(self, name: PartName) -> List<PartBar> {
   instrument = @part(name).instrument
   @bars.all().map(row => PartBar {
     label: row.key(),
-    measure: row.read(bar => if bar.is_cut { none } else { some(bar.measure(name, instrument)) }),
+    measure: row.read(bar => bar.measure(name, instrument)),
   })
 }
 
@@ -96,6 +105,7 @@ pub fn Score.insert(edit self, after: Label, count: BarCount) -> List<Label> {
 fn Score.add_bars(edit self, labels: [Label]) {
   blank = @blank_bar_at(labels[0])
   for label in labels { @bars.insert(label, blank) }
+  for name in @parts.all().keys() { @mark_changed(name) }
 }
 
 // A new bar takes after the one that's played before it, or at the very start, the one after it.
@@ -129,9 +139,21 @@ pub fn Score.labels_in(self, passage: Passage, limit: Size) -> List<Label> {
 
 // Cut bars are edited too, so that they match their neighbors if they're restored.
 pub fn Score.edit_bars(edit self, passage: Passage, make_edit: fn(edit Bar) fails BarFault) {
+  parts = @parts.all().to_list()
+  var changed = Set<PartName>()
   for label in @labels_in(passage, max_passage_bars) {
-    var bar = @bar(label)
+    before = @bar(label)
+    var bar = before
     make_edit(edit bar) catch fault { fail Rejection.in_bar(label, fault) }
+    for (name, part) in parts {
+      if changed.has(name) { continue }
+      if bar.measure(name, part.instrument) != before.measure(name, part.instrument) {
+        changed.add(name)
+      }
+    }
+
     @bars.put(label, bar)
   }
+
+  for name in changed { @mark_changed(name) }
 }

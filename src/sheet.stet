@@ -2,9 +2,44 @@
 import ./label { Label }
 import ./layout { Entry, PartBar }
 import ./measure { Measure, View }
+import ./part { PartName }
+import ./score { Score }
 import ./warnings { RushedSwap }
 
-pub fn lines(bars: [PartBar], view: View) -> List<Text> {
+pub data Sheet { view: View, revision: Int, lines: List<Text> }
+
+pub fn Sheet.new(score: Score, part: PartName, view: View) -> Sheet {
+  Sheet { view, revision: score.part(part).revision, lines: lines_of(score.bars_of(part), view) }
+}
+
+pub data Changes { removed: List<Text>, added: List<Text> }
+
+pub fn Sheet.changes_since(self, earlier: Sheet) -> Changes {
+  // Whoever applies the changes has this sheet's lines, and no others.
+  claim every line: Text {
+    @lines.has(line)
+      == (result.added.has(line) or (earlier.lines.has(line) and not result.removed.has(line)))
+  }
+
+  // A line that's on both sheets isn't sent.
+  claim every line in result.added { not earlier.lines.has(line) }
+  claim every line in result.removed { earlier.lines.has(line) and not @lines.has(line) }
+
+  Changes { removed: without(earlier.lines, @lines), added: without(@lines, earlier.lines) }
+}
+
+fn without(lines: [Text], others: [Text]) -> List<Text> {
+  excluded = Set.of(others)
+  lines.filter(line => not excluded.has(line))
+}
+
+pub fn Changes.lines(self) -> List<Text> {
+  @removed.map(line => "- {line}") + @added.map(line => "+ {line}")
+}
+
+// ## Lines
+
+fn lines_of(bars: [PartBar], view: View) -> List<Text> {
   rushed_swaps = warnings.rushed_swaps(bars)
   var sheet = List<Text>()
   for entry in layout.gather(bars) {

@@ -1,49 +1,114 @@
 // Handles one connection. A change is confirmed only once it's on disk, and a client is shown only
 // what's on disk.
+import cores
 import error
 import net
+import server/config
 import server/listener
 import server/rules
 import ./commands
+import ./part { PartName }
 import ./protocol
 import ./queries
 import ./rejection { Rejection }
-import ./score { database }
+import ./score { Score, database }
+import ./sheet { Sheet }
 
 const max_line_size = 4_096
+const idle_timeout = 30m
 
 pub const options: listener.Options = listener.Options {
-  idle_timeout: 30m,
+  idle_timeout,
   request_read_timeout: 30s,
   shutdown_timeout: 4s,
+  memory_per_connection: 1 << 20,  // A subscriber's connection holds a copy of its part.
 }
 
+// The parts that a client subscribes to, each as the client last saw it.
+type Subscriptions = Map<PartName, Sheet>
+
 pub fn handle_connection(edit connection: listener.Connection) {
+  var subscriptions: Subscriptions = Map()
   loop {
-    connection.mark_idle()  // A shutdown doesn't wait for a connection that is between requests.
-    line = connection.read_line(max_line_size)
-    reply = respond(line) catch e {
-      match e {
-        // The client may be speaking another protocol, so its later lines mustn't run as commands.
-        Rejection(:unknown_command) =>
-          return connection.send("{Rejection.unknown_command.reply()}\n")
-        Rejection(reason) => reason.reply()
-        error.Error(failure) => {
-          Log.line("can't save a change: {failure}")
-          if failure.had_no_effect() { "ERR unsaved so try later" } else { "ERR unsure if saved" }
-        }
-      }
+    send_changes(edit connection, edit subscriptions)
+    line = wait_for_request(edit connection, subscriptions) else continue
+    reply = respond(line, edit subscriptions) catch Rejection(reason) {
+      // The client may be speaking another protocol, so its later lines mustn't run as commands.
+      if reason is :unknown_command { return connection.send("{reason.reply()}\n") }
+      reason.reply()
     }
 
     connection.send("{reply}\n")
   }
 }
 
-fn respond(line: [u8]) -> Text {
+// Nothing is queued for a slow client. It skips ahead to the part as it is now.
+fn send_changes(edit connection: listener.Connection, edit subscriptions: Subscriptions) {
+  for name in subscriptions.keys() {
+    edit seen = subscriptions.get(name) else panic("it's one of the keys")
+    if not database.state().has_changed(name, seen.revision) { continue }
+    view = seen.view
+    latest = read_score(score => Sheet(score, name, view)) catch Rejection(_) {
+      panic("parts are never removed")
+    }
+
+    lines = latest.changes_since(seen).lines()
+    seen = latest
+    if not lines.is_empty() {
+      connection.send("{protocol.listing("CHANGE {name}", lines)}\n")
+    }
+  }
+}
+
+// Returns none if one of the client's parts changes first.
+fn wait_for_request(
+  edit connection: listener.Connection,
+  subscriptions: Subscriptions,
+) -> List<u8>? {
+  revisions = subscriptions.map((name, seen) => (name, seen.revision))
+  news = database.watch(
+    score => revisions.any(((name, revision)) => score.has_changed(name, revision))
+  ) catch _ {
+    fail listener.EndReason.aborted
+  }
+
+  // A subscriber may only listen. TCP keepalive drops a dead one.
+  connection.idle_timeout = if subscriptions.is_empty() { idle_timeout } else { forever }
+  connection.mark_idle()
+  connection.read_line_or(max_line_size, news.key, () => news.is_due())
+}
+
+fn respond(line: [u8], edit subscriptions: Subscriptions) -> Text {
   match protocol.parse(line) {
-    :query(query) => queries.run(database.state(), query)
-    :command(command) =>
-      database.change(rules.no_caller(), (score, _) => commands.run(edit score, command))
+    :query(query) => read_score(score => queries.run(score, query))
+    :command(command) => change_score(command)
+    :subscribe(name, view) => {
+      if not config.has_memory_for_growth() { fail Rejection.no_memory }
+      latest = read_score(score => Sheet(score, name, view))
+      reply = protocol.listing("OK", latest.lines)
+      subscriptions[name] = latest
+      reply
+    }
+    :unsubscribe(name) => {
+      if subscriptions.swap_remove(name) is none { fail Rejection.not_subscribed }
+      "OK"
+    }
+  }
+}
+
+// Reads the score as it is at one moment, while other clients go on being served.
+fn read_score<T: Copy + Owned>(read_from: pure fn(Score) -> T fails Rejection) -> T {
+  score = database.state()
+  cores.compute(() => read_from(score)) else fail listener.EndReason.aborted
+}
+
+fn change_score(command: protocol.Command) -> Text {
+  database.change(
+    rules.no_caller(),
+    (score, _) => commands.run(edit score, command),
+  ) catch error.Error(failure) {
+    Log.line("can't save a change: {failure}")
+    if failure.had_no_effect() { "ERR unsaved so try later" } else { "ERR unsure if saved" }
   }
 }
 
