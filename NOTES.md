@@ -14,3 +14,6 @@
 4. I'm sent every change to my part, and nothing about anyone else's.
 5. I'm warned of every note that I can't play, and every swap that I haven't time for.
 6. A change that was confirmed is never lost, and one that was refused changes nothing.
+
+## Other rules
+- New bars go after any lettered bars that were cut from the same place. So once 12A is cut, inserting after 12 makes 12B, and a restored 12A is played before it.
