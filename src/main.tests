@@ -1,6 +1,8 @@
 // These tests run the real main on a simulated network, disk and clock.
 import tasks
-import server/scenarios { checkpoint, close, power_loss, send_sigterm, start, wait, write_bytes }
+import server/scenarios {
+  checkpoint, close, power_loss, send_sigterm, set_disk_fault, start, wait, write_bytes,
+}
 
 with scenarios
 
@@ -135,5 +137,107 @@ test "a client can follow several parts, in either view, until it unsubscribes" 
     expect send("copyist", "SUBSCRIBE c") == "ERR missing part c"
     make(["CUT 1"])
     expect receive("copyist") == ["CHANGE b 2", "- 1 rest 1 horn C 4/4 120", "+ 1 cut"]
+  })
+}
+
+// ## Races and failures
+
+// Replays all that a subscriber was sent, and returns the lines that it ends up with.
+fn mirror(received: [Text]) -> Set<Text> {
+  var lines = Set<Text>()
+  for line in received {
+    if line.starts_with("OK") or line.starts_with("CHANGE") { continue }
+    if line.strip_prefix("- ") is some(removed) {
+      expect lines.has(removed)
+      lines.swap_remove(removed)
+    } else {
+      expect lines.add(line.trim_prefix("+ "))
+    }
+  }
+
+  lines
+}
+
+fn reply_lines(connection: Str, request: Str) -> List<Text> {
+  reply = send(connection, request)
+  reply.lines().map(line => copy line)
+}
+
+test "a client that subscribes while others edit ends up with the part as it is" {
+  with_server(() => {
+    make(["PART a clarinet", "PART b flute", "APPEND 4", "DOUBLE a 3 b 0"])
+    requests = ["WRITE a 1 clarinet D5:1/1", "SUBSCRIBE a", "CUT 2", "WRITE b 3 flute G5:1/1"]
+    replies =
+      simulate(only: [], () => tasks.map_index(4, i => reply_lines("client-{i}", requests[i])))
+    shown = reply_lines("reader", "SHOW a")
+    expect shown.size == 5
+    expect mirror(replies[1] + receive("client-1")) == mirror(shown)
+  })
+}
+
+test "bars that are inserted at one place at once get different letters" {
+  with_server(() => {
+    make(["APPEND 2"])
+    replies = simulate(only: [], () => tasks.map_index(2, i => send("client-{i}", "INSERT 1 1")))
+    expect replies.sorted() == ["OK 1.A", "OK 1A"]
+  })
+}
+
+test "a note that's written during a swap is either refused or sounds as it was meant to" {
+  with_server(() => {
+    make(["PART a clarinet", "APPEND 1"])
+    (reply, _) = simulate(
+      only: [],
+      () => tasks.all(
+        () => send("copyist", "WRITE a 1 clarinet D5:1/1"),
+        () => send("orchestrator", "SWAP a 1 flute"),
+      ),
+    )
+    expect send("reader", "SHOW a")
+      == if reply == "OK" {
+        "OK 1\n1 play flute C 4/4 120 C5:1/1"
+      } else {
+        "OK 1\n1 rest 1 flute C 4/4 120"
+      }
+  })
+}
+
+test "a subscriber that stops reading holds nobody up, and catches up later" {
+  with_server(() => {
+    make(["PART a piano", "APPEND 30"])
+    for bar in 1..=30 {
+      expect send("orchestrator", "WRITE a {bar} piano{" C4:1/128".repeat(128)}") == "OK"
+    }
+
+    first = reply_lines("slow", "SUBSCRIBE a")
+    for _ in 0..6 { make(["TRANSPOSE 1-30 1"]) }
+    later = receive("slow")
+    expect later.count(line => line.starts_with("CHANGE")) < 6
+    expect mirror(first + later) == mirror(reply_lines("reader", "SHOW a"))
+  })
+}
+
+test "a change that can't be saved isn't sent to subscribers" {
+  with_server(() => {
+    make(["PART a flute", "APPEND 1"])
+    _ = send("player", "SUBSCRIBE a")
+    set_disk_fault(:full)
+    expect send("orchestrator", "CUT 1") == "ERR unsaved so try later"
+    expect receive("player") == []
+  })
+}
+
+// This runs many times, with a crash, a power loss or a disk fault at each step in turn.
+test "whatever fails, a cut is made whole or not at all, and a confirmed one is kept" {
+  with_server(() => {
+    make(["PART a flute", "PART b oboe", "APPEND 2", "INSERT 1 1"])
+    make(["WRITE b 1 oboe F#5:1/1~", "DOUBLE a 1 b -1", "SWAP a 1 clarinet"])
+    reply = simulate(() => send("orchestrator", "CUT 1A-2"))
+
+    shown = reply_lines("reader", "SHOW a")
+    expect shown[1] == "1 play clarinet D 4/4 120 G#4:1/1~"
+    was_saved = shown[2..] == ["1A-2 cut"]
+    was_dropped = shown[2..] == ["1A rest 1 flute C 4/4 120", "2 rest 1 flute C 4/4 120"]
+    expect was_saved or (was_dropped and reply != "OK")
   })
 }
