@@ -1,3 +1,96 @@
 # Score and Parts Together
 
-A TCP server that keeps a musical's changing score, and mirrors it into each player's transposed part.
+A TCP server that keeps a musical's changing score, and mirrors it into each player's part: transposed, with counted rests, stable bar numbers, and warnings about what can't be played.
+
+    stet build
+    tmp/main --listen 127.0.0.1:9000 --data data
+
+The score is saved in the `--data` folder. There's no sign-in, so listen only where you trust everyone who can connect.
+
+## A session
+Connect with a line client, such as `nc 127.0.0.1 9000`. Here `>` marks what you type.
+
+    > PART reed1 clarinet
+    OK
+    > APPEND 8
+    OK 1 2 3 4 5 6 7 8
+    > WRITE reed1 1 concert C4:1/2 E4:1/2
+    OK
+    > SWAP reed1 5-8 flute
+    OK
+    > WRITE reed1 5 flute G5:1/1
+    OK
+    > SUBSCRIBE reed1
+    OK 4
+    1 play clarinet D 4/4 120 D4:1/2 F#4:1/2
+    2-4 rest 3 clarinet D 4/4 120
+    5 play flute C 4/4 120 G5:1/1
+    6-8 rest 3 flute C 4/4 120
+    > CUT 3-4
+    OK
+    CHANGE reed1 4
+    - 2-4 rest 3 clarinet D 4/4 120
+    + 2 rest 1 clarinet D 4/4 120
+    + 3-4 cut
+    + 5 warn swap clarinet to flute has 2000ms needs 4000ms
+    > INSERT 2 1
+    OK 2A
+    CHANGE reed1 2
+    - 5 warn swap clarinet to flute has 2000ms needs 4000ms
+    + 2A rest 1 clarinet D 4/4 120
+
+## Requests
+A request is one line. `bars` is one bar or a range, as in `12` or `12A-16`.
+
+| Request | What it does |
+|-|-|
+| `PART name instrument` | Adds a player. A name is made of a-z, 0-9 and `_`. The instruments are in [src/instrument.stet](src/instrument.stet) |
+| `APPEND count` | Adds numbered bars at the end, and replies with their labels |
+| `INSERT bar count` | Adds lettered bars after a bar, or after `0` for the start, and replies with their labels |
+| `CUT bars`, `RESTORE bars` | Takes bars out, or puts them back with their notes |
+| `KEY bars key` | Sets the concert key signature, such as `Bb` or `F#m`. The notes stay |
+| `TRANSPOSE bars semitones` | Moves the key and everyone's notes |
+| `METER bars meter` | Sets the meter, such as `6/8` |
+| `TEMPO bars tempo` | Sets the quarter notes a minute, from 10 to 600 |
+| `WRITE part bar for note...` | Replaces a bar's notes, which must fill it exactly |
+| `NOTE part bar for position pitch` | Changes the pitch of one note or rest, counting from 1 |
+| `CLEAR part bars` | Silences a part |
+| `DOUBLE part bars source octaves` | Has a part play whatever another does, this many octaves higher (`0` for unison) |
+| `UNDOUBLE part bars` | Ends that, and keeps a copy of the notes |
+| `SWAP part bars instrument` | Gives the player another instrument in these bars |
+| `PARTS` | Lists the parts |
+| `SCORE bars` | Shows the full score at concert pitch, with its doublings |
+| `SHOW part [concert]` | Shows a part as its player reads it, or at concert pitch |
+| `SUBSCRIBE part [concert]` | The same, and then sends its changes. A connection can follow several parts |
+| `UNSUBSCRIBE part` | Stops them |
+
+**Notes** are a pitch and a fraction of a whole note: `F#4:1/4`, a rest `r:3/8`, a chord `C4+E4:1/2`, a triplet eighth `Bb3:1/12`, or tied to the next, `G4:1/1~`. Middle C is C4. `for` is `concert`, or the instrument whose written pitch you're giving. If the player doesn't have that one in this bar, the edit is refused, so a swap that you haven't seen can't change how your notes sound.
+
+**Bar labels** sort in playing order, by number and then by the ASCII order of the rest. Between 12A and 12B comes 12AA, between 12 and 12A comes 12.A, and after 12Z comes 12ZA.
+
+## Replies
+A reply is `OK …` or `ERR word …`, and a listing is `OK n` followed by n lines. A part has these:
+
+    BAR play INSTRUMENT KEY METER TEMPO NOTE...
+    BARS rest COUNT INSTRUMENT KEY METER TEMPO
+    BARS cut
+    BAR warn chord at note POSITION...
+    BAR warn range at note POSITION...
+    BAR warn swap FROM to TO has TIME needs TIME
+
+Between replies, a subscriber is sent `CHANGE part n` and n lines. Remove those marked `-`, add those marked `+`, and sort by first bar and then by text to have what SHOW would give. A client that falls behind gets several edits as one change.
+
+An error's word is `bad`, `missing`, `exists`, `cut`, `length`, `pitch`, `instrument`, `loop`, `limit`, `busy`, `unsaved`, `unsure` or `unknown`. After `unsure`, or no reply, look before you send a change again. After any other, nothing has changed. An unknown command or an overlong line also closes the connection.
+
+**Limits:** 64 parts, 5,000 bars including cut ones, 32 letters in a label, 128 noteheads and rests in a part's bar, and 4,096 bytes in a request. One request edits up to 500 bars, and SCORE shows up to 50.
+
+## What's proved
+- Notes that are written into a bar are stored at the pitch that they sound. A concert view shows that pitch, and a written view shows it moved by exactly the instrument's transposition, in any key and however it's spelled. Choosing the right instrument for a request, and the table of transpositions, are only tested.
+- Every part's notes fill each bar exactly. Counting out a part's rests gives back each bar that was gathered, in order, and takes as long as those bars' meters. No bar with a note in it is gathered into a rest. Fetching the bars from the score, and the labels on a rest, are only tested.
+- An inserted bar's label has letters, shares the number of the label before it, and sorts before the next.
+- Within a bar, the notes that are flagged are exactly those outside the instrument's range, or with more pitches than it can sound.
+- A change holds just the lines that differ between two versions of a part, and applying it gives the new version's lines.
+
+It's checked on every change that no bar's label leaves the score or is used twice.
+
+The rest is only tested: reading and writing the text, doubling, swap warnings, waking the right subscribers, races between clients, and that confirmed changes survive a crash. One test makes random edits, counts out each part's text, and compares it with a plain model.
