@@ -85,9 +85,9 @@ An error's word is `bad`, `missing`, `exists`, `cut`, `length`, `pitch`, `instru
 **Limits:** 64 parts, 5,000 bars including cut ones, 32 letters in a label, 128 noteheads and rests in a part's bar, and 4,096 bytes in a request. One request edits up to 500 bars, and SCORE shows up to 50.
 
 ## What's proved
-- Notes that are written into a bar are stored at the pitch that they sound. A concert view shows that pitch, and a written view shows it moved by exactly the instrument's transposition, in any key and however it's spelled. Choosing the right instrument for a request, and the table of transpositions, are only tested.
+- Notes that a bar accepts are stored at the pitch that they sound, and no other part's own notes change. A concert view shows that pitch, and a written view shows it moved by exactly the instrument's transposition, in any key and however it's spelled. Choosing the right instrument for a request, the table of transpositions, and which pitch a note's name stands for are only tested.
 - Every part's notes fill each bar exactly. Counting out a part's rests gives back each bar that was gathered, in order, and takes as long as those bars' meters. No bar with a note in it is gathered into a rest. Fetching the bars from the score, and the labels on a rest, are only tested.
-- An inserted bar's label has letters, shares the number of the label before it, and sorts before the next.
+- An inserted bar's label has letters, and the number of the label that it follows. That it sorts before the next label is checked on every call. Finding those two, and that it sorts after the first, are only tested.
 - Within a bar, the notes that are flagged are exactly those outside the instrument's range, or with more pitches than it can sound.
 - A change holds just the lines that differ between two versions of a part, and applying it gives the new version's lines.
 

@@ -68,9 +68,16 @@ fn Bar.own_notes(self, part: PartName) -> List<Note> {
 
 // ## Writing notes
 
+spec fn leaves_others_alone(before: Bar, after: Bar, part: PartName) -> Bool {
+  every other: PartName {
+    other == part or after.notes.get(other) == before.notes.get(other)
+  }
+}
+
 // Replaces a part's notes with ones that are written `transposition` semitones above their sound.
 pub fn Bar.write(edit self, part: PartName, notes: [Note], transposition: i16) {
   claim if succeeds { is_above(notes, @sounding(part), transposition) }
+  claim leaves_others_alone(old self, self, part)
 
   @set_notes(part, transposed(notes, @interval_to_concert(transposition)))
 }
@@ -81,6 +88,8 @@ pub fn Bar.repitch(edit self, part: PartName, at: Size, pitches: [Pitch], transp
     at < @sounding(part).size
       and are_pitches_above(pitches, @sounding(part)[at].pitches, transposition)
   }
+
+  claim leaves_others_alone(old self, self, part)
 
   var notes = @sounding(part)
   if at >= notes.size { fail BarFault.no_note }
