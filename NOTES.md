@@ -22,7 +22,7 @@
 - METER adds or drops silence at the end of a bar, and is refused if a note wouldn't fit.
 - DOUBLE discards the part's own notes in those bars. A part may double one that doubles a third, but never in a loop.
 - SWAP leaves the notes sounding as they did.
-- A transposed key has at most six sharps or flats, unless it moves by whole octaves. Its notes are respelled with it, and so is a note that would need a triple sharp or flat.
+- A transposed key has at most six sharps or flats, unless it moves by whole octaves. Of six sharps and six flats, it takes whichever is nearer the old signature, and sharps if neither is. Its notes are respelled with it, and so is a note that would need a triple sharp or flat.
 - A counted rest ends at a new key, meter, tempo or instrument, at a cut, and wherever counting wouldn't lead to the next label.
 - A bar that has only rests is shown as silent, but NOTE still counts the rests as they were written.
 - A tie is carried along as written, and isn't checked against the next note.

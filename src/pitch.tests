@@ -1,3 +1,5 @@
+import ./notation { Signature, Tone }
+
 fn height_of(word: Str) -> Int? { Pitch.parse(word)?.height() }
 
 expect ["C4", "D4", "E4", "F4", "G4", "A4", "B4"].filter_map(word => height_of(word))
@@ -31,4 +33,17 @@ test "a pitch and a key read back as they're written" (spelling: Spelling, key: 
   pitch = Pitch { spelling, octave: each(-1, 4, 10) }
   expect Pitch.parse("{pitch}") == pitch
   expect Key.parse("{key}") == key
+}
+
+test "in every key, every spelling is transposed as a musician would do it by letter names" {
+  signature = Signature { sharps: each(-7..=7), is_minor: each(false, true) }
+  for semitones in -24..=24 {
+    (key, shift) = signature.raised(semitones)
+    for spelling in -15..=19 {
+      name = "{spelling_text(spelling)}4"
+      expect height_of(name) == Tone(name).height
+      expect moved(signature.text(), name, i16(semitones))
+        == "{key.text()} {Tone(name).shifted(shift).text()}"
+    }
+  }
 }
