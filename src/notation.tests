@@ -71,3 +71,28 @@ pub fn Signature.raised(self, semitones: Int) -> (Signature, Shift) {
   octaves = (from.height + semitones - key.tonic().height) / 12
   (key, Shift { steps: key.tonic().step + 7 * octaves - from.step, semitones })
 }
+
+// ## Notes
+
+pub const semibreve = 32 * 9 * 5 * 7
+
+// A note, a chord or a rest.
+pub data Event { tones: List<Tone> = [], length: Int, is_tied: Bool = false }
+
+pub fn tones_text(tones: [Tone]) -> Text {
+  if tones.is_empty() { "r" } else { tones.map(tone => tone.text()).join("+") }
+}
+
+pub fn events_text(events: [Event]) -> Text {
+  words = events.map(event => {
+    divisor = event.length.gcd(semibreve)
+    tie = if event.is_tied { "~" } else { "" }
+    "{tones_text(event.tones)}:{event.length / divisor}/{semibreve / divisor}{tie}"
+  })
+
+  words.join(" ")
+}
+
+pub fn shifted(events: [Event], shift: Shift) -> List<Event> {
+  events.map(event => Event { ..event, tones: event.tones.map(tone => tone.shifted(shift)) })
+}

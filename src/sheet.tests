@@ -1,260 +1,284 @@
-// Edits a score at random beside a plain model. After each edit, every part is counted out from its
-// text, as a player would, and compared with the model.
+// Edits a score at random beside the model in model.tests. After each edit, every line of every
+// part has to be the model's, and so does the word of each refusal.
 import random
 import ./commands
+import ./instrument { Instrument }
+import ./model { Kit, ModelBar, Refusal, part_lines, players, tempos }
+import ./notation { Event, Signature, Tone, events_text, semibreve, shifted, tones_text }
 import ./protocol
+import ./queries
 
-// ## The model
-
-// The ranges are as written, and not as they sound.
-table Reed | above: Int | low: Int | high: Int | seconds: Int {
-  piccolo  | -12        | 62       | 96        | 2
-  clarinet | 2          | 52       | 96        | 2
-  alto_sax | 9          | 58       | 90        | 3
+test "each instrument has the model's transposition, range, voices and handling" {
+  instrument = each(Instrument.all)
+  kit = Kit.from_name(instrument.name) else panic("the model lacks this instrument")
+  expect instrument.transposition == kit.above
+  expect instrument.lowest + kit.above == Tone(kit.low).height
+  expect instrument.highest + kit.above == Tone(kit.high).height
+  expect (instrument.voices, instrument.handling.seconds()) == (kit.voices, kit.seconds)
 }
 
-const players: List<PartName> = ["a", "b", "c"]
-const silence = -1000
-
-// There's one sounding pitch, or `silence`, for each beat.
-type Line = own(List<Int>) | follows(player: Int, octaves: Int)
-
-data ModelBar {
-  label: Text,
-  is_cut: Bool,
-  beats: Int,
-  tempo: Int,
-  reeds: List<Reed>,
-  lines: List<Line>,
+type Trial {
+  score: Score = Score.new(),
+  main_kits: List<Kit> = [],
+  model: List<ModelBar> = [],
+  rng: random.Rng,
 }
 
-fn shifted(pitches: [Int], semitones: Int) -> List<Int> {
-  pitches.map(pitch => if pitch == silence { silence } else { pitch + semitones })
-}
-
-fn ModelBar.sound(self, player: Int) -> List<Int> {
-  match @lines[player] {
-    :own(pitches) => List.filled_by(@beats, beat => pitches.get(beat) else silence)
-    :follows(other, octaves) => shifted(@sound(other), 12 * octaves)
-  }
-}
-
-fn model_warnings(bars: [ModelBar], player: Int) -> List<Text> {
-  var found = List<Text>(), held: Reed? = none, silent_ms = 0
-  for bar in bars {
-    reed = bar.reeds[player]
-    written = shifted(bar.sound(player), reed.above)
-    if written.any(pitch => pitch != silence and not (reed.low <= pitch <= reed.high)) {
-      found.push("{bar.label} range")
-    }
-
-    for pitch in written {
-      if pitch == silence {
-        silent_ms += 60_000 / bar.tempo
-        continue
-      }
-
-      if held is some(other)
-          and other != reed
-          and silent_ms < 1000 * (other.seconds + reed.seconds) {
-        found.push("{bar.label} swap")
-      }
-
-      held = reed
-      silent_ms = 0
-    }
-  }
-
-  found
-}
-
-// ## Reading a part's text
-
-fn height_of(note: Str) -> Int {
-  name = note.cut(':').0
-  if name == "r" { return silence }
-  letter = "C D EF G A B".bytes.find(name[0]) else panic("no letter")
-  octave = name[1..].replace("#", "").replace("b", "").to_int() else panic("no octave")
-  12 * (octave + 1) + letter + name.count("#") - name.count("b")
-}
-
-fn beats_in(fraction: Str) -> Int {
-  [top, bottom] =
-    fraction.split('/').filter_map(number => number.to_int()) else panic("no fraction")
-  4 * top / bottom
-}
-
-fn label_after(label: Str, steps: Int) -> Text {
-  if label.to_int() is some(number) { return "{number + steps}" }
-  "{label[..label.size - 1]}{Char(label[label.size - 1] + u8(steps))}"
-}
-
-data Reading { bars: List<(Text, List<Int>)> = [], warnings: List<Text> = [] }
-
-fn count_out(lines: [Text]) -> Reading {
-  var reading = Reading {}
-  for line in lines {
-    words = line.words().list()
-    match words {
-      [_, "cut"] => {}
-      [label, "warn", kind, ..] => reading.warnings.push("{label} {kind}")
-      [labels, "rest", count, _, _, meter, _] => {
-        for step in 0..(count.to_int() else panic("no count")) {
-          reading.bars.push(
-            (label_after(labels.cut('-').0, step), List.filled(beats_in(meter), silence))
-          )
-        }
-      }
-      [label, "play", ..] => {
-        pitches = words[6..].flat_map(note => {
-          List.filled(beats_in(note.cut(':').1 else panic("no length")), height_of(note))
-        })
-
-        reading.bars.push((label, pitches))
-      }
-      else => panic("an unknown line")
-    }
-  }
-
-  reading
-}
-
-// ## Editing both
-
-type Trial { score: Score = Score.new(), model: List<ModelBar> = [], rng: random.Rng }
-
-// Returns the reply, or none if the command is refused.
-fn Trial.ask(edit self, request: Str) -> Text? {
-  :command(command) = protocol.parse(request) else panic("not a command")
+// Returns the reply, or just the first two words of a refusal.
+fn Trial.ask(edit self, request: Str) -> Text {
   var draft = copy @score
-  reply = commands.run(edit draft, command) catch _ { return none }
+  reply = {
+    match protocol.parse(request) {
+      :command(command) => commands.run(edit draft, command)
+      :query(query) => queries.run(draft, query)
+      else => panic("that takes a connection")
+    }
+  } catch reason {
+    refusal = reason.reply()
+    return refusal.words().list()[..2].join(" ")
+  }
+
   @score = draft
   reply
 }
 
+// ## Random music
+
 fn Trial.pick<T: Copy + Owned>(edit self, choices: [T]) -> T { choices[@rng.below(choices.size)] }
 
-const keys: List<Text> = ["C", "B", "C#", "Cb", "Ebm"]
-const sounds: List<Text> = ["r", "r", "r", "C5", "F##4", "Cb4", "B#5", "Fbb3", "E3", "G6"]
+fn Trial.one_in(edit self, chances: Int) -> Bool { @rng.below(chances) == 0 }
 
-fn Trial.edit_bar(edit self, at: Int) {
-  bar = @model[at]
+const sounds: List<Text> = [
+  "C5", "F##4", "Cb4", "B#5", "Fbb3", "E3", "G6", "Ab4", "D#2", "B##4", "Bb0", "A7",
+]
+
+fn Trial.some_tones(edit self) -> List<Tone> {
+  List.filled_by(@pick([0, 0, 0, 1, 1, 1, 2, 5]), _ => Tone(@pick(sounds)))
+}
+
+// Plain, dotted and tuplet lengths, of which the last is shortened to fit.
+fn Trial.some_events(edit self, length: Int) -> List<Event> {
+  var events = List<Event>(), left = length
+  while left > 0 {
+    (top, bottom) = @pick([
+      (1, 1),
+      (1, 2),
+      (1, 4),
+      (1, 4),
+      (3, 8),
+      (1, 32),
+      (1, 6),
+      (1, 12),
+      (1, 5),
+      (1, 7),
+      (1, 9),
+    ])
+    tones = @some_tones()
+    is_tied = not tones.is_empty() and @one_in(4)
+    event = Event { tones, length: min(left, semibreve * top / bottom), is_tied }
+    left -= event.length
+    events.push(event)
+  }
+
+  events
+}
+
+// ## Editing both
+
+// The model's bars from `start` up to `end`.
+data Span { start: Int, end: Int }
+
+fn Trial.passage(self, span: Span) -> Text {
+  first = @model[span.start].label
+  if span.end == span.start + 1 { first } else { "{first}-{@model[span.end - 1].label}" }
+}
+
+// Sends a request, and makes the same edit to all of these bars of the model, or to none.
+fn Trial.edit_both(edit self, request: Str, span: Span, change: fn(edit ModelBar) fails Refusal) {
+  reply = @ask(request)
+  var draft = copy @model
+  for at in span.start..span.end {
+    change(edit draft[at]) catch refusal {
+      expect (request, reply[..]) == (request, "ERR {refusal.word}"[..])
+      return
+    }
+  }
+
+  expect (request, reply[..]) == (request, "OK")
+  @model = draft
+}
+
+fn Trial.add_to_model(edit self, place: Int, labels: [Str]) {
+  like = @model[..place].last_where(bar => not bar.is_cut)
+    else @model[place..].first_where(bar => not bar.is_cut)
+  blank = copy like else ModelBar { label: "", kits: @main_kits }
+  for offset, label in labels {
+    expect not @model.any(other => other.label == label)
+    @model.insert(place + offset, ModelBar {
+      ..blank,
+      label,
+      lines: List.filled(3, blank.silence()),
+    })
+  }
+}
+
+fn Trial.append(edit self, count: Int) {
+  highest = @model.count(bar => bar.label.to_int() is not none)
+  labels = List.filled_by(count, at => "{highest + at + 1}").join(" ")
+  expect @ask("APPEND {count}") == "OK {labels}"
+  @add_to_model(@model.size, labels.words().list())
+}
+
+// Inserts after this many of the model's bars.
+fn Trial.insert(edit self, after: Int, count: Int) {
+  label = copy @model.get(after - 1)?.label else "0"
+  reply = @ask("INSERT {label} {count}")
+  if @model.get(after - 1)?.is_cut == true {
+    expect reply == "ERR cut"
+    return
+  }
+
+  // New bars go after any lettered ones that were cut from the same place.
+  var place = after
+  while @model.get(place) is some(next) and next.is_cut and next.label.to_int() is none {
+    place += 1
+  }
+
+  labels = reply.words().list()[1..]
+  expect labels.size == count and labels.all(added => added.to_int() is none)
+  @add_to_model(place, labels)
+}
+
+fn Trial.edit_bars(edit self, span: Span) {
+  bars = @passage(span)
+  match @rng.below(9) {
+    0 => @append(1 + @rng.below(2))
+    1 => @insert(@rng.below(@model.size + 1), 1 + @rng.below(2))
+    2 => @edit_both("CUT {bars}", span, bar => { bar.is_cut = true })
+    3 | 4 => @edit_both("RESTORE {bars}", span, bar => { bar.is_cut = false })
+    5 => {
+      key = Signature { sharps: @rng.below(15) - 7, is_minor: @one_in(2) }
+      @edit_both("KEY {bars} {key.text()}", span, bar => { bar.key = key })
+    }
+    6 => {
+      tempo = @pick(tempos)
+      @edit_both("TEMPO {bars} {tempo}", span, bar => { bar.tempo = tempo })
+    }
+    7 => {
+      (beats, unit) = @pick([(2, 4), (3, 4), (6, 8), (7, 8), (4, 4), (2, 2), (5, 4), (3, 32)])
+      @edit_both("METER {bars} {beats}/{unit}", span, bar => bar.set_meter(beats, unit))
+    }
+    else => {
+      semitones = if @one_in(4) { @rng.below(97) - 48 } else { @rng.below(13) - 6 }
+      @edit_both("TRANSPOSE {bars} {semitones}", span, bar => bar.transpose(semitones))
+    }
+  }
+}
+
+fn Trial.edit_part(edit self, span: Span, player: Int) {
+  target = "{players[player]} {@passage(span)}"
   match @rng.below(6) {
-    0 => {
-      reply = @ask("INSERT {bar.label} {1 + @rng.below(2)}")
-      expect (reply is none) == bar.is_cut
-
-      // New bars go after any lettered ones that were cut from the same place.
-      var place = at + 1
-      while @model.get(place) is some(next) and next.is_cut and next.label.to_int() is none {
-        place += 1
-      }
-
-      for offset, label in (reply else return).words().list()[1..] {
-        expect not @model.any(other => other.label == label)
-        @model.insert(place + offset, ModelBar {
-          ..bar,
-          label,
-          lines: List.filled(3, Line.own([])),
-        })
-      }
+    0 | 1 => {
+      kit = if @one_in(4) { @main_kits[player] } else { @pick(Kit.all) }
+      @edit_both("SWAP {target} {kit.name}", span, bar => { bar.kits[player] = kit })
     }
-    1 => {
-      expect @ask("{if bar.is_cut { "RESTORE" } else { "CUT" }} {bar.label}") == "OK"
-      @model[at].is_cut = not bar.is_cut
+    2 | 3 => {
+      (source, octaves) = (@rng.below(3), @rng.below(5) - 2)
+      request = "DOUBLE {target} {players[source]} {octaves}"
+      @edit_both(request, span, bar => bar.double(player, source, octaves))
     }
-    2 => { expect @ask("KEY {bar.label} {@pick(keys)}") == "OK" }
-    3 => {
-      tempo = @pick([30, 60, 240])
-      expect @ask("TEMPO {bar.label} {tempo}") == "OK"
-      @model[at].tempo = tempo
-    }
-    4 => {
-      beats = 2 + @rng.below(4)
-      fits = [0, 1, 2].all(
-        player => (bar.sound(player).find_last_where(pitch => pitch != silence) else 0) < beats
-      )
-      expect (@ask("METER {bar.label} {beats}/4") is not none) == fits
-      if fits { @model[at].beats = beats }
-    }
-    else => {
-      semitones = @rng.below(7) - 3
-      expect @ask("TRANSPOSE {bar.label} {semitones}") == "OK"
-      for player, line in bar.lines {
-        if line is :own(pitches) { @model[at].lines[player] = :own(shifted(pitches, semitones)) }
-      }
-    }
+    4 => @edit_both("UNDOUBLE {target}", span, bar => bar.write(player, bar.sound(player)))
+    else => @edit_both("CLEAR {target}", span, bar => { bar.lines[player] = bar.silence() })
   }
 }
 
-fn Trial.edit_part(edit self, at: Int, player: Int) {
-  bar = @model[at]
-  reed = bar.reeds[player]
-  target = "{players[player]} {bar.label}"
-  match @rng.below(7) {
-    0 => {
-      next = @pick(Reed.all)
-      expect @ask("SWAP {target} {next.name}") == "OK"
-      @model[at].reeds[player] = next
-    }
-    1 => {
-      source = @rng.below(3)
-      octaves = @rng.below(3) - 1
-      var leader = source
-      while leader != player and bar.lines[leader] is :follows(other, _) { leader = other }
-      expect (@ask("DOUBLE {target} {players[source]} {octaves}") is none) == (leader == player)
-      if leader != player { @model[at].lines[player] = :follows(source, octaves) }
-    }
-    2 => {
-      expect @ask("UNDOUBLE {target}") == "OK"
-      @model[at].lines[player] = :own(bar.sound(player))
-    }
-    3 => {
-      expect @ask("CLEAR {target}") == "OK"
-      @model[at].lines[player] = :own([])
-    }
-    else => {
-      notes = List.filled_by(bar.beats, _ => "{@pick(sounds)}:1/4")
-      expect (@ask("WRITE {target} {reed.name} {notes.join(" ")}") is none) == bar.is_cut
-      if bar.is_cut { return }
-      @model[at].lines[player] = :own(shifted(notes.map(note => height_of(note)), -reed.above))
-    }
-  }
-}
+// Sends WRITE or NOTE, at concert pitch or for an instrument, which is now and then the wrong one.
+fn Trial.edit_notes(edit self, at: Int, player: Int) {
+  before = copy @model[at]
+  kit = if @one_in(10) { @pick(Kit.all) } else { before.kits[player] }
+  is_written = not @one_in(3)
+  to_concert = before.key.raised(if is_written { kit.above } else { 0 }).1.back()
+  target = "{players[player]} {before.label} {if is_written { kit.name } else { "concert" }}"
 
-test "after any edits, each subscriber's part counts out to the model's bars, pitches and warnings" {
-  var trial = Trial { rng: random.new(u64(each(0..40))) }
-  for name in players { expect trial.ask("PART {name} clarinet") == "OK" }
-  expect trial.ask("APPEND 6") is not none
-  trial.model = List.filled_by(6, at => ModelBar {
-    label: "{at + 1}",
-    is_cut: false,
-    beats: 4,
-    tempo: 120,
-    reeds: List.filled(3, Reed.clarinet),
-    lines: List.filled(3, Line.own([])),
+  var request = "", events = before.sound(player), is_missing = false
+  if @one_in(3) {
+    position = @rng.below(events.size + 1)
+    tones = @some_tones()
+    request = "NOTE {target} {position + 1} {tones_text(tones)}"
+    is_missing = position == events.size
+    if edit events.get(position) is some(event) {
+      event.tones = tones.map(tone => tone.shifted(to_concert))
+      if tones.is_empty() { event.is_tied = false }
+    }
+  } else {
+    written = @some_events(before.length() + if @one_in(10) { @pick([-1, 1]) } else { 0 })
+    request = "WRITE {target} {events_text(written)}"
+    events = shifted(written, to_concert)
+  }
+
+  @edit_both(request, Span { start: at, end: at + 1 }, bar => {
+    if bar.is_cut { fail Refusal { word: "cut" } }
+    if is_written and kit != bar.kits[player] { fail Refusal { word: "instrument" } }
+    if is_missing { fail Refusal { word: "missing" } }
+    bar.write(player, events)
   })
+}
 
-  view = each(View.all)
+// ## Comparing them
+
+// Applies a change as README.md tells a client to.
+fn applied(lines: [Text], changes: Changes) -> List<Text> {
+  unsorted = lines.filter(line => not changes.removed.has(line)) + changes.added
+  unsorted.sorted_by(line => {
+    label = line.cut(' ').0.cut('-').0
+    end = label.skip(0, ascii_set("0123456789"))
+    (label[..end].to_int() else panic("no number"), label[end..], line[..])
+  })
+}
+
+fn compare_with_model(seed: u64, view: View) {
+  var trial = Trial { rng: random.new(seed) }
+  for name in players {
+    kit = trial.pick(Kit.all)
+    expect trial.ask("PART {name} {kit.name}") == "OK"
+    trial.main_kits.push(kit)
+  }
+
+  trial.append(6)
   var seen = players.map(name => Sheet(trial.score, name, view))
   for _ in 0..150 {
-    at = trial.rng.below(trial.model.size)
-    editor = trial.rng.below(5)
-    if editor < 3 { trial.edit_part(at, editor) } else { trial.edit_bar(at) }
+    start = trial.rng.below(trial.model.size)
+    span = Span { start, end: min(start + trial.pick([1, 1, 2, 4]), trial.model.size) }
+    match trial.rng.below(3) {
+      0 => trial.edit_bars(span)
+      1 => trial.edit_part(span, trial.rng.below(3))
+      else => trial.edit_notes(start, trial.rng.below(3))
+    }
 
-    played = trial.model.filter(bar => not bar.is_cut)
     for player, name in players {
       // A subscriber only looks again when the score says that the part has changed.
       if trial.score.has_changed(name, seen[player].revision) {
-        seen[player] = Sheet(trial.score, name, view)
+        latest = Sheet(trial.score, name, view)
+        expect applied(seen[player].lines, latest.changes_since(seen[player])) == latest.lines
+
+        // A new concert key can leave the written part as it was, as C sharp and D flat do.
+        if view is :concert { expect latest.lines != seen[player].lines }
+        seen[player] = latest
       }
 
-      reading = count_out(seen[player].lines)
-      expect reading.warnings == model_warnings(played, player)
-      expect reading.bars == played.map(bar => {
-        above = if view is :written { bar.reeds[player].above } else { 0 }
-        (bar.label, shifted(bar.sound(player), above))
-      })
+      expect seen[player].lines == part_lines(trial.model, player, view is :written)
     }
+
+    lines = trial.model[span.start..span.end].flat_map(bar => bar.score_lines())
+    expect trial.ask("SCORE {trial.passage(span)}") == "OK {lines.size}\n{lines.join("\n")}"
   }
+}
+
+test "after any edits, each subscriber's part has exactly the model's lines" {
+  set_time_limit(120s)
+  compare_with_model(u64(each(0..40)), each(View.all))
+}
+
+test "the same holds for seeds that the test runner chooses" (seed: u64, view: View) {
+  compare_with_model(seed, view)
 }

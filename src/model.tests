@@ -1,0 +1,217 @@
+// A plain model of the score, which goes by README.md and NOTES.md and calls none of the server.
+import ./notation { Event, Shift, Signature, Tone, events_text, semibreve, shifted }
+
+// The ranges are as written, and not as they sound.
+pub table Kit   | above: Int | low: Str | high: Str | voices: Int | seconds: Int {
+  piccolo       | -12        | "D4"     | "C7"      | 1           | 2
+  flute         | 0          | "C4"     | "D7"      | 1           | 2
+  alto_flute    | 5          | "C4"     | "C7"      | 1           | 2
+  oboe          | 0          | "Bb3"    | "A6"      | 1           | 3
+  english_horn  | 7          | "B3"     | "G6"      | 1           | 3
+  eb_clarinet   | -3         | "E3"     | "A6"      | 1           | 2
+  clarinet      | 2          | "E3"     | "C7"      | 1           | 2
+  a_clarinet    | 3          | "E3"     | "C7"      | 1           | 2
+  bass_clarinet | 14         | "C3"     | "G6"      | 1           | 4
+  bassoon       | 0          | "Bb1"    | "E5"      | 1           | 4
+  soprano_sax   | 2          | "Bb3"    | "F#6"     | 1           | 2
+  alto_sax      | 9          | "Bb3"    | "F#6"     | 1           | 3
+  tenor_sax     | 14         | "Bb3"    | "F#6"     | 1           | 3
+  baritone_sax  | 21         | "A3"     | "F#6"     | 1           | 4
+  horn          | 7          | "F#2"    | "C6"      | 1           | 2
+  trumpet       | 2          | "F#3"    | "F6"      | 1           | 2
+  flugelhorn    | 2          | "F#3"    | "C6"      | 1           | 2
+  trombone      | 0          | "E2"     | "F5"      | 1           | 3
+  bass_trombone | 0          | "G1"     | "Bb4"     | 1           | 3
+  tuba          | 0          | "D1"     | "F4"      | 1           | 5
+  timpani       | 0          | "D2"     | "C4"      | 2           | 2
+  glockenspiel  | -24        | "G3"     | "C6"      | 4           | 2
+  xylophone     | -12        | "F3"     | "C7"      | 4           | 2
+  vibraphone    | 0          | "F3"     | "F6"      | 4           | 2
+  piano         | 0          | "A0"     | "C8"      | 10          | 1
+  celesta       | -12        | "C3"     | "C7"      | 10          | 1
+  harp          | 0          | "Cb1"    | "G#7"     | 8           | 3
+  guitar        | 12         | "E3"     | "D7"      | 6           | 3
+  bass_guitar   | 12         | "E2"     | "G5"      | 4           | 3
+  violin        | 0          | "G3"     | "A7"      | 4           | 2
+  viola         | 0          | "C3"     | "A6"      | 4           | 2
+  cello         | 0          | "C2"     | "C6"      | 4           | 4
+  double_bass   | 12         | "E2"     | "G5"      | 2           | 5
+}
+
+pub const players: List<Text> = ["a", "b", "c"]
+
+pub type Line = own(List<Event>) | follows(player: Int, octaves: Int)
+
+pub data ModelBar {
+  label: Text,
+  is_cut: Bool = false,
+  key: Signature = Signature {},
+  beats: Int = 4,
+  unit: Int = 4,
+  tempo: Int = 120,
+  kits: List<Kit>,
+  lines: List<Line> = [],
+}
+
+pub fn ModelBar.length(self) -> Int { semibreve * @beats / @unit }
+
+pub fn ModelBar.silence(self) -> Line { :own([Event { length: @length() }]) }
+
+pub fn ModelBar.sound(self, player: Int) -> List<Event> {
+  match @lines[player] {
+    :own(events) => events
+    :follows(other, octaves) =>
+      shifted(@sound(other), Shift { steps: 7 * octaves, semitones: 12 * octaves })
+  }
+}
+
+// ## Edits
+
+// The word that follows ERR.
+pub data Refusal { word: Text }
+
+// The events are at concert pitch.
+pub fn ModelBar.write(edit self, player: Int, events: [Event]) {
+  if events.sum(event => event.length) != @length() { fail Refusal { word: "length" } }
+  if events.any(event => event.tones.any(tone => tone.height < 0 or tone.height > 127)) {
+    fail Refusal { word: "pitch" }
+  }
+
+  @lines[player] = :own(events)
+}
+
+pub fn ModelBar.double(edit self, player: Int, source: Int, octaves: Int) {
+  var leader = source
+  while leader != player and @lines[leader] is :follows(other, _) { leader = other }
+  if leader == player { fail Refusal { word: "loop" } }
+  @lines[player] = :follows(source, octaves)
+}
+
+pub fn ModelBar.transpose(edit self, semitones: Int) {
+  (key, shift) = @key.raised(semitones)
+  @key = key
+  for player, line in copy @lines {
+    if line is :own(events) { @write(player, shifted(events, shift)) }
+  }
+}
+
+pub fn ModelBar.set_meter(edit self, beats: Int, unit: Int) {
+  length = @length()
+  (@beats, @unit) = (beats, unit)
+  if @length() == length { return }
+  for player, line in copy @lines {
+    :own(events) = line else continue
+    kept = events[..(events.find_last_where(event => not event.tones.is_empty()) else -1) + 1]
+    spare = @length() - kept.sum(event => event.length)
+    @write(player, if spare > 0 { kept + [Event { length: spare }] } else { copy kept })
+  }
+}
+
+// ## What a player is shown
+
+fn ModelBar.is_silent(self, player: Int) -> Bool {
+  @sound(player).all(event => event.tones.is_empty())
+}
+
+fn ModelBar.text(self, player: Int, is_written: Bool) -> Text {
+  kit = @kits[player]
+  (key, shift) = @key.raised(if is_written { kit.above } else { 0 })
+  heading = "{kit.name} {key.text()} {@beats}/{@unit} {@tempo}"
+  if @is_silent(player) { return heading }
+  "{heading} {events_text(shifted(@sound(player), shift))}"
+}
+
+// What a player who is counting would call the next bar.
+fn label_after(label: Str) -> Text {
+  if label.to_int() is some(number) { return "{number + 1}" }
+  "{label[..label.size - 1]}{Char(label[label.size - 1] + 1)}"
+}
+
+fn ModelBar.shares_line(self, next: ModelBar, player: Int) -> Bool {
+  if @is_cut or next.is_cut { return @is_cut and next.is_cut }
+  @is_silent(player)
+    and @text(player, false) == next.text(player, false)
+    and label_after(@label) == next.label
+}
+
+fn ModelBar.note_warnings(self, player: Int) -> List<Text> {
+  kit = @kits[player]
+  (low, high) = (Tone(kit.low).height, Tone(kit.high).height)
+  var chords = "", range = "", lines = List<Text>()
+  for at, event in @sound(player) {
+    if event.tones.size > kit.voices { chords.add(" {at + 1}") }
+    if not event.tones.all(tone => low <= tone.height + kit.above <= high) {
+      range.add(" {at + 1}")
+    }
+  }
+
+  if chords != "" { lines.push("{@label} warn chord at note{chords}") }
+  if range != "" { lines.push("{@label} warn range at note{range}") }
+  lines
+}
+
+// Each of these divides `common_tempo`, so the model's times are exact.
+pub const tempos = [10, 30, 72, 91, 120, 240, 600]
+const common_tempo = 327_600
+
+// Looks back from a bar's first note to the one before it.
+fn swap_warning(earlier: [ModelBar], bar: ModelBar, player: Int) -> Text? {
+  events = bar.sound(player)
+  first = try events.find_where(event => not event.tones.is_empty())
+  var gap = events[..first].sum(event => event.length) * (common_tempo / bar.tempo)
+  for other in reverse earlier {
+    if other.is_cut { continue }
+    for event in reverse other.sound(player) {
+      if event.tones.is_empty() {
+        gap += event.length * (common_tempo / other.tempo)
+        continue
+      }
+
+      (from, to) = (other.kits[player], bar.kits[player])
+      has = gap * 4 * 60_000 / (semibreve * common_tempo)
+      needs = 1000 * (from.seconds + to.seconds)
+      if from == to or has >= needs { return none }
+      return "{bar.label} warn swap {from.name} to {to.name} has {has}ms needs {needs}ms"
+    }
+  }
+
+  none
+}
+
+// The lines that SHOW should give.
+pub fn part_lines(bars: [ModelBar], player: Int, is_written: Bool) -> List<Text> {
+  var lines = List<Text>(), count = 0
+  for at, bar in bars {
+    count += 1
+    if bars.get(at + 1) is some(next) and bar.shares_line(next, player) { continue }
+    labels = if count == 1 { copy bar.label } else { "{bars[at + 1 - count].label}-{bar.label}" }
+    if bar.is_cut {
+      lines.push("{labels} cut")
+    } else if bar.is_silent(player) {
+      lines.push("{labels} rest {count} {bar.text(player, is_written)}")
+    } else {
+      lines.push("{labels} play {bar.text(player, is_written)}")
+      lines.append(bar.note_warnings(player))
+      if swap_warning(bars[..at], bar, player) is some(warning) { lines.push(warning) }
+    }
+
+    count = 0
+  }
+
+  lines
+}
+
+// The lines that SCORE should give.
+pub fn ModelBar.score_lines(self) -> List<Text> {
+  if @is_cut { return ["{@label} cut"] }
+  var lines: List<Text> = ["{@label} bar {@key.text()} {@beats}/{@unit} {@tempo}"]
+  for player, name in players {
+    if @lines[player] is :follows(other, octaves) {
+      lines.push("{@label} double {name} {players[other]} {octaves}")
+    }
+
+    if not @is_silent(player) { lines.push("{@label} part {name} {@text(player, false)}") }
+  }
+
+  lines
+}
