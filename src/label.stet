@@ -43,7 +43,13 @@ pub fn Passage.parse(word: Str) -> Passage? {
 // as there's room for. Returns none if it would take too many.
 pub fn Label.inserted_before(self, next: Label?) -> Label? {
   claim if result is some(label) { label.number == @number and not label.letters.is_empty() }
+  claim if result is some(label) { self < label }
   claim if result is some(label) and next is some(limit) { label < limit }
+
+  // After the last bar of a number, only a run of Zs leaves no room.
+  claim if not (next is some(limit) and limit.number <= @number) and not @letters.bytes.has('Z') {
+    result is not none
+  }
 
   // Keep the start of these letters, and raise the one that follows. A point is raised to A.
   padded = @letters.pad_end(max_letters, '.')
@@ -51,6 +57,7 @@ pub fn Label.inserted_before(self, next: Label?) -> Label? {
     if letter == 'Z' { continue }
     var letters = copy padded[..at]
     letters.push(if letter == '.' { 'A' } else { letter + 1 })
+    proof less_past(@letters.bytes, letters.bytes, min(at, @letters.size))
     label = Label { number: @number, letters }
     if next is some(limit) and label >= limit { continue }
     return label
@@ -59,8 +66,23 @@ pub fn Label.inserted_before(self, next: Label?) -> Label? {
   none
 }
 
-// Whether a player who is counting bars would say `next` after this one, as in 12, 13 or 12A, 12B.
+// Whether a player who is counting bars would say `next` after `label`, as in 12, 13 or 12A, 12B.
+pub spec fn is_counted_after(label: Label, next: Label) -> Bool {
+  letters = label.letters.bytes
+  if letters.is_empty() {
+    return next.letters.is_empty() and next.number == label.number + 1
+  }
+
+  last = letters.size - 1
+  next.number == label.number
+    and next.letters.size == letters.size
+    and next.letters.bytes[..last] == letters[..last]
+    and next.letters.bytes[last] == letters[last] + 1
+}
+
 pub fn Label.counts_on_to(self, next: Label) -> Bool {
+  claim result == is_counted_after(self, next)
+
   letter = @letters.bytes.last()
     else return next.letters.is_empty() and Int(next.number) == Int(@number) + 1
 

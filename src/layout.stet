@@ -1,5 +1,5 @@
 // Gathers a part's silent bars into counted rests.
-import ./label { Label, Passage }
+import ./label { Label, Passage, is_counted_after }
 import ./measure { Measure }
 
 // A bar that's cut has no measure.
@@ -27,6 +27,33 @@ spec fn conducted_ticks(measure: Measure?) -> Int {
   if measure is some(played) { played.setting.meter.ticks() } else { 0 }
 }
 
+// Whether the entries take these bars in order, each with the labels of its own.
+pub spec fn are_labeled_as(entries: [Entry], bars: [PartBar]) -> Bool {
+  entry = entries.last() else return bars.is_empty()
+  start = bars.size - entry.count
+  0 <= start < bars.size
+    and entry.bars.first == bars[start].label
+    and entry.bars.last == bars[bars.size - 1].label
+    and (entry.measure is none or is_countable(bars, start))
+    and are_labeled_as(entries[..entries.size - 1], bars[..start])
+}
+
+// Whether a player who counts on from the bar at `start` calls each later one by its label.
+spec fn is_countable(bars: [PartBar], start: Int) -> Bool {
+  every at in 1..bars.size {
+    at <= start or is_counted_after(bars[at - 1].label, bars[at].label)
+  }
+}
+
+// Two cuts could be one line, and so could two rests that are alike, if counting leads from the
+// first to the second.
+spec fn could_be_joined(entry: Entry, next: Entry) -> Bool {
+  measure = entry.measure else return next.measure is none
+  next.measure == measure
+    and (every note in measure.notes { note.pitches.is_empty() })
+    and is_counted_after(entry.bars.last, next.bars.first)
+}
+
 pub fn gather(bars: [PartBar]) -> List<Entry> {
   // Counting out the rests gives back every bar, in order.
   claim counted_out(result) == bars.map(bar => bar.measure)
@@ -36,11 +63,23 @@ pub fn gather(bars: [PartBar]) -> List<Entry> {
     == bars.sum(bar => conducted_ticks(bar.measure))
 
   // A bar with a note in it always has a line of its own.
-  claim every entry in result { entry.count == 1 or not has_notes(entry.measure) }
+  claim every entry in result {
+    if entry.measure is some(measure) and entry.count != 1 {
+      every note in measure.notes { note.pitches.is_empty() }
+    }
+  }
+
+  // Each line has its first and last bars' labels, and counting a rest gives those in between.
+  claim are_labeled_as(result, bars)
+
+  // Every rest and cut is gathered as far as it can be.
+  claim every at in 1..result.size { not could_be_joined(result[at - 1], result[at]) }
 
   var entries = List<Entry>()
   for at, bar in bars {
     invariant counted_out(entries) == bars[..at].map(done => done.measure)
+    invariant are_labeled_as(entries, bars[..at])
+    invariant every i in 1..entries.size { not could_be_joined(entries[i - 1], entries[i]) }
 
     if entries.last() is some(last) and last.goes_on_to(bar) {
       spec earlier = entries[..entries.size - 1]
