@@ -1,5 +1,7 @@
 // One bar of the score, with what every part plays in it. Notes are kept only at concert pitch, and
 // every view is worked out from those.
+part proofs/bar
+
 import bytes { Bytes }
 import ./instrument { Instrument }
 import ./measure { Measure, Setting, Tempo }
@@ -7,6 +9,7 @@ import ./note { Meter, Note, are_pitches_above, is_above, transposed, with_final
 import ./part { PartName }
 import ./pitch { Interval, Key, Pitch }
 import ./rejection { BarFault }
+import ./sound { Sound, is_silence, raised, sounds }
 
 pub const max_noteheads = 128  // for one part in one bar, counting rests
 
@@ -33,7 +36,50 @@ pub fn Bar.blank_copy(self) -> Bar { Bar { setting: @setting, swaps: @swaps } }
 
 // ## Reading
 
+// What's heard of a part in this bar.
+pub spec fn Bar.heard(self, part: PartName) -> [Sound] { @heard_within(part, @doublings.size) }
+
+// The same, following at most this many doublings. Nothing is heard of a loop.
+spec fn Bar.heard_within(self, part: PartName, links: Int) -> [Sound] {
+  decreases links
+
+  link = @doublings.get(part) else return @own_sounds(part)
+  if links <= 0 {
+    []
+  } else {
+    raised(@heard_within(link.source, links - 1), 12 * link.octaves)
+  }
+}
+
+spec fn Bar.own_sounds(self, part: PartName) -> [Sound] {
+  if @notes.get(part) is some(notes) { return sounds(notes) }
+  [Sound { heights: [], ticks: @setting.meter.ticks(), is_tied: false }]
+}
+
+pub spec fn Bar.in_hand(self, part: PartName, main_instrument: Instrument) -> Instrument {
+  if @swaps.get(part) is some(swapped) { swapped } else { main_instrument }
+}
+
+// Whether this is what the bar gives a part: its setting, the player's instrument and their notes.
+pub spec fn Bar.gives(
+  self,
+  part: PartName,
+  main_instrument: Instrument,
+  measure: Measure?,
+) -> Bool {
+  played = measure else return @is_cut
+  not @is_cut
+    and played.setting == @setting
+    and played.instrument == @in_hand(part, main_instrument)
+    and if is_silence(@heard(part)) {
+      is_silence(sounds(played.notes))
+    } else {
+      sounds(played.notes) == @heard(part)
+    }
+}
+
 pub fn Bar.measure(self, part: PartName, main_instrument: Instrument) -> Measure? {
+  claim @gives(part, main_instrument, result)
   claim (result is none) == @is_cut
   claim if result is some(played) {
     played.setting == @setting
@@ -55,14 +101,19 @@ pub fn Bar.instrument(self, part: PartName, main_instrument: Instrument) -> Inst
 // What a part plays, at concert pitch.
 fn Bar.sounding(self, part: PartName) -> List<Note> {
   claim result.sum(note => note.ticks) == @setting.meter.ticks()
+  claim sounds(result) == @heard(part)
 
   if not @doublings.has(part) { return @own_notes(part) }
   chain = @chain_from(part)
   (_, interval) = @setting.key.transposed(i16(12 * chain.sum(link => Int(link.octaves))))
-  transposed(@own_notes(chain[chain.size - 1].source), interval)
+  notes = @own_notes(chain[chain.size - 1].source)
+  proof sound.above_sounds_raised(transposed(notes, interval), notes, interval.semitones)
+  transposed(notes, interval)
 }
 
 fn Bar.own_notes(self, part: PartName) -> List<Note> {
+  claim sounds(result) == @own_sounds(part)
+
   @notes.get(part) else [Note { ticks: @setting.meter.ticks() }]
 }
 
@@ -149,10 +200,40 @@ pub fn Bar.undouble(edit self, part: PartName) {
   if @doublings.has(part) { @set_notes(part, @sounding(part)) }
 }
 
+// Whoever doubles a part is heard to play what that part does, at the doubling's octave.
+pub proof fn a_doubling_sounds_its_source(bar: Bar, part: PartName) {
+  claim if bar.doublings.get(part) is some(link) and not bar.heard(part).is_empty() {
+    bar.heard(part) == raised(bar.heard(link.source), 12 * link.octaves)
+  }
+
+  if bar.doublings.get(part) is some(link) {
+    spare_links_are_unused(bar, link.source, bar.doublings.size - 1)
+  }
+}
+
+// The part whose own notes a chain of doublings ends at.
+spec fn leader(part: PartName, chain: [Doubling]) -> PartName {
+  if chain.last() is some(link) { link.source } else { part }
+}
+
 // The doublings that lead from a part to the one whose notes it plays.
 fn Bar.chain_from(self, part: PartName) -> List<Doubling> {
+  claim @heard(part)
+    == raised(@own_sounds(leader(part, result)), 12 * result.sum(link => Int(link.octaves)))
+
   var chain = List<Doubling>(), next = @doubling(part)
+  proof sound.unison_is_the_same(@heard(part))
   while next is some(link) {
+    spec rest = @heard_within(leader(part, chain), @doublings.size - chain.size)
+
+    invariant next == @doublings.get(leader(part, chain))
+    invariant @heard(part) == raised(rest, 12 * chain.sum(done => Int(done.octaves)))
+
+    proof sound.raises_add_up(
+      @heard_within(link.source, @doublings.size - chain.size - 1),
+      12 * link.octaves,
+      12 * chain.sum(done => Int(done.octaves)),
+    )
     if chain.size >= @doublings.size { panic("`double` refuses a loop") }
     chain.push(link)
     next = @doubling(link.source)

@@ -1,0 +1,32 @@
+// What a listener hears of some notes, however they're spelled. Only claims use this.
+import ./note { Note, is_above }
+
+// The heights are MIDI numbers, and a rest has none.
+pub spec data Sound { heights: List<Int>, ticks: Int, is_tied: Bool }
+
+pub spec fn sounds(notes: [Note]) -> [Sound] {
+  notes.map(note => Sound {
+    heights: note.pitches.map(pitch => pitch.height()),
+    ticks: note.ticks,
+    is_tied: note.is_tied,
+  })
+}
+
+pub spec fn raised(line: [Sound], semitones: Int) -> [Sound] {
+  line.map(sound => Sound { ..sound, heights: sound.heights.map(height => height + semitones) })
+}
+
+pub spec fn is_silence(line: [Sound]) -> Bool {
+  every sound in line { sound.heights.is_empty() }
+}
+
+pub proof fn above_sounds_raised(high: [Note], low: [Note], semitones: Int) {
+  require is_above(high, low, semitones)
+  claim sounds(high) == raised(sounds(low), semitones)
+}
+
+pub proof fn raises_add_up(line: [Sound], first: Int, second: Int) {
+  claim raised(raised(line, first), second) == raised(line, first + second)
+}
+
+pub proof fn unison_is_the_same(line: [Sound]) { claim raised(line, 0) == line }
