@@ -9,7 +9,7 @@ import ./note { Meter, Note, are_pitches_above, is_above, transposed, with_final
 import ./part { PartName }
 import ./pitch { Interval, Key, Pitch }
 import ./rejection { BarFault }
-import ./sound { Sound, is_silence, raised, sounds }
+import ./sound { Sound, is_silence, raised, sounds, without_final_rests }
 
 pub const max_noteheads = 128  // for one part in one bar, counting rests
 
@@ -106,9 +106,7 @@ fn Bar.sounding(self, part: PartName) -> List<Note> {
   if not @doublings.has(part) { return @own_notes(part) }
   chain = @chain_from(part)
   (_, interval) = @setting.key.transposed(i16(12 * chain.sum(link => Int(link.octaves))))
-  notes = @own_notes(chain[chain.size - 1].source)
-  proof sound.above_sounds_raised(transposed(notes, interval), notes, interval.semitones)
-  transposed(notes, interval)
+  transposed(@own_notes(chain[chain.size - 1].source), interval)
 }
 
 fn Bar.own_notes(self, part: PartName) -> List<Note> {
@@ -119,18 +117,47 @@ fn Bar.own_notes(self, part: PartName) -> List<Note> {
 
 // ## Writing notes
 
-spec fn leaves_others_alone(before: Bar, after: Bar, part: PartName) -> Bool {
-  every other: PartName {
-    other == part or after.notes.get(other) == before.notes.get(other)
-  }
+// Nothing differs but one part's own notes, and whom it doubles.
+pub spec fn leaves_others_alone(before: Bar, after: Bar, part: PartName) -> Bool {
+  after.is_cut == before.is_cut
+    and after.setting == before.setting
+    and identical(after.swaps, before.swaps)
+    and every other: PartName {
+      other == part
+        or (after.notes.get(other) == before.notes.get(other)
+          and after.doublings.get(other) == before.doublings.get(other))
+    }
+}
+
+// Whether the part is heard to play these notes, this many semitones lower.
+pub spec fn Bar.plays(self, part: PartName, notes: [Note], transposition: Int) -> Bool {
+  sounds(notes) == raised(@heard(part), transposition)
+}
+
+// Whether one note is heard at these pitches, this many semitones lower, and the others as before.
+pub spec fn is_repitched(
+  before: [Sound],
+  after: [Sound],
+  at: Int,
+  pitches: [Pitch],
+  transposition: Int,
+) -> Bool {
+  0 <= at < before.size
+    and after.size == before.size
+    and after[at].heights == pitches.map(pitch => pitch.height() - transposition)
+    and after[at].ticks == before[at].ticks
+    and every other in 0..before.size { other == at or after[other] == before[other] }
 }
 
 // Replaces a part's notes with ones that are written `transposition` semitones above their sound.
 pub fn Bar.write(edit self, part: PartName, notes: [Note], transposition: i16) {
   claim if succeeds { is_above(notes, @sounding(part), transposition) }
+  claim if succeeds { @plays(part, notes, transposition) }
   claim leaves_others_alone(old self, self, part)
 
-  @set_notes(part, transposed(notes, @interval_to_concert(transposition)))
+  concert = transposed(notes, @interval_to_concert(transposition))
+  proof sound.above_sounds_raised(notes, concert, transposition)
+  @set_notes(part, concert)
 }
 
 // Changes the pitches of one note or rest, where the first is at 0.
@@ -138,6 +165,10 @@ pub fn Bar.repitch(edit self, part: PartName, at: Size, pitches: [Pitch], transp
   claim if succeeds {
     at < @sounding(part).size
       and are_pitches_above(pitches, @sounding(part)[at].pitches, transposition)
+  }
+
+  claim if succeeds {
+    is_repitched((old self).heard(part), @heard(part), at, pitches, transposition)
   }
 
   claim leaves_others_alone(old self, self, part)
@@ -151,6 +182,9 @@ pub fn Bar.repitch(edit self, part: PartName, at: Size, pitches: [Pitch], transp
 }
 
 pub fn Bar.clear(edit self, part: PartName) {
+  claim is_silence(@heard(part))
+  claim leaves_others_alone(old self, self, part)
+
   @notes.swap_remove(part)
   @doublings.swap_remove(part)
 }
@@ -161,6 +195,8 @@ fn Bar.interval_to_concert(self, transposition: i16) -> Interval {
 }
 
 fn Bar.set_notes(edit self, part: PartName, take notes: List<Note>) {
+  claim if succeeds { @heard(part) == sounds(old notes) }
+
   check_notes(notes, @setting.meter)
   @notes[part] = notes
   @doublings.swap_remove(part)
@@ -179,7 +215,16 @@ fn check_notes(notes: [Note], meter: Meter) {
 // ## Instruments
 
 // The part's notes go on sounding as they did.
-pub fn Bar.swap_to(edit self, part: PartName, instrument: Instrument) { @swaps[part] = instrument }
+pub fn Bar.swap_to(edit self, part: PartName, instrument: Instrument) {
+  claim @sounds_like(old self)
+  claim every player: PartName, main: Instrument {
+    @in_hand(player, main)
+      == if player == part { instrument } else { (old self).in_hand(player, main) }
+  }
+
+  @swaps[part] = instrument
+  proof same_music_sounds_alike(old self, self)
+}
 
 // ## Doubling
 
@@ -187,6 +232,9 @@ pub fn Bar.doubling(self, part: PartName) -> Doubling? { @doublings.get(part) }
 
 // The doubling takes the place of the part's own notes.
 pub fn Bar.double(edit self, part: PartName, doubling: Doubling) {
+  claim if succeeds { @doubling(part) == doubling }
+  claim leaves_others_alone(old self, self, part)
+
   if doubling.source == part or @chain_from(doubling.source).any(link => link.source == part) {
     fail BarFault.doubles_itself
   }
@@ -197,6 +245,12 @@ pub fn Bar.double(edit self, part: PartName, doubling: Doubling) {
 
 // The part keeps what it was playing, as notes of its own.
 pub fn Bar.undouble(edit self, part: PartName) {
+  claim if succeeds {
+    @doubling(part) is none and @heard(part) == (old self).heard(part)
+  }
+
+  claim leaves_others_alone(old self, self, part)
+
   if @doublings.has(part) { @set_notes(part, @sounding(part)) }
 }
 
@@ -244,23 +298,73 @@ fn Bar.chain_from(self, part: PartName) -> List<Doubling> {
 
 // ## Keys, meters and tempos
 
-// Changes the signature, and leaves the notes where they sound.
-pub fn Bar.set_key(edit self, key: Key) { @setting.key = key }
+pub spec fn Bar.sounds_like(self, other: Bar) -> Bool {
+  every part: PartName { @heard(part) == other.heard(part) }
+}
 
-pub fn Bar.set_tempo(edit self, tempo: Tempo) { @setting.tempo = tempo }
+// The same, but for the silence at the end of the bar.
+pub spec fn Bar.has_notes_of(self, other: Bar) -> Bool {
+  every part: PartName {
+    without_final_rests(@heard(part)) == without_final_rests(other.heard(part))
+  }
+}
+
+pub spec fn Bar.sounds_above(self, other: Bar, semitones: Int) -> Bool {
+  every part: PartName { @heard(part) == raised(other.heard(part), semitones) }
+}
+
+// Changes the signature, and leaves the notes where they sound.
+pub fn Bar.set_key(edit self, key: Key) {
+  claim @sounds_like(old self)
+
+  @setting.key = key
+  proof same_music_sounds_alike(old self, self)
+}
+
+pub fn Bar.set_tempo(edit self, tempo: Tempo) {
+  claim @sounds_like(old self)
+
+  @setting.tempo = tempo
+  proof same_music_sounds_alike(old self, self)
+}
 
 // Moves the key, and every part's notes with it.
 pub fn Bar.transpose(edit self, semitones: i16) {
+  claim if succeeds { @sounds_above(old self, semitones) }
+  claim if succeeds {
+    (7 * (@setting.key.sharps - old @setting.key.sharps) - semitones) % 12 == 0
+  }
+
   (key, interval) = @setting.key.transposed(semitones)
   @rewrite(Setting { ..@setting, key }, notes => transposed(notes, interval))
+  prove every part: PartName { @heard(part) == raised((old self).heard(part), semitones) } by {
+    doublings_are_raised_too(old self, self, part, @doublings.size, semitones)
+  }
 }
 
 // Fails if a note would run past the end of the bar.
 pub fn Bar.set_meter(edit self, meter: Meter) {
+  claim if succeeds { @has_notes_of(old self) }
+
   @rewrite(Setting { ..@setting, meter }, notes => with_final_rest(notes, meter.ticks()))
+  prove every part: PartName {
+    without_final_rests(@heard(part)) == without_final_rests((old self).heard(part))
+  } by {
+    doublings_keep_their_notes_too(old self, self, part, @doublings.size)
+  }
 }
 
 fn Bar.rewrite(edit self, setting: Setting, rewritten: fn([Note]) -> List<Note>) {
+  claim if succeeds {
+    @setting == setting and every part: PartName {
+      if (old @notes).get(part) is some(before) {
+        @notes.get(part) is some(after) and after == rewritten(before)
+      } else {
+        not @notes.has(part)
+      }
+    }
+  }
+
   var all_notes = Map<PartName, List<Note>>()
   for part, before in @notes {
     notes = rewritten(before)

@@ -57,6 +57,13 @@ pub fn Measure.in_view(self, view: View) -> (Key, List<Note>) {
 
   claim result.1.sum(note => note.ticks) == @setting.meter.ticks()
 
+  // The signature moves as far as the notes do.
+  claim result.0.is_minor == @setting.key.is_minor
+  claim match view {
+    :concert => result.0 == @setting.key
+    :written => (7 * (result.0.sharps - @setting.key.sharps) - @instrument.transposition) % 12 == 0
+  }
+
   (key, interval) = @setting.key.transposed(view.transposition(@instrument))
   (key, transposed(@notes, interval))
 }

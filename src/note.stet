@@ -1,6 +1,7 @@
 // Notes, rests and chords, and the meters that they fill.
 import bytes { Bytes }
 import ./pitch { Interval, Pitch }
+import ./sound { raised, sounds, without_final_rests }
 
 // This divides into 128th notes, and into tuplets of three, five, seven and nine.
 pub const whole_note = 128 * 9 * 5 * 7
@@ -92,9 +93,16 @@ pub fn pitches_text(pitches: [Pitch]) -> Text {
 
 // Changes the silence at the end of these notes, so that they last as near to `ticks` as they can.
 pub fn with_final_rest(notes: [Note], ticks: Ticks) -> List<Note> {
+  claim without_final_rests(sounds(result)) == without_final_rests(sounds(notes))
+
   if notes.sum(note => note.ticks) == ticks { return notes }
   var fitted = copy notes
-  while fitted.last() is some(last) and last.is_rest() { _ = fitted.pop() }
+  while fitted.last() is some(last) and last.is_rest() {
+    invariant without_final_rests(sounds(fitted)) == without_final_rests(sounds(notes))
+
+    _ = fitted.pop()
+  }
+
   if Ticks.of(ticks - fitted.sum(note => note.ticks)) is some(silence) {
     fitted.push(Note { ticks: silence })
   }
@@ -132,6 +140,7 @@ pub fn Note.transposed(self, interval: Interval) -> Note {
 
 pub fn transposed(notes: [Note], interval: Interval) -> List<Note> {
   claim is_above(result, notes, interval.semitones)
+  claim sounds(result) == raised(sounds(notes), interval.semitones)
   claim result.sum(note => note.ticks) == notes.sum(note => note.ticks)
 
   notes.map(note => note.transposed(interval))

@@ -20,6 +20,19 @@ pub spec fn is_silence(line: [Sound]) -> Bool {
   every sound in line { sound.heights.is_empty() }
 }
 
+// The line up to the end of its last note.
+pub spec fn without_final_rests(line: [Sound]) -> [Sound] {
+  if line.last() is some(last) and last.heights.is_empty() {
+    without_final_rests(line[..line.size - 1])
+  } else {
+    line
+  }
+}
+
+pub proof fn raising_keeps_final_rests(line: [Sound], semitones: Int) {
+  claim without_final_rests(raised(line, semitones)) == raised(without_final_rests(line), semitones)
+}
+
 pub proof fn above_sounds_raised(high: [Note], low: [Note], semitones: Int) {
   require is_above(high, low, semitones)
   claim sounds(high) == raised(sounds(low), semitones)

@@ -10,3 +10,53 @@ proof fn spare_links_are_unused(bar: Bar, part: PartName, links: Int) {
     spare_links_are_unused(bar, link.source, links - 1)
   }
 }
+
+pub proof fn same_music_sounds_alike(before: Bar, after: Bar) {
+  require identical(after.notes, before.notes), identical(after.doublings, before.doublings)
+  require after.setting.meter == before.setting.meter
+  claim after.sounds_like(before)
+
+  prove every part: PartName { after.heard(part) == before.heard(part) } by {
+    doublings_are_raised_too(before, after, part, before.doublings.size, 0)
+    sound.unison_is_the_same(before.heard(part))
+  }
+}
+
+proof fn doublings_are_raised_too(
+  before: Bar,
+  after: Bar,
+  part: PartName,
+  links: Int,
+  semitones: Int,
+) {
+  require identical(after.doublings, before.doublings)
+  require every player: PartName {
+    after.own_sounds(player) == raised(before.own_sounds(player), semitones)
+  }
+
+  claim after.heard_within(part, links) == raised(before.heard_within(part, links), semitones)
+  decreases links
+
+  if links > 0 and before.doublings.get(part) is some(link) {
+    doublings_are_raised_too(before, after, link.source, links - 1, semitones)
+    sound.raises_add_up(before.heard_within(link.source, links - 1), semitones, 12 * link.octaves)
+    sound.raises_add_up(before.heard_within(link.source, links - 1), 12 * link.octaves, semitones)
+  }
+}
+
+proof fn doublings_keep_their_notes_too(before: Bar, after: Bar, part: PartName, links: Int) {
+  require identical(after.doublings, before.doublings)
+  require every player: PartName {
+    without_final_rests(after.own_sounds(player)) == without_final_rests(before.own_sounds(player))
+  }
+
+  claim without_final_rests(after.heard_within(part, links))
+    == without_final_rests(before.heard_within(part, links))
+  decreases links
+
+  if links > 0 and before.doublings.get(part) is some(link) {
+    doublings_keep_their_notes_too(before, after, link.source, links - 1)
+    sound.raising_keeps_final_rests(before.heard_within(link.source, links - 1), 12 * link.octaves)
+    sound.raising_keeps_final_rests(after.heard_within(link.source, links - 1), 12 * link.octaves)
+  }
+}
