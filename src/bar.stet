@@ -37,7 +37,10 @@ pub fn Bar.blank_copy(self) -> Bar { Bar { setting: @setting, swaps: @swaps } }
 // ## Reading
 
 // What's heard of a part in this bar.
-pub spec fn Bar.heard(self, part: PartName) -> [Sound] { @heard_within(part, @doublings.size) }
+pub spec fn Bar.heard(self, part: PartName) -> [Sound] {
+  opaque
+  @heard_within(part, @doublings.size)
+}
 
 // The same, following at most this many doublings. Nothing is heard of a loop.
 spec fn Bar.heard_within(self, part: PartName, links: Int) -> [Sound] {
@@ -310,6 +313,7 @@ pub spec fn Bar.has_notes_of(self, other: Bar) -> Bool {
 }
 
 pub spec fn Bar.sounds_above(self, other: Bar, semitones: Int) -> Bool {
+  opaque
   every part: PartName { @heard(part) == raised(other.heard(part), semitones) }
 }
 

@@ -16,6 +16,8 @@ pub Label is Shown {
 // The bars from one label through another.
 pub data Passage { first: Label, last: Label }
 
+pub spec fn Passage.has(self, label: Label) -> Bool { @first <= label <= @last }
+
 pub Passage is Shown {
   fn text(self) -> Text {
     if @first == @last { "{@first}" } else { "{@first}-{@last}" }

@@ -19,11 +19,11 @@ spec fn repeated(count: Int, measure: Measure?) -> [Measure?] {
 }
 
 // A player goes by the notes and rests on the page, and the conductor goes by the meter.
-spec fn played_ticks(measure: Measure?) -> Int {
+pub spec fn played_ticks(measure: Measure?) -> Int {
   if measure is some(played) { played.notes.sum(note => note.ticks) } else { 0 }
 }
 
-spec fn conducted_ticks(measure: Measure?) -> Int {
+pub spec fn conducted_ticks(measure: Measure?) -> Int {
   if measure is some(played) { played.setting.meter.ticks() } else { 0 }
 }
 

@@ -4,7 +4,7 @@ import server/store
 import ./bar { Bar }
 import ./instrument { Instrument }
 import ./label { Label, Passage }
-import ./layout { PartBar }
+import ./layout { PartBar, conducted_ticks, gather, played_ticks }
 import ./part { Part, PartName }
 import ./rejection { BarFault, Rejection }
 
@@ -54,13 +54,38 @@ fn Score.mark_changed(edit self, name: PartName) {
   part.revision += 1
 }
 
+// Whether these are all of the score's bars in order, each with what it gives this part.
+pub spec fn Score.is_listed_as(self, name: PartName, bars: [PartBar]) -> Bool {
+  part = @parts.row(name) else return false
+  rows = @bars.entries()
+  bars.size == rows.size and every at in 0..rows.size {
+    bars[at].label == rows[at].0 and rows[at].1.gives(name, part.instrument, bars[at].measure)
+  }
+}
+
 // Every bar of the score, as one part has it.
 pub fn Score.bars_of(self, name: PartName) -> List<PartBar> {
+  claim succeeds == @parts.has(name)
+  claim if succeeds { @is_listed_as(name, result) }
+  claim if succeeds { result.sum(bar => conducted_ticks(bar.measure)) == @ticks() }
+
   instrument = @part(name).instrument
-  @bars.all().map(row => PartBar {
-    label: row.key(),
-    measure: row.read(bar => bar.measure(name, instrument)),
+  @bars.all().keys().map(label => {
+    @bars.read(label, bar => PartBar { label, measure: bar.measure(name, instrument) })
+      else panic("it's one of the keys")
   })
+}
+
+// How long the conductor takes over the bars that aren't cut.
+spec fn Score.ticks(self) -> Int {
+  @bars.entries().sum(((_, bar)) => if bar.is_cut { 0 } else { bar.setting.meter.ticks() })
+}
+
+// Every part, with its rests counted out, lasts exactly as long as the score.
+pub proof fn a_part_lasts_as_long_as_the_score(score: Score, name: PartName) {
+  claim if score.bars_of(name) returns bars {
+    gather(bars).sum(entry => entry.count * played_ticks(entry.measure)) == score.ticks()
+  }
 }
 
 // ## Adding bars
@@ -130,6 +155,14 @@ fn Score.check_room_for(self, count: BarCount) {
 pub fn Score.bar(self, label: Label) -> Bar { @bars.get(label) else fail Rejection.no_bar(label) }
 
 pub fn Score.labels_in(self, passage: Passage, limit: Size) -> List<Label> {
+  claim if succeeds {
+    every label: Label {
+      result.has(label) == (passage.has(label) and @bars.row(label) is not none)
+    }
+  }
+
+  claim if succeeds { result.all_distinct(label => label) }
+
   if not @bars.has(passage.first) { fail Rejection.no_bar(passage.first) }
   if not @bars.has(passage.last) { fail Rejection.no_bar(passage.last) }
   labels = @bars.all().from(passage.first).through(passage.last).keys()
@@ -137,14 +170,45 @@ pub fn Score.labels_in(self, passage: Passage, limit: Size) -> List<Label> {
   labels
 }
 
+fn edited(bar: Bar, make_edit: fn(edit Bar) fails BarFault) -> Bar {
+  var draft = bar
+  make_edit(edit draft)
+  draft
+}
+
 // Cut bars are edited too, so that they match their neighbors if they're restored.
 pub fn Score.edit_bars(edit self, passage: Passage, make_edit: fn(edit Bar) fails BarFault) {
+  claim if succeeds {
+    (old @bars).has(passage.first) and (old @bars).has(passage.last)
+  }
+
+  // Each bar of the passage is edited once, under its own label, and the others are left alone.
+  claim if succeeds {
+    every label: Label {
+      if passage.has(label) and (old @bars).row(label) is some(was) {
+        edited(was, make_edit) returns _
+          and identical(@bars.row(label), some(edited(was, make_edit)))
+      } else {
+        identical(@bars.row(label), (old @bars).row(label))
+      }
+    }
+  }
+
   parts = @parts.all().to_list()
   var changed = Set<PartName>()
-  for label in @labels_in(passage, max_passage_bars) {
+  labels = @labels_in(passage, max_passage_bars)
+  for done, label in labels {
+    invariant every other: Label {
+      if labels[..done].has(other) and (old @bars).row(other) is some(was) {
+        edited(was, make_edit) returns _
+          and identical(@bars.row(other), some(edited(was, make_edit)))
+      } else {
+        identical(@bars.row(other), (old @bars).row(other))
+      }
+    }
+
     before = @bar(label)
-    var bar = before
-    make_edit(edit bar) catch fault { fail Rejection.in_bar(label, fault) }
+    bar = edited(before, make_edit) catch fault { fail Rejection.in_bar(label, fault) }
     for (name, part) in parts {
       if changed.has(name) { continue }
       if bar.measure(name, part.instrument) != before.measure(name, part.instrument) {
