@@ -31,6 +31,10 @@ pub Bar is Bytes
 
 pub fn Bar.new() -> Bar { Bar { setting: Setting {} } }
 
+pub spec fn Bar.is_blank(self) -> Bool {
+  not @is_cut and @notes.is_empty() and @doublings.is_empty()
+}
+
 // Returns a silent bar to go next to this one.
 pub fn Bar.blank_copy(self) -> Bar { Bar { setting: @setting, swaps: @swaps } }
 

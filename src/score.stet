@@ -92,8 +92,48 @@ pub proof fn a_part_lasts_as_long_as_the_score(score: Score, name: PartName) {
 
 pub type BarCount = Int where it >= 1
 
+// Whether this score is `before` with silent bars under these labels, which rise, and which no bar
+// had.
+pub spec fn Score.adds(self, before: Score, labels: [Label]) -> Bool {
+  not labels.is_empty()
+    and (every at in 1..labels.size { labels[at - 1] < labels[at] })
+    and every label: Label {
+      if labels.has(label) {
+        before.bars.row(label) is none and @bars.row(label) is some(bar) and bar.is_blank()
+      } else {
+        identical(@bars.row(label), before.bars.row(label))
+      }
+    }
+}
+
+// Whether these are plain numbers, which count on from the highest in the score.
+pub spec fn Score.goes_on_with(self, labels: [Label]) -> Bool {
+  first = labels.first() else return false
+  (every at, label in labels {
+    label.letters.is_empty() and label.number == first.number + at
+  })
+    and (every other: Label { @bars.row(other) is none or other.number < first.number })
+    and (first.number == 1 or any other: Label {
+      @bars.row(other) is not none and other.number + 1 == first.number
+    })
+}
+
+// Whether this label is `after`'s number with letters, and only cut bars come between the two.
+pub spec fn Score.is_played_next(self, after: Label, label: Label) -> Bool {
+  after < label
+    and label.number == after.number
+    and not label.letters.is_empty()
+    and every other: Label {
+      if @bars.row(other) is some(bar) and after < other < label { bar.is_cut }
+    }
+}
+
 // Adds numbered bars at the end, and returns their labels.
 pub fn Score.append(edit self, count: BarCount) -> List<Label> {
+  claim if succeeds {
+    result.size == count and @adds(old self, result) and (old self).goes_on_with(result)
+  }
+
   @check_room_for(count)
   last_number = @bars.all().reversed().limit(1).keys().first()?.number else 0
   labels = List.filled_by(count, at => Label { number: last_number + u16(at + 1) })
@@ -103,31 +143,72 @@ pub fn Score.append(edit self, count: BarCount) -> List<Label> {
 
 // Adds lettered bars after a bar, or after 0 for the very start, and returns their labels.
 pub fn Score.insert(edit self, after: Label, count: BarCount) -> List<Label> {
+  claim if succeeds { result.size == count and @adds(old self, result) }
+  claim if succeeds {
+    every label in result { (old self).is_played_next(after, label) }
+  }
+
   @check_room_for(count)
   if after != (Label { number: 0 }) and @bar(after).is_cut { fail Rejection.bar_is_cut(after) }
 
-  // Letters go on from those of any inserts that were cut here, so after a cut 12A comes 12B.
-  var previous = after, next: Label? = none
-  for row in @bars.all().after(after) {
-    if row.key().number != after.number or not row.read(bar => bar.is_cut) {
-      next = row.key()
-      break
+  (start, next) = @gap_after(after)
+  var labels = List<Label>()
+  for done in 0..count {
+    invariant labels.size == done
+    invariant every at in 1..labels.size { labels[at - 1] < labels[at] }
+    invariant every label in labels {
+      start < label
+        and label.number == start.number
+        and not label.letters.is_empty()
+        and not (next is some(limit) and limit <= label)
     }
 
-    previous = row.key()
-  }
-
-  var labels = List<Label>()
-  for _ in 0..count {
-    previous = previous.inserted_before(next) else fail Rejection.no_letters_left(after)
-    labels.push(previous)
+    previous = labels.last() else start
+    labels.push(previous.inserted_before(next) else fail Rejection.no_letters_left(after))
   }
 
   @add_bars(labels)
   labels
 }
 
+// Returns the labels that an insert goes between. Letters go on from those of any inserts that were
+// cut here, so after a cut 12A comes 12B.
+fn Score.gap_after(self, after: Label) -> (Label, Label?) {
+  claim after <= result.0 and result.0.number == after.number
+  claim every other: Label {
+    if @bars.row(other) is some(bar) and after < other {
+      (other <= result.0 and bar.is_cut) or (result.1 is some(next) and next <= other)
+    }
+  }
+
+  var previous = after
+  for row in @bars.all().after(after) {
+    invariant after <= previous and previous.number == after.number
+    invariant every other: Label {
+      if @bars.row(other) is some(bar) and after < other {
+        if _rest.rows_left().has(other) {
+          previous < other
+        } else {
+          other <= previous and bar.is_cut
+        }
+      }
+    }
+
+    if row.key().number != after.number or not row.read(bar => bar.is_cut) {
+      return (previous, row.key())
+    }
+
+    previous = row.key()
+  }
+
+  (previous, none)
+}
+
 fn Score.add_bars(edit self, labels: [Label]) {
+  proved require every label in labels { @bars.row(label) is none }
+  proved require every at in 1..labels.size { labels[at - 1] < labels[at] }
+  claim @adds(old self, labels)
+
   blank = @blank_bar_at(labels[0])
   for label in labels { @bars.insert(label, blank) }
   for name in @parts.all().keys() { @mark_changed(name) }
@@ -135,6 +216,8 @@ fn Score.add_bars(edit self, labels: [Label]) {
 
 // A new bar takes after the one that's played before it, or at the very start, the one after it.
 fn Score.blank_bar_at(self, label: Label) -> Bar {
+  claim result.is_blank()
+
   for row in @bars.all().before(label).reversed() {
     if not row.read(bar => bar.is_cut) { return row.value().blank_copy() }
   }
