@@ -38,6 +38,25 @@ pub spec fn Bar.is_blank(self) -> Bool {
 // Returns a silent bar to go next to this one.
 pub fn Bar.blank_copy(self) -> Bar { Bar { setting: @setting, swaps: @swaps } }
 
+// ## Cuts
+
+// Whether every part has the same notes, spelled alike, and the same doublings and instruments.
+pub spec fn Bar.has_parts_of(self, other: Bar) -> Bool {
+  identical(@notes, other.notes) and @has_players_of(other)
+}
+
+// Whether every part has the same doublings and instruments.
+pub spec fn Bar.has_players_of(self, other: Bar) -> Bool {
+  identical(@doublings, other.doublings) and identical(@swaps, other.swaps)
+}
+
+pub fn Bar.set_cut(edit self, is_cut: Bool) {
+  claim @sounds_like(old self)
+
+  @is_cut = is_cut
+  proof same_music_sounds_alike(old self, self)
+}
+
 // ## Reading
 
 // What's heard of a part in this bar.
@@ -221,13 +240,17 @@ fn check_notes(notes: [Note], meter: Meter) {
 
 // ## Instruments
 
+// Whether this part has the instrument, and the others have what they had.
+pub spec fn Bar.is_swapped_from(self, before: Bar, part: PartName, instrument: Instrument) -> Bool {
+  @swaps.get(part) == instrument and every other: PartName {
+    other == part or @swaps.get(other) == before.swaps.get(other)
+  }
+}
+
 // The part's notes go on sounding as they did.
 pub fn Bar.swap_to(edit self, part: PartName, instrument: Instrument) {
   claim @sounds_like(old self)
-  claim every player: PartName, main: Instrument {
-    @in_hand(player, main)
-      == if player == part { instrument } else { (old self).in_hand(player, main) }
-  }
+  claim @is_swapped_from(old self, part, instrument)
 
   @swaps[part] = instrument
   proof same_music_sounds_alike(old self, self)

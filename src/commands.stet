@@ -1,5 +1,6 @@
 // The requests that change the score. Each edits a draft, which is discarded if it's refused.
 import ./bar { Bar }
+import ./effects
 import ./label { Label, Passage }
 import ./protocol { Command, Target }
 import ./rejection { BarFault, Rejection }
@@ -7,12 +8,14 @@ import ./score { Score }
 
 // Returns the reply.
 pub fn run(edit score: Score, command: Command) -> Text {
+  claim if succeeds { effects.is_carried_out(command, old score, score) }
+
   match command {
     :add_part(name, instrument) => score.add_part(name, instrument)
     :append(count) => return added(score.append(count))
     :insert(after, count) => return added(score.insert(after, count))
-    :cut(passage) => score.edit_bars(passage, bar => { bar.is_cut = true })
-    :restore(passage) => score.edit_bars(passage, bar => { bar.is_cut = false })
+    :cut(passage) => score.edit_bars(passage, bar => bar.set_cut(true))
+    :restore(passage) => score.edit_bars(passage, bar => bar.set_cut(false))
     :set_key(passage, key) => score.edit_bars(passage, bar => bar.set_key(key))
     :set_meter(passage, meter) => score.edit_bars(passage, bar => bar.set_meter(meter))
     :set_tempo(passage, tempo) => score.edit_bars(passage, bar => bar.set_tempo(tempo))

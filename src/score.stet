@@ -23,7 +23,8 @@ pub Score is saved_state.Stored {
   // This runs after every change, and nothing is saved if the rule is broken.
   fn rules(before: Score, after: Score, edit tx: saved_state.Tx) {
     labels_stay = after.bars.all_changes(before.bars, (_, _, bar) => bar is not none)
-    tx.guard_rule("a bar's label never leaves the score", labels_stay)
+    kept_labels_stay = tx.keeps_rule("a bar's label never leaves the score", labels_stay)
+    proved require kept_labels_stay
   }
 }
 
@@ -106,13 +107,17 @@ pub spec fn Score.adds(self, before: Score, labels: [Label]) -> Bool {
     }
 }
 
+pub spec fn Score.ends_before(self, label: Label) -> Bool {
+  every other: Label { @bars.row(other) is none or other.number < label.number }
+}
+
 // Whether these are plain numbers, which count on from the highest in the score.
 pub spec fn Score.goes_on_with(self, labels: [Label]) -> Bool {
   first = labels.first() else return false
   (every at, label in labels {
     label.letters.is_empty() and label.number == first.number + at
   })
-    and (every other: Label { @bars.row(other) is none or other.number < first.number })
+    and @ends_before(first)
     and (first.number == 1 or any other: Label {
       @bars.row(other) is not none and other.number + 1 == first.number
     })

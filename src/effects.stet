@@ -1,0 +1,107 @@
+// What each command does to the score's bars. Only claims use this.
+import ./bar { Bar, is_repitched, leaves_others_alone }
+import ./label { Label, Passage }
+import ./measure { Setting }
+import ./protocol { Command, Target }
+import ./score { Score }
+import ./sound { is_silence }
+
+// Each label goes on naming its own bar, which changes only if the command names it, and only as
+// the command asks. No bar appears except by APPEND or INSERT.
+pub spec fn is_carried_out(command: Command, before: Score, after: Score) -> Bool {
+  every label: Label {
+    if before.bars.row(label) is some(was) {
+      after.bars.row(label) is some(now)
+        and if names(command, label) {
+          has_effect(command, before, was, now)
+        } else {
+          identical(now, was)
+        }
+    } else {
+      after.bars.row(label) is none or is_new_bar_for(command, before, label)
+    }
+  }
+}
+
+spec fn is_new_bar_for(command: Command, before: Score, label: Label) -> Bool {
+  match command {
+    :append(_) => label.letters.is_empty() and before.ends_before(label)
+    :insert(after, _) => before.is_played_next(after, label)
+    else => false
+  }
+}
+
+spec fn names(command: Command, label: Label) -> Bool {
+  match command {
+    :add_part(_, _) | :append(_) | :insert(_, _) => false
+    :write(target, _) | :repitch(target, _, _) => label == target.bar
+    :cut(bars)
+      | :restore(bars)
+      | :set_key(bars, _)
+      | :set_meter(bars, _)
+      | :set_tempo(bars, _)
+      | :transpose(bars, _)
+      | :clear(_, bars)
+      | :double(_, bars, _)
+      | :undouble(_, bars)
+      | :swap(_, bars, _) => bars.has(label)
+  }
+}
+
+spec fn has_effect(command: Command, score: Score, was: Bar, now: Bar) -> Bool {
+  match command {
+    :add_part(_, _) | :append(_) | :insert(_, _) => false
+    :cut(_) => now.is_cut and now.setting == was.setting and keeps_music(was, now)
+    :restore(_) => not now.is_cut and now.setting == was.setting and keeps_music(was, now)
+    :set_key(_, key) => is_reset(was, now, Setting { ..was.setting, key }) and keeps_music(was, now)
+    :set_tempo(_, tempo) =>
+      is_reset(was, now, Setting { ..was.setting, tempo }) and keeps_music(was, now)
+    :set_meter(_, meter) => is_reset(was, now, Setting { ..was.setting, meter })
+      and now.has_players_of(was)
+      and now.has_notes_of(was)
+    :transpose(_, semitones) => is_reset(was, now, Setting { ..was.setting, key: now.setting.key })
+      and (7 * (now.setting.key.sharps - was.setting.key.sharps) - semitones) % 12 == 0
+      and now.has_players_of(was)
+      and now.sounds_above(was, semitones)
+    :write(target, notes) =>
+      is_edit_for(target, score, was, now) and now.plays(target.part, notes, transposition(target))
+    :repitch(target, at, pitches) => is_edit_for(target, score, was, now)
+      and is_repitched(
+        was.heard(target.part),
+        now.heard(target.part),
+        at,
+        pitches,
+        transposition(target),
+      )
+    :clear(part, _) => leaves_others_alone(was, now, part) and is_silence(now.heard(part))
+    :double(part, _, doubling) =>
+      leaves_others_alone(was, now, part) and now.doubling(part) == doubling
+    :undouble(part, _) => leaves_others_alone(was, now, part)
+      and now.doubling(part) is none
+      and now.heard(part) == was.heard(part)
+    :swap(part, _, instrument) => is_reset(was, now, was.setting)
+      and now.sounds_like(was)
+      and now.is_swapped_from(was, part, instrument)
+  }
+}
+
+spec fn keeps_music(was: Bar, now: Bar) -> Bool { now.has_parts_of(was) and now.sounds_like(was) }
+
+spec fn is_reset(was: Bar, now: Bar, setting: Setting) -> Bool {
+  now.is_cut == was.is_cut and now.setting == setting
+}
+
+// The bar isn't cut, the player has the instrument that the notes are for, and no other part is
+// edited, not even one that this part was doubling.
+spec fn is_edit_for(target: Target, score: Score, was: Bar, now: Bar) -> Bool {
+  part = score.parts.row(target.part) else return false
+  not was.is_cut
+    and (target.written_for is none
+      or target.written_for == was.in_hand(target.part, part.instrument))
+    and leaves_others_alone(was, now, target.part)
+    and now.doubling(target.part) is none
+}
+
+spec fn transposition(target: Target) -> Int {
+  if target.written_for is some(instrument) { instrument.transposition } else { 0 }
+}
