@@ -10,6 +10,10 @@ import server/saved_state
 import ./score { database }
 import ./talk
 
+// Every change goes through `commands.run`, whose claims therefore cover them all.
+claim never uses saved_state.Database.change except [talk.change_score]
+claim never uses saved_state.Database.write except [talk.change_score]
+
 data Options is cli.Cli {
   listen: net.Address,  // where clients connect
   data: cli.File?,      // the folder that holds the score (data by default)

@@ -1,4 +1,6 @@
 // The one score, which is all that the server saves.
+part proofs/score
+
 import server/saved_state
 import server/store
 import ./bar { Bar }
@@ -46,13 +48,75 @@ pub fn Score.add_part(edit self, name: PartName, instrument: Instrument) {
   @parts.insert(name, Part { instrument })
 }
 
+type Bars = store.Table<Label, Bar>
+
+// Whether a part has the same bars in both, with the same in each.
+spec fn all_look_same(bars: Bars, others: Bars, name: PartName, instrument: Instrument) -> Bool {
+  every label: Label {
+    look_same(bars.row(label), others.row(label), name, instrument)
+  }
+}
+
+spec fn look_same(bar: Bar?, other: Bar?, name: PartName, instrument: Instrument) -> Bool {
+  first = bar else return other is none
+  second = other else return false
+  first.measure(name, instrument) == second.measure(name, instrument)
+}
+
+// Each part stays, with its instrument. Its revision rises if it looks different, and only then.
+pub spec fn Score.marks_changes_since(self, before: Score) -> Bool {
+  every name: PartName {
+    if before.parts.row(name) is some(was) {
+      @parts.row(name) is some(now)
+        and now.instrument == was.instrument
+        and now.revision >= was.revision
+        and (now.revision == was.revision)
+          == all_look_same(@bars, before.bars, name, was.instrument)
+    }
+  }
+}
+
 pub fn Score.has_changed(self, name: PartName, since: Int) -> Bool {
   @parts.get(name)?.revision != since
 }
 
-fn Score.mark_changed(edit self, name: PartName) {
-  edit part = @parts.get_to_edit(name) else panic("parts are never removed")
-  part.revision += 1
+// A subscriber who isn't told that their part has changed still has every bar of it as it is.
+pub proof fn an_unmarked_part_is_as_it_was(before: Score, after: Score, name: PartName) {
+  require after.marks_changes_since(before)
+  claim if before.parts.row(name) is some(part)
+      and not after.has_changed(name, part.revision)
+      and before.bars_of(name) returns seen
+      and after.bars_of(name) returns latest {
+    latest == seen
+  }
+
+  if before.parts.row(name) is some(part) and not after.has_changed(name, part.revision) {
+    same_labels_are_listed_alike(before.bars, after.bars)
+  }
+}
+
+fn mark_changed(edit parts: store.Table<PartName, Part>, names: [PartName]) {
+  claim every name: PartName {
+    if (old parts).row(name) is some(was) {
+      parts.row(name) is some(now)
+        and now.instrument == was.instrument
+        and now.revision >= was.revision
+        and (now.revision > was.revision) == names.has(name)
+    }
+  }
+
+  for done, name in names {
+    invariant every other: PartName {
+      if (old parts).row(other) is some(was) {
+        parts.row(other) is some(now)
+          and now.instrument == was.instrument
+          and now.revision >= was.revision
+          and (now.revision > was.revision) == names[..done].has(other)
+      }
+    }
+
+    if not parts.update(name, part => { part.revision += 1 }) { panic("parts are never removed") }
+  }
 }
 
 // Whether these are all of the score's bars in order, each with what it gives this part.
@@ -139,6 +203,8 @@ pub fn Score.append(edit self, count: BarCount) -> List<Label> {
     result.size == count and @adds(old self, result) and (old self).goes_on_with(result)
   }
 
+  claim if succeeds { @marks_changes_since(old self) }
+
   @check_room_for(count)
   last_number = @bars.all().reversed().limit(1).keys().first()?.number else 0
   labels = List.filled_by(count, at => Label { number: last_number + u16(at + 1) })
@@ -152,6 +218,8 @@ pub fn Score.insert(edit self, after: Label, count: BarCount) -> List<Label> {
   claim if succeeds {
     every label in result { (old self).is_played_next(after, label) }
   }
+
+  claim if succeeds { @marks_changes_since(old self) }
 
   @check_room_for(count)
   if after != (Label { number: 0 }) and @bar(after).is_cut { fail Rejection.bar_is_cut(after) }
@@ -213,10 +281,11 @@ fn Score.add_bars(edit self, labels: [Label]) {
   proved require every label in labels { @bars.row(label) is none }
   proved require every at in 1..labels.size { labels[at - 1] < labels[at] }
   claim @adds(old self, labels)
+  claim @marks_changes_since(old self)
 
   blank = @blank_bar_at(labels[0])
   for label in labels { @bars.insert(label, blank) }
-  for name in @parts.all().keys() { @mark_changed(name) }
+  mark_changed(edit @parts, @parts.all().keys())
 }
 
 // A new bar takes after the one that's played before it, or at the very start, the one after it.
@@ -250,6 +319,9 @@ pub fn Score.labels_in(self, passage: Passage, limit: Size) -> List<Label> {
   }
 
   claim if succeeds { result.all_distinct(label => label) }
+  claim if succeeds {
+    @bars.row(passage.first) is not none and @bars.row(passage.last) is not none
+  }
 
   if not @bars.has(passage.first) { fail Rejection.no_bar(passage.first) }
   if not @bars.has(passage.last) { fail Rejection.no_bar(passage.last) }
@@ -267,7 +339,7 @@ fn edited(bar: Bar, make_edit: fn(edit Bar) fails BarFault) -> Bar {
 // Cut bars are edited too, so that they match their neighbors if they're restored.
 pub fn Score.edit_bars(edit self, passage: Passage, make_edit: fn(edit Bar) fails BarFault) {
   claim if succeeds {
-    (old @bars).has(passage.first) and (old @bars).has(passage.last)
+    (old @bars).row(passage.first) is not none and (old @bars).row(passage.last) is not none
   }
 
   // Each bar of the passage is edited once, under its own label, and the others are left alone.
@@ -282,6 +354,8 @@ pub fn Score.edit_bars(edit self, passage: Passage, make_edit: fn(edit Bar) fail
     }
   }
 
+  claim if succeeds { @marks_changes_since(old self) }
+
   parts = @parts.all().to_list()
   var changed = Set<PartName>()
   labels = @labels_in(passage, max_passage_bars)
@@ -295,17 +369,41 @@ pub fn Score.edit_bars(edit self, passage: Passage, make_edit: fn(edit Bar) fail
       }
     }
 
-    before = @bar(label)
-    bar = edited(before, make_edit) catch fault { fail Rejection.in_bar(label, fault) }
-    for (name, part) in parts {
-      if changed.has(name) { continue }
-      if bar.measure(name, part.instrument) != before.measure(name, part.instrument) {
-        changed.add(name)
+    invariant identical(@parts, old @parts)
+    invariant every name: PartName {
+      if @parts.row(name) is some(part) {
+        changed.has(name) != all_look_same(@bars, old @bars, name, part.instrument)
       }
     }
 
+    before = @bar(label)
+    bar = edited(before, make_edit) catch fault { fail Rejection.in_bar(label, fault) }
+    add_changed_parts(edit changed, parts, before, bar)
     @bars.put(label, bar)
   }
 
-  for name in changed { @mark_changed(name) }
+  names = changed.keys()
+  prove every name: PartName { names.has(name) == changed.has(name) }
+  mark_changed(edit @parts, names)
+}
+
+fn add_changed_parts(
+  edit changed: Set<PartName>,
+  parts: [(PartName, Part)],
+  before: Bar,
+  bar: Bar,
+) {
+  claim every name: PartName {
+    changed.has(name)
+      == ((old changed).has(name) or any (other, part) in parts {
+        other == name and not look_same(bar, before, name, part.instrument)
+      })
+  }
+
+  for (name, part) in parts {
+    if changed.has(name) { continue }
+    if bar.measure(name, part.instrument) != before.measure(name, part.instrument) {
+      changed.add(name)
+    }
+  }
 }
