@@ -132,6 +132,7 @@ pub spec fn Score.is_listed_as(self, name: PartName, bars: [PartBar]) -> Bool {
 pub fn Score.bars_of(self, name: PartName) -> List<PartBar> {
   claim succeeds == @parts.has(name)
   claim if succeeds { @is_listed_as(name, result) }
+  claim if succeeds { result.all_distinct(bar => bar.label) }
   claim if succeeds { result.sum(bar => conducted_ticks(bar.measure)) == @ticks() }
 
   instrument = @part(name).instrument

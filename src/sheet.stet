@@ -40,6 +40,8 @@ pub fn Changes.lines(self) -> List<Text> {
 // ## Lines
 
 fn lines_of(bars: [PartBar], view: View) -> List<Text> {
+  proved require bars.all_distinct(bar => bar.label)
+
   rushed_swaps = warnings.rushed_swaps(bars)
   var sheet = List<Text>()
   for entry in layout.gather(bars) {

@@ -39,20 +39,82 @@ fn positions_where(notes: [Note], test: fn(Note) -> Bool) -> List<Size> {
 
 pub data RushedSwap { from: Instrument, to: Instrument, available: Duration, needed: Duration }
 
+spec fn has_a_note(measure: Measure?) -> Bool {
+  measure is some(played) and any note in played.notes { not note.pitches.is_empty() }
+}
+
+// The instrument that the last note in these bars was played on.
+spec fn last_instrument(bars: [PartBar]) -> Instrument? {
+  bar = bars.last() else return none
+  if has_a_note(bar.measure) {
+    bar.measure?.instrument
+  } else {
+    last_instrument(bars[..bars.size - 1])
+  }
+}
+
+// The nanoseconds from the end of the last note in these bars to the end of the bars.
+spec fn final_silence(bars: [PartBar]) -> Int {
+  bar = bars.last() else return 0
+  earlier = final_silence(bars[..bars.size - 1])
+  measure = bar.measure else return earlier
+  silence_after(earlier, measure.notes, measure.setting.tempo)
+}
+
+// The same for notes that follow this much silence.
+spec fn silence_after(earlier: Int, notes: [Note], tempo: Tempo) -> Int {
+  // Every rest counts.
+  claim if every note in notes { note.pitches.is_empty() } {
+    result == earlier + notes.sum(note => rest_nanos(note.ticks, tempo))
+  }
+
+  last = notes.last() else return earlier
+  if not last.pitches.is_empty() { return 0 }
+  silence_after(earlier, notes[..notes.size - 1], tempo) + rest_nanos(last.ticks, tempo)
+}
+
+// A whole note is four beats, so at a tempo of 1 it would last four minutes. This is
+// rounded up to a nanosecond.
+spec fn rest_nanos(ticks: Ticks, tempo: Tempo) -> Int {
+  (ticks * 4 * 60 * 1_000_000_000).ceil_div(whole_note * tempo)
+}
+
+// Whether this is the warning that's due on a bar which follows the `earlier` ones.
+pub spec fn is_swap_warning(earlier: [PartBar], bar: PartBar, warning: RushedSwap?) -> Bool {
+  measure = bar.measure else return warning is none
+  first = measure.notes.find_where(note => not note.pitches.is_empty()) else return warning is none
+  from = last_instrument(earlier) else return warning is none
+  has = silence_after(final_silence(earlier), measure.notes[..first], measure.setting.tempo)
+  needs_ms = from.handling.ms() + measure.instrument.handling.ms()
+  if from == measure.instrument or has >= needs_ms * 1_000_000 { return warning is none }
+  warning is some(rushed)
+    and rushed.from == from
+    and rushed.to == measure.instrument
+    and rushed.available.ms() == has / 1_000_000
+    and rushed.needed.ms() == needs_ms
+}
+
 // A player has from the end of the last note on one instrument to the start of the first on the
 // next. Each rushed swap is listed under the bar of that first note.
 pub fn rushed_swaps(bars: [PartBar]) -> Map<Label, RushedSwap> {
-  var rushed = Map<Label, RushedSwap>(), last_played: Instrument? = none, silent_nanos = 0
-  for bar in bars {
-    measure = bar.measure else continue
-    for note in measure.notes {
-      if note.is_rest() {
-        silent_nanos += nanos(note.ticks, measure.setting.tempo)
-        continue
-      }
+  proved require bars.all_distinct(bar => bar.label)
+  claim every at, bar in bars { is_swap_warning(bars[..at], bar, result.get(bar.label)) }
 
+  var rushed = Map<Label, RushedSwap>(), last_played: Instrument? = none, silent_nanos = 0
+  for at, bar in bars {
+    invariant last_played == last_instrument(bars[..at])
+    invariant silent_nanos == final_silence(bars[..at]) and silent_nanos >= 0
+    invariant every i in 0..at {
+      is_swap_warning(bars[..i], bars[i], rushed.get(bars[i].label))
+    }
+
+    invariant every i in at..bars.size { not rushed.has(bars[i].label) }
+
+    measure = bar.measure else continue
+    if measure.notes.find_where(note => not note.is_rest()) is some(first) {
+      spare_nanos = silence_until(silent_nanos, measure.notes[..first], measure.setting.tempo)
       if last_played is some(from) and from != measure.instrument {
-        available = Duration.from_ms(silent_nanos / 1_000_000)
+        available = Duration.from_ms(spare_nanos / 1_000_000)
         needed = from.handling + measure.instrument.handling
         if available < needed {
           rushed[bar.label] = RushedSwap { from, to: measure.instrument, available, needed }
@@ -60,15 +122,33 @@ pub fn rushed_swaps(bars: [PartBar]) -> Map<Label, RushedSwap> {
       }
 
       last_played = measure.instrument
-      silent_nanos = 0
     }
+
+    silent_nanos = silence_until(silent_nanos, measure.notes, measure.setting.tempo)
   }
 
   rushed
 }
 
+// Returns how long the player has been silent at the end of these notes.
+fn silence_until(earlier_nanos: Int, notes: [Note], tempo: Tempo) -> Int {
+  claim result == silence_after(earlier_nanos, notes, tempo)
+  claim if earlier_nanos >= 0 { result >= 0 }
+
+  var silent_nanos = earlier_nanos
+  for at, note in notes {
+    invariant silent_nanos == silence_after(earlier_nanos, notes[..at], tempo)
+
+    silent_nanos = if note.is_rest() { silent_nanos + nanos(note.ticks, tempo) } else { 0 }
+  }
+
+  silent_nanos
+}
+
 // This rounds up, so that rests that add up to just enough time aren't found to be short.
 fn nanos(ticks: Ticks, tempo: Tempo) -> Int {
+  claim result == rest_nanos(ticks, tempo)
+
   ticks_per_minute = tempo * (whole_note / 4)
   (ticks * 60_000_000_000).ceil_div(ticks_per_minute)
 }
