@@ -27,6 +27,16 @@ pub spec fn conducted_ticks(measure: Measure?) -> Int {
   if measure is some(played) { played.setting.meter.ticks() } else { 0 }
 }
 
+pub spec fn has_a_note(measure: Measure?) -> Bool {
+  measure is some(played) and any note in played.notes { not note.pitches.is_empty() }
+}
+
+pub spec fn has_line_for(entries: [Entry], bar: PartBar) -> Bool {
+  any entry in entries {
+    entry.bars.first == bar.label and entry.measure == bar.measure
+  }
+}
+
 // Whether the entries take these bars in order, each with the labels of its own.
 pub spec fn are_labeled_as(entries: [Entry], bars: [PartBar]) -> Bool {
   entry = entries.last() else return bars.is_empty()
@@ -48,10 +58,9 @@ spec fn is_countable(bars: [PartBar], start: Int) -> Bool {
 // Two cuts could be one line, and so could two rests that are alike, if counting leads from the
 // first to the second.
 spec fn could_be_joined(entry: Entry, next: Entry) -> Bool {
-  measure = entry.measure else return next.measure is none
-  next.measure == measure
-    and (every note in measure.notes { note.pitches.is_empty() })
-    and is_counted_after(entry.bars.last, next.bars.first)
+  next.measure == entry.measure
+    and not has_a_note(entry.measure)
+    and (entry.measure is none or is_counted_after(entry.bars.last, next.bars.first))
 }
 
 pub fn gather(bars: [PartBar]) -> List<Entry> {
@@ -63,11 +72,8 @@ pub fn gather(bars: [PartBar]) -> List<Entry> {
     == bars.sum(bar => conducted_ticks(bar.measure))
 
   // A bar with a note in it always has a line of its own.
-  claim every entry in result {
-    if entry.measure is some(measure) and entry.count != 1 {
-      every note in measure.notes { note.pitches.is_empty() }
-    }
-  }
+  claim every entry in result { entry.count == 1 or not has_a_note(entry.measure) }
+  claim every bar in bars { not has_a_note(bar.measure) or has_line_for(result, bar) }
 
   // Each line has its first and last bars' labels, and counting a rest gives those in between.
   claim are_labeled_as(result, bars)
@@ -79,6 +85,10 @@ pub fn gather(bars: [PartBar]) -> List<Entry> {
   for at, bar in bars {
     invariant counted_out(entries) == bars[..at].map(done => done.measure)
     invariant are_labeled_as(entries, bars[..at])
+    invariant every i in 0..at {
+      not has_a_note(bars[i].measure) or has_line_for(entries, bars[i])
+    }
+
     invariant every i in 1..entries.size { not could_be_joined(entries[i - 1], entries[i]) }
 
     if entries.last() is some(last) and last.goes_on_to(bar) {

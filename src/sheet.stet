@@ -1,6 +1,6 @@
 // A part as its reader sees it. Each line begins with its bars, so no two are the same.
 import ./label { Label }
-import ./layout { Entry, PartBar }
+import ./layout { Entry, PartBar, has_a_note }
 import ./measure { Measure, View }
 import ./part { PartName }
 import ./score { Score }
@@ -41,10 +41,38 @@ pub fn Changes.lines(self) -> List<Text> {
 
 fn lines_of(bars: [PartBar], view: View) -> List<Text> {
   proved require bars.all_distinct(bar => bar.label)
+  claim every entry in layout.gather(bars) { result.has(entry_line(entry, view)) }
+
+  // Every warning that's found reaches the page.
+  claim every bar in bars {
+    if has_a_note(bar.measure) and bar.measure is some(measure) {
+      every line in note_warnings(bar.label, measure) { result.has(line) }
+    }
+  }
+
+  claim every bar in bars {
+    if warnings.rushed_swaps(bars).get(bar.label) is some(rushed) {
+      result.has(swap_warning(bar.label, rushed))
+    }
+  }
 
   rushed_swaps = warnings.rushed_swaps(bars)
   var sheet = List<Text>()
-  for entry in layout.gather(bars) {
+  entries = layout.gather(bars)
+  for done, entry in entries {
+    invariant every i in 0..done { sheet.has(entry_line(entries[i], view)) }
+    invariant every i in 0..done {
+      if entries[i].measure is some(measure) {
+        every line in note_warnings(entries[i].bars.first, measure) { sheet.has(line) }
+      }
+    }
+
+    invariant every i in 0..done {
+      if rushed_swaps.get(entries[i].bars.first) is some(rushed) {
+        sheet.has(swap_warning(entries[i].bars.first, rushed))
+      }
+    }
+
     label = entry.bars.first
     sheet.push(entry_line(entry, view))
     if entry.measure is some(measure) { sheet.append(note_warnings(label, measure)) }
@@ -64,6 +92,10 @@ fn entry_line(entry: Entry, view: View) -> Text {
 }
 
 fn note_warnings(label: Label, measure: Measure) -> List<Text> {
+  claim result.size
+    == (if warnings.oversized_chords(measure).is_empty() { 0 } else { 1 })
+      + (if warnings.out_of_range(measure).is_empty() { 0 } else { 1 })
+
   found = [("chord", warnings.oversized_chords(measure)), ("range", warnings.out_of_range(measure))]
   found.filter_map(((kind, positions)) => {
     if positions.is_empty() { return none }

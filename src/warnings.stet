@@ -1,7 +1,7 @@
 // Finds what a player couldn't play.
 import ./instrument { Instrument }
 import ./label { Label }
-import ./layout { PartBar }
+import ./layout { PartBar, has_a_note }
 import ./measure { Measure, Tempo }
 import ./note { Note, Ticks, whole_note }
 
@@ -38,10 +38,6 @@ fn positions_where(notes: [Note], test: fn(Note) -> Bool) -> List<Size> {
 }
 
 pub data RushedSwap { from: Instrument, to: Instrument, available: Duration, needed: Duration }
-
-spec fn has_a_note(measure: Measure?) -> Bool {
-  measure is some(played) and any note in played.notes { not note.pitches.is_empty() }
-}
 
 // The instrument that the last note in these bars was played on.
 spec fn last_instrument(bars: [PartBar]) -> Instrument? {
