@@ -186,6 +186,30 @@ pub fn Bar.write(edit self, part: PartName, notes: [Note], transposition: i16) {
   @set_notes(part, concert)
 }
 
+// Notes that a part plays are shown at their sound in a concert view, and read back at the pitch
+// that they were given if they were written for the player's instrument.
+pub proof fn written_notes_read_back(
+  bar: Bar,
+  part: PartName,
+  main: Instrument,
+  notes: [Note],
+  transposition: Int,
+) {
+  require bar.plays(part, notes, transposition), not is_silence(sounds(notes))
+  claim if bar.measure(part, main) returns some(measure)
+      and measure.in_view(:concert) returns shown {
+    raised(sounds(shown.1), transposition) == sounds(notes)
+  }
+
+  claim if transposition == bar.in_hand(part, main).transposition
+      and bar.measure(part, main) returns some(measure)
+      and measure.in_view(:written) returns shown {
+    sounds(shown.1) == sounds(notes)
+  }
+
+  sound.raising_keeps_silence(bar.heard(part), transposition)
+}
+
 // Changes the pitches of one note or rest, where the first is at 0.
 pub fn Bar.repitch(edit self, part: PartName, at: Size, pitches: [Pitch], transposition: i16) {
   claim if succeeds {

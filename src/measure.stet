@@ -3,6 +3,7 @@ import bytes { Bytes }
 import ./instrument { Instrument }
 import ./note { Meter, Note, is_above, transposed }
 import ./pitch { Key }
+import ./sound { raised, sounds }
 
 pub const min_tempo = 10
 pub const max_tempo = 600
@@ -57,6 +58,11 @@ pub fn Measure.in_view(self, view: View) -> (Key, List<Note>) {
 
   claim result.1.sum(note => note.ticks) == @setting.meter.ticks()
 
+  claim sounds(result.1) == match view {
+    :concert => sounds(@notes)
+    :written => raised(sounds(@notes), @instrument.transposition)
+  }
+
   // The signature moves as far as the notes do.
   claim result.0.is_minor == @setting.key.is_minor
   claim match view {
@@ -65,6 +71,7 @@ pub fn Measure.in_view(self, view: View) -> (Key, List<Note>) {
   }
 
   (key, interval) = @setting.key.transposed(view.transposition(@instrument))
+  proof sound.unison_is_the_same(sounds(@notes))
   (key, transposed(@notes, interval))
 }
 
