@@ -19,15 +19,15 @@
 - New bars go after any lettered bars that were cut from the same place. So once 12A is cut, inserting after 12 makes 12B, and a restored 12A is played before it.
 - A new bar is silent and doubles nothing. It has the key, meter, tempo and instruments of the bar that's played before it, or at the very start, after it. The first bars are in C and 4/4, at 120.
 - An edit to a range applies to its cut bars too, so they fit if they're restored. WRITE, NOTE and INSERT refuse a cut bar.
-- METER adds or drops silence at the end of a bar, and is refused if a note wouldn't fit.
+- METER adds or drops silence at the end of a bar, and is refused if a note wouldn't fit, or the added rest would be one too many for the bar.
 - DOUBLE discards the part's own notes in those bars. A part may double one that doubles a third, but never in a loop.
 - SWAP leaves the notes sounding as they did.
 - A transposed key has at most six sharps or flats, unless it moves by whole octaves. Of six sharps and six flats, it takes whichever is nearer the old signature, and sharps if neither is. Its notes are respelled with it, and so is a note that would need a triple sharp or flat.
 - A counted rest ends at a new key, meter, tempo or instrument, at a cut, and wherever counting wouldn't lead to the next label.
 - A bar that has only rests is shown as silent, but NOTE still counts the rests as they were written.
 - A tie is carried along as written, and isn't checked against the next note.
-- An unplayable note is kept, with a warning. Only one that would sound outside C-1 to G9 is refused.
-- A swap needs the time to put one instrument down and pick the other up, between the last note on one and the first on the other. Its warning is on the bar of that first note.
+- An unplayable note is kept, with a warning. Only one that would sound outside C-1 to G9 is refused. A doubling may go beyond those, with a warning, so that it never stops an edit to its source. But then UNDOUBLE can't copy its notes, and nor can NOTE.
+- A swap needs the time to put one instrument down and pick the other up, between the last note on one and the first on the other. Its warning is on the bar of that first note. Each rest's time is rounded up to a nanosecond, and their total down to a millisecond.
 - If two people edit the same bar, the later edit stands.
 - A part can't be removed or renamed.
 - A connection with no subscription is closed after 30 idle minutes.

@@ -301,3 +301,64 @@ test "an instrument that's never played needn't be picked up" {
   score.make(["WRITE a 1 clarinet C5:1/1", "WRITE a 3 clarinet C5:1/1"])
   expect score.warnings("a") == []
 }
+
+// ## Limits and malformed requests
+
+test "the longest chain of doublings adds up its octaves, and is flagged if no one could play it" {
+  var score = score_after(["APPEND 1", "PART p0 piano", "WRITE p0 1 piano C4:1/1"])
+  octaves = each(-10, 10)
+  for at in 1..64 {
+    score.make(["PART p{at} piano", "DOUBLE p{at} 1 p{at - 1} {octaves}"])
+  }
+
+  expect score.lines("SHOW p63")
+    == ["1 play piano C 4/4 120 C{4 + 63 * octaves}:1/1", "1 warn range at note 1"]
+  expect score.ask("UNDOUBLE p63 1") == "ERR pitch would sound outside C-1 to G9 in bar 1"
+  expect score.ask("DOUBLE p0 1 p63 0") == "ERR loop of doublings in bar 1"
+  expect score.ask("PART p64 piano") == "ERR limit of 64 parts"
+}
+
+test "a request may go right up to each limit" {
+  var score = score_after(["PART a piano", "APPEND 4999", "INSERT 4999 1", "KEY 1-500 D"])
+  expect score.lines("SCORE 1-50").size == 50
+  expect score.ask("SCORE 1-51") == "ERR limit of 50 bars at once"
+
+  score.make(["WRITE a 1 piano C-1+G9:1/1", "WRITE a 2 piano{" C4:1/128".repeat(128)}"])
+  score.make(["NOTE a 2 piano 128 D4", "TEMPO 3 10", "TEMPO 4 600", "METER 5 32/1"])
+  expect score.ask("TRANSPOSE 1 {each(-1, 1)}")
+    == "ERR pitch would sound outside C-1 to G9 in bar 1"
+  expect score.ask("METER 2 5/4") == "ERR limit of notes in bar 2"
+}
+
+test "a request with a word missing, added or malformed is refused" {
+  var score = score_after(["PART a flute", "PART b flute", "APPEND 1"])
+  request = each(
+    "PARTS",
+    "SCORE 1",
+    "SHOW a",
+    "PART c oboe",
+    "APPEND 1",
+    "INSERT 1 1",
+    "CUT 1",
+    "RESTORE 1",
+    "KEY 1 D",
+    "METER 1 3/4",
+    "TEMPO 1 60",
+    "TRANSPOSE 1 2",
+    "WRITE a 1 flute C5:1/1",
+    "NOTE a 1 flute 1 C5",
+    "CLEAR a 1",
+    "DOUBLE a 1 b 0",
+    "UNDOUBLE a 1",
+    "SWAP a 1 oboe",
+  )
+  expect score.ask("{request} ?").starts_with("ERR bad ")
+  words = request.words().list()
+  for at in 1..words.size {
+    expect score.ask(words[..at].join(" ")).starts_with("ERR bad ")
+    expect score.ask("{words[..at].join(" ")} ? {words[at + 1..].join(" ")}")
+      .starts_with("ERR bad ")
+  }
+
+  expect score.ask(request).starts_with("OK")
+}

@@ -241,3 +241,50 @@ test "whatever fails, a cut is made whole or not at all, and a confirmed one is 
     expect was_saved or (was_dropped and reply != "OK")
   })
 }
+
+test "whatever fails, inserted bars are added whole, and a confirmed label isn't given out again" {
+  with_server(() => {
+    make(["PART a flute", "APPEND 2"])
+    reply = simulate(() => send("orchestrator", "INSERT 1 2"))
+
+    shown = reply_lines("reader", "SHOW a")
+    was_saved = shown[1..]
+      == ["1 rest 1 flute C 4/4 120", "1A-1B rest 2 flute C 4/4 120", "2 rest 1 flute C 4/4 120"]
+    was_dropped = shown[1..] == ["1-2 rest 2 flute C 4/4 120"]
+    expect if reply.starts_with("OK") {
+      reply == "OK 1A 1B" and was_saved
+    } else {
+      was_saved or was_dropped
+    }
+
+    if reply.starts_with("ERR unsaved") { expect was_dropped }
+  })
+}
+
+test "every kind of edit survives a power failure, and subscribers hear of the next" {
+  with_server(() => {
+    make(["PART a clarinet", "PART b piano", "APPEND 10", "INSERT 2 2", "INSERT 2 1", "INSERT 0 1"])
+    make(["KEY 1-2A F#m", "METER 2-2B 7/8", "TEMPO 2A-9 91", "SWAP a 2A-3 alto_sax"])
+    make(["WRITE b 2A piano C4+Eb4:1/12~ C4:1/6 r:5/8", "DOUBLE a 2A b -1", "TRANSPOSE 2A 3"])
+    make(["WRITE a 2.A clarinet r:3/4 B##4:1/8", "WRITE b 2B piano G2:7/8", "CUT 2B"])
+    requests = ["PARTS", "SCORE 0A-10", "SHOW a", "SHOW b"]
+    before = requests.map(request => send("before", request))
+
+    power_loss()
+    start([])
+    expect requests.map(request => send("after", request)) == before
+    _ = send("player", "SUBSCRIBE b")
+    expect send("after", "RESTORE 2B") == "OK"
+    expect receive("player") == ["CHANGE b 2", "- 2B cut", "+ 2B play piano C 7/8 91 G2:7/8"]
+  })
+}
+
+test "a subscriber is warned when someone else's edit, bars earlier, rushes their swap" {
+  with_server(() => {
+    make(["PART a clarinet", "PART b oboe", "APPEND 4", "DOUBLE a 1-2 b 0", "SWAP a 4 flute"])
+    make(["WRITE b 1 oboe C5:1/1", "WRITE a 4 flute C5:1/1"])
+    expect not send("player", "SUBSCRIBE a").contains("warn")
+    make(["WRITE b 2 oboe C5:1/12 r:11/12"])
+    expect receive("player").last() == "+ 4 warn swap clarinet to flute has 3833ms needs 4000ms"
+  })
+}
