@@ -133,13 +133,31 @@ pub fn Score.bars_of(self, name: PartName) -> List<PartBar> {
   claim succeeds == @parts.has(name)
   claim if succeeds { @is_listed_as(name, result) }
   claim if succeeds { result.all_distinct(bar => bar.label) }
+  claim if succeeds {
+    every at, (_, bar) in @bars.entries() {
+      result[at].measure == bar.measure(name, @part(name).instrument)
+    }
+  }
+
   claim if succeeds { result.sum(bar => conducted_ticks(bar.measure)) == @ticks() }
 
   instrument = @part(name).instrument
-  @bars.all().keys().map(label => {
-    @bars.read(label, bar => PartBar { label, measure: bar.measure(name, instrument) })
-      else panic("it's one of the keys")
-  })
+  spec rows = @bars.entries()
+  var bars = List<PartBar>()
+  for row in @bars.all() {
+    invariant bars.size <= rows.size
+    invariant every at in 0..rows.size { _rest.rows_left().has(rows[at].0) == (at >= bars.size) }
+    invariant every at, listed in bars {
+      listed.label == rows[at].0
+        and rows[at].1.gives(name, instrument, listed.measure)
+        and listed.measure == rows[at].1.measure(name, instrument)
+    }
+
+    prove bars.size < rows.size and row.key() == rows[bars.size].0
+    bars.push(PartBar { label: row.key(), measure: row.read(bar => bar.measure(name, instrument)) })
+  }
+
+  bars
 }
 
 // How long the conductor takes over the bars that aren't cut.
