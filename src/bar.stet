@@ -54,7 +54,6 @@ pub fn Bar.set_cut(edit self, is_cut: Bool) {
   claim @sounds_like(old self)
 
   @is_cut = is_cut
-  proof same_music_sounds_alike(old self, self)
 }
 
 // ## Reading
@@ -277,7 +276,6 @@ pub fn Bar.swap_to(edit self, part: PartName, instrument: Instrument) {
   claim @is_swapped_from(old self, part, instrument)
 
   @swaps[part] = instrument
-  proof same_music_sounds_alike(old self, self)
 }
 
 // ## Doubling
@@ -330,7 +328,6 @@ fn Bar.chain_from(self, part: PartName) -> List<Doubling> {
     == raised(@own_sounds(leader(part, result)), 12 * result.sum(link => Int(link.octaves)))
 
   var chain = List<Doubling>(), next = @doubling(part)
-  proof sound.unison_is_the_same(@heard(part))
   while next is some(link) {
     spec rest = @heard_within(leader(part, chain), @doublings.size - chain.size)
 
@@ -373,14 +370,12 @@ pub fn Bar.set_key(edit self, key: Key) {
   claim @sounds_like(old self)
 
   @setting.key = key
-  proof same_music_sounds_alike(old self, self)
 }
 
 pub fn Bar.set_tempo(edit self, tempo: Tempo) {
   claim @sounds_like(old self)
 
   @setting.tempo = tempo
-  proof same_music_sounds_alike(old self, self)
 }
 
 // Moves the key, and every part's notes with it.

@@ -10,7 +10,7 @@ import server/saved_state
 import ./score { database }
 import ./talk
 
-// Every change goes through `commands.run`, whose claims therefore cover them all.
+// Only `change_score` may change the score. It does so by `commands.run`, which has the claims.
 claim never uses saved_state.Database.change except [talk.change_score]
 claim never uses saved_state.Database.write except [talk.change_score]
 

@@ -71,7 +71,6 @@ pub fn Measure.in_view(self, view: View) -> (Key, List<Note>) {
   }
 
   (key, interval) = @setting.key.transposed(view.transposition(@instrument))
-  proof sound.unison_is_the_same(sounds(@notes))
   (key, transposed(@notes, interval))
 }
 

@@ -105,16 +105,7 @@ fn mark_changed(edit parts: store.Table<PartName, Part>, names: [PartName]) {
     }
   }
 
-  for done, name in names {
-    invariant every other: PartName {
-      if (old parts).row(other) is some(was) {
-        parts.row(other) is some(now)
-          and now.instrument == was.instrument
-          and now.revision >= was.revision
-          and (now.revision > was.revision) == names[..done].has(other)
-      }
-    }
-
+  for name in names {
     if not parts.update(name, part => { part.revision += 1 }) { panic("parts are never removed") }
   }
 }
@@ -247,7 +238,6 @@ pub fn Score.insert(edit self, after: Label, count: BarCount) -> List<Label> {
   var labels = List<Label>()
   for done in 0..count {
     invariant labels.size == done
-    invariant every at in 1..labels.size { labels[at - 1] < labels[at] }
     invariant every label in labels {
       start < label
         and label.number == start.number

@@ -42,8 +42,6 @@ pub proof fn raises_add_up(line: [Sound], first: Int, second: Int) {
   claim raised(raised(line, first), second) == raised(line, first + second)
 }
 
-pub proof fn unison_is_the_same(line: [Sound]) { claim raised(line, 0) == line }
-
 pub proof fn raising_keeps_silence(line: [Sound], semitones: Int) {
   claim is_silence(raised(line, semitones)) == is_silence(line)
 }

@@ -132,9 +132,7 @@ fn silence_until(earlier_nanos: Int, notes: [Note], tempo: Tempo) -> Int {
   claim if earlier_nanos >= 0 { result >= 0 }
 
   var silent_nanos = earlier_nanos
-  for at, note in notes {
-    invariant silent_nanos == silence_after(earlier_nanos, notes[..at], tempo)
-
+  for note in notes {
     silent_nanos = if note.is_rest() { silent_nanos + nanos(note.ticks, tempo) } else { 0 }
   }
 

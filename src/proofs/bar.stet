@@ -11,17 +11,6 @@ proof fn spare_links_are_unused(bar: Bar, part: PartName, links: Int) {
   }
 }
 
-pub proof fn same_music_sounds_alike(before: Bar, after: Bar) {
-  require identical(after.notes, before.notes), identical(after.doublings, before.doublings)
-  require after.setting.meter == before.setting.meter
-  claim after.sounds_like(before)
-
-  prove every part: PartName { after.heard(part) == before.heard(part) } by {
-    doublings_are_raised_too(before, after, part, before.doublings.size, 0)
-    sound.unison_is_the_same(before.heard(part))
-  }
-}
-
 proof fn doublings_are_raised_too(
   before: Bar,
   after: Bar,
@@ -57,6 +46,5 @@ proof fn doublings_keep_their_notes_too(before: Bar, after: Bar, part: PartName,
   if links > 0 and before.doublings.get(part) is some(link) {
     doublings_keep_their_notes_too(before, after, link.source, links - 1)
     sound.raising_keeps_final_rests(before.heard_within(link.source, links - 1), 12 * link.octaves)
-    sound.raising_keeps_final_rests(after.heard_within(link.source, links - 1), 12 * link.octaves)
   }
 }
