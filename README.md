@@ -85,12 +85,37 @@ An error's word is `bad`, `missing`, `exists`, `cut`, `length`, `pitch`, `instru
 **Limits:** 64 parts, 5,000 bars including cut ones, 32 letters in a label, 128 noteheads and rests in a part's bar, and 4,096 bytes in a request. One request edits up to 500 bars, and SCORE shows up to 50.
 
 ## What's proved
-- Notes that a bar accepts are stored at the pitch that they sound, and no other part's own notes change. A concert view shows that pitch, and a written view shows it moved by exactly the instrument's transposition, in any key and however it's spelled. Choosing the right instrument for a request, the table of transpositions, and which pitch a note's name stands for are only tested.
-- Every part's notes fill each bar exactly. Counting out a part's rests gives back each bar that was gathered, in order, and takes as long as those bars' meters. No bar with a note in it is gathered into a rest. Fetching the bars from the score, and the labels on a rest, are only tested.
-- An inserted bar's label has letters, and the number of the label that it follows. That it sorts before the next label is checked on every call. Finding those two, and that it sorts after the first, are only tested.
-- Within a bar, the notes that are flagged are exactly those outside the instrument's range, or with more pitches than it can sound.
+The proofs begin at a request that has been read, and end just before a part's lines are put into words. They're about calls that return, and take the store's word for its tables. [src/effects.stet](src/effects.stet) says what each accepted command does.
+
+**Bar numbers**
+- No change takes a label out of the score. This is also checked before every save.
+- A label goes on naming its own bar. A command changes only the bars that it names, and each only as it asks.
+- A new bar is silent, and has a label that no bar had. Appended bars count on from the highest number. An inserted bar has the number of the bar that it follows, with letters, and sorts after that bar and before the next one that's played. Which letters it gets, and its key, meter, tempo and instruments, are only tested.
+
+**Counted rests**
+- A part has every bar of the score, in order, and with its rests counted out lasts exactly as long as the bars that aren't cut.
+- Counting out a rest gives back its bars, and their labels. A bar with a note in it always has a line of its own.
+- Rests and cuts are gathered as far as they can be, so no two neighboring lines could have been one.
+
+**Pitch**
+- A bar gives a part the instrument that was swapped in there, or else the part's own.
+- After WRITE or NOTE, the notes sound as given, less the transposition of the instrument that the request named, which has to be the player's in that bar. NOTE leaves the bar's other notes sounding as they did. Neither changes another part's own notes or doubling.
+- A concert view shows each note at its sound. A written view moves the notes and the signature by exactly the instrument's transposition, so notes that were written for it read back at the same pitch.
+- A doubling sounds its source's notes at its octave, through any chain of doublings. UNDOUBLE keeps that sound, and CLEAR silences the part.
+- CUT, RESTORE, KEY, TEMPO and SWAP leave every part's notes sounding as they did, and METER changes only the silence at the end of a bar. TRANSPOSE moves the signature and every part's notes alike, doubled ones too.
+- How notes and keys are spelled, which pitch a name stands for, the tie on a note that NOTE changes, and the table of instruments are only tested.
+
+**Subscribers**
+- A command marks a part as changed exactly when it adds a bar or changes what one gives that part. A part that isn't marked has every bar as it was.
 - A change holds just the lines that differ between two versions of a part, and applying it gives the new version's lines.
+- Waking a marked part's subscribers, sending them the change, and the order of its lines are only tested.
 
-It's checked on every change that no bar's label leaves the score or is used twice.
+**Warnings**
+- The notes that are flagged are exactly those outside the instrument's range, or with more pitches than it can sound.
+- A swap is flagged exactly when the silence between the last note on one instrument and the first on the next is too short, and with those instruments and times. Each rest is rounded up to a nanosecond, so a swap that's short by less than that for each rest may pass.
+- Every warning that's found, and every bar, rest and cut, gets a line in the part. The lines' wording, and that there are no others, are only tested.
 
-The rest is only tested: reading and writing the text, doubling, swap warnings, waking the right subscribers, races between clients, and that confirmed changes survive a crash. One test makes random edits, counts out each part's text, and compares it with a plain model.
+## What's only tested
+Besides what's named above: reading requests and writing replies, PART and SCORE, the limits, that a valid request is accepted and a refused one changes nothing, races between clients, and that confirmed changes survive a crash. So is the refusal of a loop of doublings, and the server also checks for one whenever it follows a doubling.
+
+Most of the music is compared with a plain model, which shares no code with the server ([src/model.tests](src/model.tests)). Random edits use every command, every instrument, ranges of bars, chords, ties and tuplets. After each, every line of every part has to be the model's, with its key signature, spelling and warnings, and so does the word of each refusal. Every spelling is also transposed by letter names, in every key, by up to two octaves.
