@@ -116,6 +116,6 @@ The proofs begin at a request that has been read, and end just before a part's l
 - Every warning that's found, and every bar, rest and cut, gets a line in the part. The lines' wording, and that there are no others, are only tested.
 
 ## What's only tested
-Besides what's named above: reading requests and writing replies, PART and SCORE, the limits, that a valid request is accepted and a refused one changes nothing, races between clients, and that confirmed changes survive a crash. So is the refusal of a loop of doublings, and the server also checks for one whenever it follows a doubling.
+Besides what's named above: reading requests and writing replies, passing the right command, part and view to the proved code, PART and SCORE, the limits, that a valid request is accepted and a refused one changes nothing, races between clients, and that confirmed changes survive a crash. So is the refusal of a loop of doublings, and the server also checks for one whenever it follows a doubling.
 
 Most of the music is compared with a plain model, which shares no code with the server ([src/model.tests](src/model.tests)). Random edits use every command, every instrument, ranges of bars, chords, ties and tuplets. After each, every line of every part has to be the model's, with its key signature, spelling and warnings, and so does the word of each refusal. Every spelling is also transposed by letter names, in every key, by up to two octaves.

@@ -60,6 +60,7 @@ spec fn has_effect(command: Command, score: Score, was: Bar, now: Bar) -> Bool {
       and now.has_players_of(was)
       and now.has_notes_of(was)
     :transpose(_, semitones) => is_reset(was, now, Setting { ..was.setting, key: now.setting.key })
+      and now.setting.key.is_minor == was.setting.key.is_minor
       and (7 * (now.setting.key.sharps - was.setting.key.sharps) - semitones) % 12 == 0
       and now.has_players_of(was)
       and now.sounds_above(was, semitones)
