@@ -115,6 +115,14 @@ test "each transposing instrument's written C5 sounds where the textbooks say" {
   }
 }
 
+test "a copyist can mend a bar that's shown with a note below octave -1" {
+  var score = score_after(["PART keys piano", "PART bells glockenspiel", "APPEND 1"])
+  score.make(["WRITE keys 1 piano A0:1/2 C6:1/2", "DOUBLE bells 1 keys 0"])
+  expect score.lines("SHOW bells")[0] == "1 play glockenspiel C 4/4 120 A-2:1/2 C4:1/2"
+  expect score.ask("WRITE bells 1 glockenspiel A-2:1/2 D4:1/2") == "OK"
+  expect score.lines("SHOW bells concert")[0] == "1 play glockenspiel C 4/4 120 A0:1/2 D6:1/2"
+}
+
 test "notes that don't belong in a bar are refused" {
   var score = score_after(["PART reed clarinet", "APPEND 2", "CUT 2"])
   expect score.ask("WRITE reed 1 concert C4:{each("3/4", "5/4")}")
