@@ -1,4 +1,6 @@
 // These tests give requests to a score, with no server around it.
+import ./instrument { Instrument }
+import ./notation { Tone }
 import ./queries
 
 // Returns the reply. As in the server, a refused command's edits are discarded.
@@ -121,6 +123,25 @@ test "a copyist can mend a bar that's shown with a note below octave -1" {
   expect score.lines("SHOW bells")[0] == "1 play glockenspiel C 4/4 120 A-2:1/2 C4:1/2"
   expect score.ask("WRITE bells 1 glockenspiel A-2:1/2 D4:1/2") == "OK"
   expect score.lines("SHOW bells concert")[0] == "1 play glockenspiel C 4/4 120 A0:1/2 D6:1/2"
+}
+
+test "for every instrument, a note is accepted or refused by its sound, however it's written" {
+  instrument = each(Instrument.all)
+  var score = score_after(["PART a {instrument.name}", "APPEND 1"])
+  for octave in -5..=13 {
+    for name in ["Cbb", "C", "E", "G", "G#", "B", "B##"] {
+      pitch = "{name}{octave}"
+      sound = Tone(pitch).height - instrument.transposition
+      reply = if 0 <= sound <= 127 {
+        "OK"
+      } else {
+        "ERR pitch would sound outside C-1 to G9 in bar 1"
+      }
+
+      expect score.ask("WRITE a 1 {instrument.name} {pitch}:1/1") == reply
+      expect score.ask("NOTE a 1 {instrument.name} 1 {pitch}") == reply
+    }
+  }
 }
 
 test "notes that don't belong in a bar are refused" {
