@@ -150,7 +150,7 @@ test "notes that don't belong in a bar are refused" {
     == "ERR length of the notes doesn't match the meter in bar 1"
   expect score.ask("WRITE reed 1 flute C4:1/1")
     == "ERR instrument isn't the one that the part has in bar 1"
-  expect score.ask("WRITE reed 1 clarinet C-1:1/1")
+  expect score.ask("WRITE reed 1 clarinet {each("C-1", "Cbb-128", "B##127")}:1/1")
     == "ERR pitch would sound outside C-1 to G9 in bar 1"
   expect score.ask("WRITE reed 1 concert {"C4+".repeat(128)}C4:1/1")
     == "ERR limit of notes in bar 1"

@@ -53,11 +53,11 @@ pub Pitch is Shown {
 
 const octave_characters = ascii_set("-0123456789")
 
+// A pitch may be written octaves away from its sound, so its range is checked once it's in a bar.
 pub fn Pitch.parse(word: Str) -> Pitch? {
   split = try word.find_in(octave_characters)
-  octave = try word[split..].to_int()
-  if not (-1 <= octave <= 10) { return none }
-  Pitch { spelling: try parse_spelling(word[..split]), octave: i16(octave) }
+  octave = try i8.of(try word[split..].to_int())
+  Pitch { spelling: try parse_spelling(word[..split]), octave }
 }
 
 // How high the pitch is, as a MIDI number.

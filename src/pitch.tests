@@ -8,7 +8,8 @@ expect ["C4", "D4", "E4", "F4", "G4", "A4", "B4"].filter_map(word => height_of(w
 expect height_of(each("B#3", "Dbb4")) == 60
 expect height_of(each("Cb4", "A##3")) == 59
 expect height_of("C-1") == 0
-expect Pitch.parse(each("", "C", "4", "H4", "c4", "C###4", "C#b4", "C11", "é4")) is none
+expect height_of("C11") == 144
+expect Pitch.parse(each("", "C", "4", "H4", "c4", "C###4", "C#b4", "C128", "é4")) is none
 expect Key.parse(each("", "m", "G#", "Fb", "Dbm", "Amm")) is none
 
 // Returns the key and the pitch, both moved.
