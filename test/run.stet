@@ -1,37 +1,10 @@
 // Tries the built server over real sockets, with as many parts and bars as it allows. Each part
 // doubles the one before, so one change to the fullest passage has to reach every subscriber.
-import exec
 import net
-import settings
-import unix
-import server/listener
+import ./client { Client, with_server }
 
 const part_count = 64
 const full_bars = 500
-
-type Client { socket: net.Conn, connection: listener.Connection }
-
-fn Client.new(port: net.Port) -> Client {
-  socket = net.connect("127.0.0.1", port)
-  connection = listener.wrap_outgoing(socket.id(), 2m)
-  Client { socket, connection }
-}
-
-fn Client.next_line(edit self) -> Text { @connection.read_line(1 << 16).utf8_lossy() }
-
-fn Client.ask(edit self, request: Str) -> Text {
-  @connection.send("{request}\n")
-  reply = @next_line()
-  if not reply.starts_with("OK") { panic("a request was refused") }
-  reply
-}
-
-fn Client.lines_after(edit self, heading: Str) -> List<Text> {
-  count = heading.words().last()?.to_int() else panic("the heading has no count")
-  var lines = List<Text>()
-  for _ in 0..count { lines.push(@next_line()) }
-  lines
-}
 
 fn rehearse(port: net.Port) {
   var orchestrator = Client(port), players = List<Client>()
@@ -64,19 +37,4 @@ fn rehearse(port: net.Port) {
   }
 }
 
-fn main() {
-  program = Env.get("PROGRAM") else panic("PROGRAM isn't set")
-  port = settings.port("PORT") else panic("PORT isn't set")
-  command = exec.any_program(program, ["--listen", "127.0.0.1:{port}"])
-  :started(server) = exec.start(command, exec.Start { output: :pipe, error: :inherit })
-    else panic("the server didn't start")
-  if Exec.stream(server, :output)?.next() is none { panic("the server didn't start") }
-
-  rehearse(port)
-
-  // On Windows, :term is a kill.
-  stopped = exec.stop(server, :term, 10s)
-  if stopped is not :exited(0) and Process.system() is not :windows {
-    panic("the server didn't stop cleanly")
-  }
-}
+fn main() { with_server([], rehearse) }
