@@ -44,6 +44,8 @@ pub fn handle_connection(edit connection: listener.Connection) {
 
 // Nothing is queued for a slow client. It skips ahead to the part as it is now.
 fn send_changes(edit connection: listener.Connection, edit subscriptions: Subscriptions) {
+  claim before Sheet.new(_, _, _) { listener.Connection.reserve_memory returned _ }
+
   for name in subscriptions.keys() {
     edit seen = subscriptions.get(name) else panic("it's one of the keys")
     if not database.state().has_changed(name, seen.revision) { continue }
@@ -79,6 +81,9 @@ fn wait_for_request(
 }
 
 fn respond(line: [u8], edit subscriptions: Subscriptions) -> Text {
+  claim before Sheet.new(_, _, _) { listener.Connection.reserve_memory returned _ }
+  claim before queries.run(_, _) { listener.Connection.reserve_memory returned _ }
+
   match protocol.parse(line) {
     :query(query) => read_score(score => queries.run(score, query))
     :command(command) => change_score(command)

@@ -14,10 +14,16 @@ fn write_score(port: net.Port) -> Client {
     _ = orchestrator.ask("WRITE lead {bar} flute{" C5:1/128".repeat(128)}")
   }
 
+  // These make a page of the score about as large as the part.
+  for at in 0..20 {
+    _ = orchestrator.ask("PART p{at} flute")
+    _ = orchestrator.ask("DOUBLE p{at} 1-50 lead 0")
+  }
+
   orchestrator
 }
 
-fn check_change_arrives(edit orchestrator: Client, edit players: List<Client>) {
+fn check_change_arrives(edit orchestrator: Client, take players: List<Client>) {
   _ = orchestrator.ask("CUT 1")
   for edit player in players {
     heading = player.next_line()
@@ -44,10 +50,27 @@ fn crowd_with_subscribers(port: net.Port) {
 
   if players.size < 20 { panic("subscribers were refused while there was room") }
   if players.size == crowd_size { panic("the crowd didn't fill the server") }
-  check_change_arrives(edit orchestrator, edit players)
+  check_change_arrives(edit orchestrator, players)
+}
+
+// Each of the crowd reads just the first line of a long reply.
+fn crowd_with_stalled_readers(port: net.Port, request: Str) {
+  var orchestrator = write_score(port), player = Client(port), stalled = List<Client>()
+  heading = player.ask("SUBSCRIBE lead")
+  _ = player.lines_after(heading)
+  for _ in 0..crowd_size {
+    var reader = Client(port)
+    _ = reader.ask(request)
+    stalled.push(reader)
+  }
+
+  check_change_arrives(edit orchestrator, [player])
 }
 
 fn main() {
   little_memory = [exec.EnvVar { name: "STET_MEMORY", value: "128M" }]
   with_server(little_memory, crowd_with_subscribers)
+  for request in ["SHOW lead", "SCORE 1-50"] {
+    with_server(little_memory, port => crowd_with_stalled_readers(port, request))
+  }
 }
