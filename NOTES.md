@@ -31,3 +31,4 @@
 - If two people edit the same bar, the later edit stands.
 - A part can't be removed or renamed.
 - A connection with no subscription is closed after 30 idle minutes.
+- A client that reads none of a reply or a change for 60 s is disconnected, or for 2 s if memory is short.

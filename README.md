@@ -84,6 +84,8 @@ An error's word is `bad`, `missing`, `exists`, `cut`, `length`, `pitch`, `instru
 
 **Limits:** 64 parts, 5,000 bars including cut ones, 32 letters in a label, 128 noteheads and rests in a part's bar, and 4,096 bytes in a request. One request edits up to 500 bars, and SCORE shows up to 50.
 
+**Memory** is limited by `STET_MEMORY`, or else by the machine. SUBSCRIBE gets `ERR busy` if it would take the server past 60% of that. When memory is short, long replies and changes wait their turn, and a client that has waited 30 to 60 s is sent `ERR busy` and disconnected. The fullest part takes about 100 MB to work out, and 6 MB for each subscriber.
+
 ## What's proved
 The proofs begin at a request that has been read, and end just before a part's lines are put into words. They're about calls that return, and take the store's word for its tables. [src/effects.stet](src/effects.stet) says what each accepted command does.
 
@@ -108,6 +110,7 @@ The proofs begin at a request that has been read, and end just before a part's l
 **Subscribers**
 - A command marks a part as changed exactly when it adds a bar or changes what one gives that part. A part that isn't marked has every bar as it was.
 - A change holds just the lines that differ between two versions of a part, and applying it gives the new version's lines.
+- Memory is reserved before a part or a page of the score is worked out. That it's enough, that it's done again for each of a connection's parts, and turning a subscriber away are not proved. [test/crowd.stet](test/crowd.stet) tries a crowded server.
 - Waking a marked part's subscribers, sending them the change, and the order of its lines are only tested.
 
 **Warnings**

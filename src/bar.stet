@@ -123,6 +123,14 @@ pub fn Bar.instrument(self, part: PartName, main_instrument: Instrument) -> Inst
   @swaps.get(part) else main_instrument
 }
 
+pub fn Bar.notehead_count(self, part: PartName) -> Int {
+  chain = @chain_from(part)
+  notes = @notes.get(chain.last()?.source else part) else return 1
+  count_noteheads(notes)
+}
+
+fn count_noteheads(notes: [Note]) -> Int { notes.sum(note => max(note.pitches.size, 1)) }
+
 // What a part plays, at concert pitch.
 fn Bar.sounding(self, part: PartName) -> List<Note> {
   claim result.sum(note => note.ticks) == @setting.meter.ticks()
@@ -255,7 +263,7 @@ fn check_notes(notes: [Note], meter: Meter) {
   claim if succeeds { notes.sum(note => note.ticks) == meter.ticks() }
 
   if notes.sum(note => note.ticks) != meter.ticks() { fail BarFault.wrong_length }
-  if notes.sum(note => max(note.pitches.size, 1)) > max_noteheads { fail BarFault.too_many_notes }
+  if count_noteheads(notes) > max_noteheads { fail BarFault.too_many_notes }
   if not notes.all(note => note.pitches.all(pitch => 0 <= pitch.height() <= 127)) {
     fail BarFault.extreme_pitch
   }

@@ -1,5 +1,7 @@
 // The requests that only read the score.
+import ./bar { Bar }
 import ./label { Passage }
+import ./part { PartName }
 import ./protocol { Query }
 import ./score { Score }
 import ./sheet { Sheet }
@@ -40,3 +42,23 @@ fn full_score(score: Score, passage: Passage) -> List<Text> {
 
   lines
 }
+
+// ## Memory
+
+// About how many bytes it takes to work out a reply.
+pub fn memory_for(score: Score, query: Query) -> Int {
+  match query {
+    :parts => 0
+    :score(passage) => {
+      parts = score.parts.all().keys()
+      score.labels_in(passage, max_bars_shown).sum(label => {
+        bar = score.bar(label)
+        parts.sum(part => memory_for_line(bar, part))
+      })
+    }
+    :show(part, _) => score.bars.all().map(row => row.read(bar => memory_for_line(bar, part))).sum()
+  }
+}
+
+// The fullest part was measured at about 120 bytes for each notehead.
+fn memory_for_line(bar: Bar, part: PartName) -> Int { 512 + 150 * bar.notehead_count(part) }

@@ -3,7 +3,7 @@
 import cores
 import error
 import net
-import server/config
+import runtime
 import server/listener
 import server/rules
 import ./commands
@@ -16,6 +16,9 @@ import ./sheet { Sheet }
 
 const max_line_size = 4_096
 const idle_timeout = 30m
+
+// `reserve_memory` waits from 70% of the memory limit, so this leaves room to work out changes.
+const max_percent_used_to_subscribe = 60
 
 pub const options: listener.Options = listener.Options {
   idle_timeout,
@@ -32,7 +35,7 @@ pub fn handle_connection(edit connection: listener.Connection) {
   loop {
     send_changes(edit connection, edit subscriptions)
     line = wait_for_request(edit connection, subscriptions) else continue
-    reply = respond(line, edit subscriptions) catch Rejection(reason) {
+    reply = respond(edit connection, line, edit subscriptions) catch Rejection(reason) {
       // The client may be speaking another protocol, so its later lines mustn't run as commands.
       if reason is :unknown_command { return connection.send("{reason.reply()}\n") }
       reason.reply()
@@ -50,7 +53,10 @@ fn send_changes(edit connection: listener.Connection, edit subscriptions: Subscr
     edit seen = subscriptions.get(name) else panic("it's one of the keys")
     if not database.state().has_changed(name, seen.revision) { continue }
     view = seen.view
-    latest = read_score(score => Sheet(score, name, view)) catch Rejection(_) {
+    latest = {
+      connection.reserve_memory(memory_for(:show(name, view)))
+      read_score(score => Sheet(score, name, view))
+    } catch Rejection(_) {
       panic("parts are never removed")
     }
 
@@ -80,15 +86,24 @@ fn wait_for_request(
   connection.read_line_or(max_line_size, news.key, () => news.is_due())
 }
 
-fn respond(line: [u8], edit subscriptions: Subscriptions) -> Text {
+fn respond(
+  edit connection: listener.Connection,
+  line: [u8],
+  edit subscriptions: Subscriptions,
+) -> Text {
   claim before Sheet.new(_, _, _) { listener.Connection.reserve_memory returned _ }
   claim before queries.run(_, _) { listener.Connection.reserve_memory returned _ }
 
   match protocol.parse(line) {
-    :query(query) => read_score(score => queries.run(score, query))
+    :query(query) => {
+      connection.reserve_memory(memory_for(query))
+      read_score(score => queries.run(score, query))
+    }
     :command(command) => change_score(command)
     :subscribe(name, view) => {
-      if not config.has_memory_for_growth() { fail Rejection.no_memory }
+      needed = memory_for(:show(name, view))
+      if not has_room_to_subscribe(needed) { fail Rejection.no_memory }
+      connection.reserve_memory(needed)
       latest = read_score(score => Sheet(score, name, view))
       reply = protocol.listing("OK", latest.lines)
       subscriptions[name] = latest
@@ -99,6 +114,17 @@ fn respond(line: [u8], edit subscriptions: Subscriptions) -> Text {
       "OK"
     }
   }
+}
+
+fn memory_for(query: protocol.Query) -> Int {
+  read_score(score => queries.memory_for(score, query))
+}
+
+// This counts the parts that connections hold, which `config.has_memory_for_growth` leaves out.
+fn has_room_to_subscribe(needed: Int) -> Bool {
+  limit = runtime.read(:memory_limit) else return true
+  used = runtime.read(:memory) else return true
+  used + needed <= limit / 100 * max_percent_used_to_subscribe
 }
 
 // Reads the score as it is at one moment, while other clients go on being served.

@@ -6,7 +6,7 @@ import ./client { Client, with_server }
 const bar_count = 1_000
 const crowd_size = 128  // The server hasn't room for this many copies of the part.
 
-fn write_score(port: net.Port) -> Client {
+fn write_score(port: net.Port) {
   var orchestrator = Client(port)
   _ = orchestrator.ask("APPEND {bar_count}")
   _ = orchestrator.ask("PART lead flute")
@@ -19,8 +19,6 @@ fn write_score(port: net.Port) -> Client {
     _ = orchestrator.ask("PART p{at} flute")
     _ = orchestrator.ask("DOUBLE p{at} 1-50 lead 0")
   }
-
-  orchestrator
 }
 
 fn check_change_arrives(edit orchestrator: Client, take players: List<Client>) {
@@ -31,10 +29,12 @@ fn check_change_arrives(edit orchestrator: Client, take players: List<Client>) {
       panic("a change is wrong")
     }
   }
+
+  _ = orchestrator.ask("RESTORE 1")
 }
 
 fn crowd_with_subscribers(port: net.Port) {
-  var orchestrator = write_score(port), players = List<Client>()
+  var orchestrator = Client(port), players = List<Client>()
   for _ in 0..crowd_size {
     var player = Client(port)
     player.send("SUBSCRIBE lead")
@@ -55,7 +55,7 @@ fn crowd_with_subscribers(port: net.Port) {
 
 // Each of the crowd reads just the first line of a long reply.
 fn crowd_with_stalled_readers(port: net.Port, request: Str) {
-  var orchestrator = write_score(port), player = Client(port), stalled = List<Client>()
+  var orchestrator = Client(port), player = Client(port), stalled = List<Client>()
   heading = player.ask("SUBSCRIBE lead")
   _ = player.lines_after(heading)
   for _ in 0..crowd_size {
@@ -69,6 +69,7 @@ fn crowd_with_stalled_readers(port: net.Port, request: Str) {
 
 fn main() {
   little_memory = [exec.EnvVar { name: "STET_MEMORY", value: "128M" }]
+  with_server(little_memory, write_score)
   with_server(little_memory, crowd_with_subscribers)
   for request in ["SHOW lead", "SCORE 1-50"] {
     with_server(little_memory, port => crowd_with_stalled_readers(port, request))
