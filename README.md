@@ -92,7 +92,7 @@ The proofs begin at a request that has been read, and end just before a part's l
 **Bar numbers**
 - No change takes a label out of the score. This is also checked before every save.
 - A label goes on naming its own bar. A command changes only the bars that it names, and each only as it asks.
-- A new bar is silent, and has a label that no bar had. Appended bars count on from the highest number. An inserted bar has the number of the bar that it follows, with letters, and sorts after that bar and before the next one that's played. Which letters it gets, and its key, meter, tempo and instruments, are only tested.
+- APPEND and INSERT add as many bars as were asked for. A new bar is silent, and has a label that no bar had. Appended bars count on from the highest number. An inserted bar has the number of the bar that it follows, with letters, and sorts after that bar and before the next one that's played. Which letters it gets, and its key, meter, tempo and instruments, are only tested.
 
 **Counted rests**
 - A part has every bar of the score, in order, and with its rests counted out lasts exactly as long as the bars that aren't cut.
@@ -100,7 +100,7 @@ The proofs begin at a request that has been read, and end just before a part's l
 - Rests and cuts are gathered as far as they can be, so no two neighboring lines could have been one.
 
 **Pitch**
-- A bar gives a part the instrument that was swapped in there, or else the part's own.
+- A bar gives a part the instrument that was swapped in there, or else the one that PART named.
 - After WRITE or NOTE, the notes sound as given, less the transposition of the instrument that the request named, which has to be the player's in that bar. NOTE leaves the bar's other notes sounding as they did. Neither changes another part's own notes or doubling.
 - A concert view shows each note at its sound. A written view moves the notes and the signature by exactly the instrument's transposition, so notes that were written for it read back at the same pitch.
 - A doubling sounds its source's notes at its octave, through any chain of doublings. UNDOUBLE keeps that sound, and CLEAR silences the part.
@@ -119,6 +119,6 @@ The proofs begin at a request that has been read, and end just before a part's l
 - Every warning that's found, and every bar, rest and cut, gets a line in the part. The lines' wording, and that there are no others, are only tested.
 
 ## What's only tested
-Besides what's named above: reading requests and writing replies, passing the right command, part and view to the proved code, PART and SCORE, the limits, that a valid request is accepted and a refused one changes nothing, races between clients, and that confirmed changes survive a crash. So is the refusal of a loop of doublings, and the server also checks for one whenever it follows a doubling.
+Besides what's named above: reading requests and writing replies, passing the right command, part and view to the proved code, PARTS and SCORE, the limits, that a valid request is accepted and a refused one changes nothing, races between clients, and that confirmed changes survive a crash. So is the refusal of a loop of doublings, and the server also checks for one whenever it follows a doubling.
 
 Most of the music is compared with a plain model, which shares no code with the server ([src/model.tests](src/model.tests)). Random edits use every command, every instrument, ranges of bars, chords, ties and tuplets. After each, every line of every part has to be the model's, with its key signature, spelling and warnings, and so does the word of each refusal. Every spelling is also transposed by letter names, in every key, by up to two octaves.

@@ -9,6 +9,7 @@ import ./score { Score }
 // Returns the reply.
 pub fn run(edit score: Score, command: Command) -> Text {
   claim if succeeds { effects.is_carried_out(command, old score, score) }
+  claim if succeeds { effects.adds_as_asked(command, old score, score) }
   claim if succeeds { score.marks_changes_since(old score) }
 
   match command {

@@ -23,6 +23,18 @@ pub spec fn is_carried_out(command: Command, before: Score, after: Score) -> Boo
   }
 }
 
+// PART adds its player, and APPEND and INSERT add as many silent bars as were asked for.
+pub spec fn adds_as_asked(command: Command, before: Score, after: Score) -> Bool {
+  match command {
+    :add_part(name, instrument) =>
+      before.parts.row(name) is none and after.parts.row(name)?.instrument == instrument
+    :append(count) | :insert(_, count) => any labels: List<Label> {
+      labels.size == count and after.adds(before, labels)
+    }
+    else => true
+  }
+}
+
 spec fn is_new_bar_for(command: Command, before: Score, label: Label) -> Bool {
   match command {
     :append(_) => label.letters.is_empty() and before.ends_before(label)

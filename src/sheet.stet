@@ -9,6 +9,14 @@ import ./warnings { RushedSwap }
 pub data Sheet { view: View, revision: Int, lines: List<Text> }
 
 pub fn Sheet.new(score: Score, part: PartName, view: View) -> Sheet {
+  claim if succeeds {
+    result.view == view and not score.has_changed(part, result.revision)
+  }
+
+  claim if succeeds {
+    every entry in layout.gather(score.bars_of(part)) { result.lines.has(entry_line(entry, view)) }
+  }
+
   Sheet { view, revision: score.part(part).revision, lines: lines_of(score.bars_of(part), view) }
 }
 
