@@ -5,7 +5,13 @@
 - **Does changing a key move the notes?** KEY changes just the signature, and TRANSPOSE moves the notes with it.
 - **Where does an edit to a doubled bar go?** It stays in the part that was edited, and ends the doubling in that bar. So a copyist's fix never changes the part that was being doubled.
 - **Who may edit?** The spec has no sign-in, so anyone who can reach the port may do anything.
-- **When is a swap rushed, and a note unplayable?** The spec gives no figures. Ours are in src/instrument.stet, and a music director should look them over.
+- **When is a swap rushed, and a note unplayable?** The spec gives no figures. Ours are in src/instrument.stet, and a music director should look them over. Only range and the size of a chord are checked. So a violin's G3+A3, which are on one string, gets no warning, and a clarinet's C5+C5 counts as a chord.
+- **Should a tie to a different note get a warning?** A cut, an insert or NOTE can leave one, and the part shows it with none. It could be flagged, or dropped.
+- **Should a bar that's inserted in a doubled passage be doubled too?** It isn't, so the doubling player rests there until someone sends DOUBLE. It could take after the bar before it, as its instruments do.
+- **Should NOTE and UNDOUBLE work in a doubled bar that sounds beyond C-1 to G9?** They're refused while such a note would remain, so it takes DOUBLE, WRITE or CLEAR to mend the bar. The doubling could be refused instead, but so would some edits to its source.
+- **Are the limits wide enough?** Each insert straight after the same bar needs a longer label (12A, 12.A, 12..A), so the 33rd is refused. METER can't lengthen a bar of 128 notes. A swap that's short by under a nanosecond for each rest may get no warning.
+- **Should an empty line close the connection?** It does, so a stray Enter ends a player's subscriptions. It could be ignored.
+- **Should one client's subscriptions be limited?** They aren't, so one client can take all the room for subscribers. If its parts then grow, others can be disconnected with `ERR busy`.
 
 ## Rules that must always hold
 1. A bar keeps its number for good, and no other bar is ever given it. An inserted bar gets letters that put it where it's played.
@@ -32,3 +38,4 @@
 - A part can't be removed or renamed.
 - A connection with no subscription is closed after 30 idle minutes.
 - A client that reads none of a reply or a change for 60 s is disconnected, or for 2 s if memory is short.
+- A client that closes its sending side is sent its replies, and its subscriptions then end.

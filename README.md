@@ -80,14 +80,14 @@ A reply is `OK …` or `ERR word …`, and a listing is `OK n` followed by n lin
 
 Between replies, a subscriber is sent `CHANGE part n` and n lines. Remove those marked `-`, add those marked `+`, and sort by first bar and then by text to have what SHOW would give. A client that falls behind gets several edits as one change.
 
-An error's word is `bad`, `missing`, `exists`, `cut`, `length`, `pitch`, `instrument`, `loop`, `limit`, `busy`, `unsaved`, `unsure` or `unknown`. After `unsure`, or no reply, look before you send a change again. After any other, nothing has changed. An unknown command or an overlong line also closes the connection.
+An error's word is `bad`, `missing`, `exists`, `cut`, `length`, `pitch`, `instrument`, `loop`, `limit`, `busy`, `unsaved`, `unsure` or `unknown`. After `unsure`, or no reply, look before you send a change again. After any other, nothing has changed. An unknown command, an empty line or an overlong line also closes the connection.
 
 **Limits:** 64 parts, 5,000 bars including cut ones, 32 letters in a label, 128 noteheads and rests in a part's bar, and 4,096 bytes in a request. One request edits up to 500 bars, and SCORE shows up to 50.
 
 **Memory** is limited by `STET_MEMORY`, or else by the machine. SUBSCRIBE gets `ERR busy` if it would take the server past 60% of that. When memory is short, long replies and changes wait their turn, and a client that has waited 30 to 60 s is sent `ERR busy` and disconnected. The fullest part takes about 100 MB to work out, and 6 MB for each subscriber.
 
 ## What's proved
-The proofs begin at a request that has been read, and end just before a part's lines are put into words. They're about calls that return, and take the store's word for its tables. [src/effects.stet](src/effects.stet) says what each accepted command does.
+The proofs begin at a request that has been read, and end just before a part's lines are put into words. They're about calls that return, and take the store's word for its tables. [src/effects.stet](src/effects.stet) says what each accepted command does. The claims share a few small definitions with the code, such as how high a pitch is and what a rest is, so those are only tested.
 
 **Bar numbers**
 - No change takes a label out of the score. This is also checked before every save.
@@ -97,7 +97,7 @@ The proofs begin at a request that has been read, and end just before a part's l
 **Counted rests**
 - A part has every bar of the score, in order, and with its rests counted out lasts exactly as long as the bars that aren't cut.
 - Counting out a rest gives back its bars, and their labels. A bar with a note in it always has a line of its own.
-- Rests and cuts are gathered as far as they can be, so no two neighboring lines could have been one.
+- Rests and cuts are gathered as far as they can be, so no two neighboring lines could have been one at concert pitch. A written part breaks its rests in the same places, even where two concert keys are written alike, as C# and Db are for a clarinet.
 
 **Pitch**
 - A bar gives a part the instrument that was swapped in there, or else the one that PART named.
@@ -110,7 +110,7 @@ The proofs begin at a request that has been read, and end just before a part's l
 **Subscribers**
 - A command marks a part as changed exactly when it adds a bar or changes what one gives that part. A part that isn't marked has every bar as it was.
 - A change holds just the lines that differ between two versions of a part, and applying it gives the new version's lines.
-- Memory is reserved before a part or a page of the score is worked out. That it's enough, that it's done again for each of a connection's parts, and turning a subscriber away are not proved. [test/crowd.stet](test/crowd.stet) tries a crowded server.
+- Memory is reserved before a part or a page of the score is worked out. The proof asks for just one reservation in each round of changes, of any size. That there's enough, and turning a subscriber away, are only tested ([test/crowd.stet](test/crowd.stet)).
 - Waking a marked part's subscribers, sending them the change, and the order of its lines are only tested.
 
 **Warnings**
