@@ -78,11 +78,13 @@ A reply is `OK …` or `ERR word …`, and a listing is `OK n` followed by n lin
     BAR warn range at note POSITION...
     BAR warn swap FROM to TO has TIME needs TIME
 
+`range` flags a note that's outside the instrument's range, and `chord` one with more pitches than it can sound at once, where C5+C5 counts as two. Fingering isn't checked, so a violin's G3+A3, which are on one string, gets no warning.
+
 Between replies, a subscriber is sent `CHANGE part n` and n lines. Remove those marked `-`, add those marked `+`, and sort by first bar and then by text to have what SHOW would give. A client that falls behind gets several edits as one change.
 
 An error's word is `bad`, `missing`, `exists`, `cut`, `length`, `pitch`, `instrument`, `loop`, `limit`, `busy`, `unsaved`, `unsure` or `unknown`. After `unsure`, or no reply, look before you send a change again. After any other, nothing has changed. An unknown command, an empty line or an overlong line also closes the connection.
 
-**Limits:** 64 parts, 5,000 bars including cut ones, 32 letters in a label, 128 noteheads and rests in a part's bar, and 4,096 bytes in a request. One request edits up to 500 bars, and SCORE shows up to 50.
+**Limits:** 64 parts, 5,000 bars including cut ones, 32 letters in a label, 128 noteheads and rests in a part's bar, and 4,096 bytes in a request. One request edits up to 500 bars, and SCORE shows up to 50. Each insert straight after the same bar needs a longer label (12A, 12.A, 12..A), so the 33rd is refused.
 
 **Memory** is limited by `STET_MEMORY`, or else by the machine. SUBSCRIBE gets `ERR busy` if it would take the server past 60% of that. When memory is short, long replies and changes wait their turn, and a client that has waited 30 to 60 s is sent `ERR busy` and disconnected. The fullest part takes about 100 MB to work out, and 6 MB for each subscriber.
 
