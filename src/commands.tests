@@ -38,6 +38,13 @@ fn score_after(commands: [Str]) -> Score {
   score
 }
 
+// Begins with four bars for a flute and a clarinet.
+fn duet_after(commands: [Str]) -> Score {
+  var score = score_after(["PART a flute", "PART b clarinet", "APPEND 4"])
+  score.make(commands)
+  score
+}
+
 // ## Bar numbers
 
 test "inserted bars get letters, and the others keep their numbers" {
@@ -329,6 +336,46 @@ test "an instrument that's never played needn't be picked up" {
   var score = score_after(["PART a clarinet", "APPEND 3", "SWAP a 2 flute"])
   score.make(["WRITE a 1 clarinet C5:1/1", "WRITE a 3 clarinet C5:1/1"])
   expect score.warnings("a") == []
+}
+
+// ## Ties
+
+test "a tie goes by sound, and is flagged into another note, a rest or the end of the score" {
+  var score = duet_after(["WRITE a 1 concert C#5:1/4~ Db5:1/4~ D5:1/4~ r:1/4"])
+  score.make(["WRITE a 4 concert G5:1/1~"])
+  expect score.warnings("a") == ["1 warn tie at note 2 3", "4 warn tie at note 1"]
+  score.make(["CUT 4"])
+  expect score.warnings("a") == ["1 warn tie at note 2 3"]
+}
+
+test "a tied chord needs each of its pitches in the next note, in any order" {
+  var score = duet_after(["PART p piano"])
+  score.make(["WRITE p 1 concert C4:1/4~ E4+C4:1/4~ C4+E4:1/4~ C4+G4:1/4"])
+  expect score.warnings("p") == ["1 warn tie at note 3"]
+}
+
+test "a doubled tie has to lead on in the part that doubles it" {
+  flagged: List<Text> = ["1 warn tie at note 1"]
+  var score = duet_after(["WRITE a 1 concert C5:1/1~", "WRITE a 2 concert C5:1/1"])
+  score.make(["DOUBLE b 1 a 0"])
+  expect score.warnings("b") == flagged
+  expect score.warnings("a") == []
+  score.make(["DOUBLE b 2 a -1"])
+  expect score.warnings("b") == flagged
+  score.make(["DOUBLE b 2 a 0"])
+  expect score.warnings("b") == []
+  score.make(["TRANSPOSE 2 1"])
+  expect score.warnings(each("a", "b", "b concert")) == flagged
+}
+
+test "a swap makes no difference to a tie, whose warning comes last in its bar" {
+  swap = "2 warn swap flute to clarinet has 0ms needs 4000ms"
+  var score = duet_after(["WRITE a 1 flute C5:1/1~", "SWAP a 2 clarinet"])
+  score.make(["WRITE a 2 clarinet D5:1/2 C3+C5:1/2~"])
+  expect score.warnings(each("a", "a concert"))
+    == ["2 warn chord at note 2", "2 warn range at note 2", swap, "2 warn tie at note 2"]
+  score.make(["WRITE a 2 clarinet C5:1/1"])
+  expect score.warnings("a") == ["1 warn tie at note 1", swap]
 }
 
 // ## Limits and malformed requests

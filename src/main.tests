@@ -121,6 +121,27 @@ test "a warning is sent with its note, and withdrawn when the note is mended" {
   })
 }
 
+test "a tie's warning comes and goes as the bars after it change" {
+  with_server(() => {
+    make(["PART a flute", "PART b clarinet", "APPEND 4"])
+    make(["WRITE b 1 concert C5:1/1~", "WRITE b 2 concert C5:1/1", "WRITE b 3 concert E5:1/1"])
+    expect not send("player", "SUBSCRIBE b").contains("warn")
+
+    (warning, second) = ("1 warn tie at note 1", "2 play clarinet D 4/4 120 D5:1/1")
+    make(["CUT 2"])
+    expect receive("player") == ["CHANGE b 3", "- {second}", "+ {warning}", "+ 2 cut"]
+    make(["RESTORE 2"])
+    expect receive("player") == ["CHANGE b 3", "- {warning}", "- 2 cut", "+ {second}"]
+
+    rest = "1A rest 1 clarinet D 4/4 120"
+    make(["INSERT 1 1"])
+    expect receive("player") == ["CHANGE b 2", "+ {warning}", "+ {rest}"]
+    make(["WRITE b 1A clarinet D5:1/1"])
+    expect receive("player")
+      == ["CHANGE b 3", "- {warning}", "- {rest}", "+ 1A play clarinet D 4/4 120 D5:1/1"]
+  })
+}
+
 test "a client can follow several parts, in either view, until it unsubscribes" {
   with_server(() => {
     make(["PART a horn", "PART b horn"])
