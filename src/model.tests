@@ -178,6 +178,27 @@ fn swap_warning(earlier: [ModelBar], bar: ModelBar, player: Int) -> Text? {
   none
 }
 
+// Lays out the rest of the part as one line of notes, and compares each with the one after it.
+fn tie_warning(bar: ModelBar, later: [ModelBar], player: Int) -> Text? {
+  events = bar.sound(player)
+  if not events.any(event => event.is_tied) { return none }
+  var line = copy events, positions = ""
+  for other in later {
+    if not other.is_cut { line.append(other.sound(player)) }
+  }
+
+  for at, event in events {
+    var lost = Set.of(event.tones.map(tone => tone.height))
+    if line.get(at + 1) is some(next) {
+      for tone in next.tones { lost.swap_remove(tone.height) }
+    }
+
+    if event.is_tied and not lost.is_empty() { positions.add(" {at + 1}") }
+  }
+
+  if positions == "" { none } else { "{bar.label} warn tie at note{positions}" }
+}
+
 // The lines that SHOW should give.
 pub fn part_lines(bars: [ModelBar], player: Int, is_written: Bool) -> List<Text> {
   var lines = List<Text>(), count = 0
@@ -193,6 +214,7 @@ pub fn part_lines(bars: [ModelBar], player: Int, is_written: Bool) -> List<Text>
       lines.push("{labels} play {bar.text(player, is_written)}")
       lines.append(bar.note_warnings(player))
       if swap_warning(bars[..at], bar, player) is some(warning) { lines.push(warning) }
+      if tie_warning(bar, bars[at + 1..], player) is some(warning) { lines.push(warning) }
     }
 
     count = 0

@@ -56,8 +56,9 @@ fn Trial.some_tones(edit self) -> List<Tone> {
   List.filled_by(@pick([0, 0, 0, 1, 1, 1, 2, 5]), _ => Tone(@pick(sounds)))
 }
 
-// Plain, dotted and tuplet lengths, of which the last is shortened to fit.
-fn Trial.some_events(edit self, length: Int) -> List<Event> {
+// Plain, dotted and tuplet lengths, of which the last is shortened to fit. Half of the ties, and
+// of those from the `lead_in`, go on to a note that has their pitches.
+fn Trial.some_events(edit self, length: Int, lead_in: [Event]) -> List<Event> {
   var events = List<Event>(), left = length
   while left > 0 {
     (top, bottom) = @pick([
@@ -73,7 +74,11 @@ fn Trial.some_events(edit self, length: Int) -> List<Event> {
       (1, 7),
       (1, 9),
     ])
-    tones = @some_tones()
+    var tones = @some_tones()
+    if (events.last() else lead_in.last()) is some(previous) and previous.is_tied and @one_in(2) {
+      tones.append(previous.tones.reversed())
+    }
+
     is_tied = not tones.is_empty() and @one_in(4)
     event = Event { tones, length: min(left, semibreve * top / bottom), is_tied }
     left -= event.length
@@ -211,7 +216,9 @@ fn Trial.edit_notes(edit self, at: Int, player: Int) {
       if tones.is_empty() { event.is_tied = false }
     }
   } else {
-    written = @some_events(before.length() + if @one_in(10) { @pick([-1, 1]) } else { 0 })
+    length = before.length() + if @one_in(10) { @pick([-1, 1]) } else { 0 }
+    lead_in = @model[..at].last_where(bar => not bar.is_cut)?.sound(player) else []
+    written = @some_events(length, shifted(lead_in, to_concert.back()))
     request = "WRITE {target} {events_text(written)}"
     events = shifted(written, to_concert)
   }
