@@ -26,7 +26,6 @@ None.
 - A transposed key has at most six sharps or flats, unless it moves by whole octaves. Of six sharps and six flats, it takes whichever is nearer the old signature, and sharps if neither is. Its notes are respelled with it, and so is a note that would need a triple sharp or flat.
 - A counted rest ends at a new key, meter, tempo or instrument, at a cut, and wherever counting wouldn't lead to the next label.
 - A bar that has only rests is shown as silent, but NOTE still counts the rests as they were written.
-- A tie is carried along as written, and isn't checked against the next note.
 - An unplayable note is kept, with a warning. Only one that would sound outside C-1 to G9 is refused. A doubling may go beyond those, with a warning, so that it never stops an edit to its source. But then UNDOUBLE can't copy its notes, and nor can NOTE.
 - A swap needs the time to put one instrument down and pick the other up, between the last note on one and the first on the other. Its warning is on the bar of that first note. Each rest's time is rounded up to a nanosecond, and their total down to a millisecond.
 - If two people edit the same bar, the later edit stands.

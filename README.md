@@ -77,8 +77,11 @@ A reply is `OK …` or `ERR word …`, and a listing is `OK n` followed by n lin
     BAR warn chord at note POSITION...
     BAR warn range at note POSITION...
     BAR warn swap FROM to TO has TIME needs TIME
+    BAR warn tie at note POSITION...
 
 `range` flags a note that's outside the instrument's range, and `chord` one with more pitches than it can sound at once, where C5+C5 counts as two. Fingering isn't checked, so a violin's G3+A3, which are on one string, gets no warning.
+
+`tie` flags a tied note unless the part's next note sounds every one of its pitches. That's the next note in the bar, or else the first in the next bar that isn't cut, so a tie into a rest, a silent bar or the end of the score is flagged. Only the sound counts, whatever the spelling, view or instrument, and doubled notes count as the part's own. The tie is kept as written.
 
 Between replies, a subscriber is sent `CHANGE part n` and n lines. Remove those marked `-`, add those marked `+`, and sort by first bar and then by text to have what SHOW would give. A client that falls behind gets several edits as one change.
 
@@ -118,6 +121,7 @@ The proofs begin at a request that has been read, and end just before a part's l
 **Warnings**
 - The notes that are flagged are exactly those outside the instrument's range, or with more pitches than it can sound.
 - A swap is flagged exactly when the silence between the last note on one instrument and the first on the next is too short, and with those instruments and times. Each rest is rounded up to a nanosecond, so a swap that's short by less than that for each rest may pass.
+- The ties that are flagged are exactly those whose pitches aren't all sounded by the part's next note, skipping cut bars.
 - Every warning that's found, and every bar, rest and cut, gets a line in the part. The lines' wording, and that there are no others, are only tested.
 
 ## What's only tested

@@ -256,9 +256,9 @@ test "whatever fails, a cut is made whole or not at all, and a confirmed one is 
     reply = simulate(() => send("orchestrator", "CUT 1A-2"))
 
     shown = reply_lines("reader", "SHOW a")
-    expect shown[1] == "1 play clarinet D 4/4 120 G#4:1/1~"
-    was_saved = shown[2..] == ["1A-2 cut"]
-    was_dropped = shown[2..] == ["1A rest 1 flute C 4/4 120", "2 rest 1 flute C 4/4 120"]
+    expect shown[1..3] == ["1 play clarinet D 4/4 120 G#4:1/1~", "1 warn tie at note 1"]
+    was_saved = shown[3..] == ["1A-2 cut"]
+    was_dropped = shown[3..] == ["1A rest 1 flute C 4/4 120", "2 rest 1 flute C 4/4 120"]
     expect was_saved or (was_dropped and reply != "OK")
   })
 }

@@ -64,7 +64,14 @@ fn lines_of(bars: [PartBar], view: View) -> List<Text> {
     }
   }
 
+  claim every bar in bars {
+    if has_a_note(bar.measure) and warnings.broken_ties(bars).get(bar.label) is some(positions) {
+      result.has(note_warning(bar.label, "tie", positions))
+    }
+  }
+
   rushed_swaps = warnings.rushed_swaps(bars)
+  broken_ties = warnings.broken_ties(bars)
   var sheet = List<Text>()
   entries = layout.gather(bars)
   for done, entry in entries {
@@ -81,10 +88,20 @@ fn lines_of(bars: [PartBar], view: View) -> List<Text> {
       }
     }
 
+    invariant every i in 0..done {
+      if broken_ties.get(entries[i].bars.first) is some(positions) {
+        sheet.has(note_warning(entries[i].bars.first, "tie", positions))
+      }
+    }
+
+    // A bar's lines are in the order of their text, which is how a subscriber sorts them.
     label = entry.bars.first
     sheet.push(entry_line(entry, view))
     if entry.measure is some(measure) { sheet.append(note_warnings(label, measure)) }
     if rushed_swaps.get(label) is some(rushed) { sheet.push(swap_warning(label, rushed)) }
+    if broken_ties.get(label) is some(positions) {
+      sheet.push(note_warning(label, "tie", positions))
+    }
   }
 
   sheet
@@ -107,8 +124,12 @@ fn note_warnings(label: Label, measure: Measure) -> List<Text> {
   found = [("chord", warnings.oversized_chords(measure)), ("range", warnings.out_of_range(measure))]
   found.filter_map(((kind, positions)) => {
     if positions.is_empty() { return none }
-    some("{label} warn {kind} at note {positions.map(at => "{at + 1}").join(" ")}")
+    some(note_warning(label, kind, positions))
   })
+}
+
+fn note_warning(label: Label, kind: Str, positions: [Size]) -> Text {
+  "{label} warn {kind} at note {positions.map(at => "{at + 1}").join(" ")}"
 }
 
 fn swap_warning(label: Label, rushed: RushedSwap) -> Text {

@@ -37,6 +37,79 @@ fn positions_where(notes: [Note], test: fn(Note) -> Bool) -> List<Size> {
   positions
 }
 
+// ## Ties
+
+// Whether the note at `at` is tied, and the part's next note doesn't sound all of its pitches.
+spec fn is_broken_tie(notes: [Note], at: Int, later: [PartBar]) -> Bool {
+  note = notes.get(at) else return false
+  if not note.is_tied { return false }
+  if notes.get(at + 1) is some(next) { return not sounds_all_of(next, note) }
+  next_bar = later.find_where(bar => bar.measure is not none) else return true
+  not (later[next_bar].measure?.notes.first() is some(next) and sounds_all_of(next, note))
+}
+
+spec fn sounds_all_of(next: Note, note: Note) -> Bool {
+  every held in note.pitches {
+    any pitch in next.pitches { pitch.height() == held.height() }
+  }
+}
+
+// Whether this is the warning that's due on a bar which comes before the `later` ones.
+pub spec fn is_tie_warning(bar: PartBar, later: [PartBar], warning: List<Size>?) -> Bool {
+  measure = bar.measure else return warning is none
+  positions = warning else return every at: Size { not is_broken_tie(measure.notes, at, later) }
+  not positions.is_empty()
+    and every at: Size { positions.has(at) == is_broken_tie(measure.notes, at, later) }
+}
+
+// Returns the positions of the ties that don't lead to their own pitches, in each bar that has any.
+pub fn broken_ties(bars: [PartBar]) -> Map<Label, List<Size>> {
+  proved require bars.all_distinct(bar => bar.label)
+  claim every at, bar in bars { is_tie_warning(bar, bars[at + 1..], result.get(bar.label)) }
+
+  var broken = Map<Label, List<Size>>()
+  for at, bar in bars {
+    invariant every i in 0..at {
+      is_tie_warning(bars[i], bars[i + 1..], broken.get(bars[i].label))
+    }
+
+    invariant every i in at..bars.size { not broken.has(bars[i].label) }
+
+    measure = bar.measure else continue
+    positions = broken_ties_in(measure.notes, bars[at + 1..])
+    if not positions.is_empty() { broken[bar.label] = positions }
+  }
+
+  broken
+}
+
+fn broken_ties_in(notes: [Note], later: [PartBar]) -> List<Size> {
+  claim every at: Size { result.has(at) == is_broken_tie(notes, at, later) }
+
+  next_bar = later.first_where(bar => bar.measure is not none)
+  var positions = List<Size>()
+  for at, note in notes {
+    invariant every i: Size {
+      positions.has(i) == (i < at and is_broken_tie(notes, i, later))
+    }
+
+    if not note.is_tied { continue }
+    following = notes.get(at + 1) else next_bar?.measure?.notes.first()
+    if not (following is some(next) and leads_to(note, next)) { positions.push(at) }
+  }
+
+  positions
+}
+
+fn leads_to(note: Note, next: Note) -> Bool {
+  claim result == sounds_all_of(next, note)
+
+  heights = next.pitches.map(pitch => pitch.height())
+  note.pitches.all(pitch => heights.has(pitch.height()))
+}
+
+// ## Swaps
+
 pub data RushedSwap { from: Instrument, to: Instrument, available: Duration, needed: Duration }
 
 // The instrument that the last note in these bars was played on.
