@@ -294,6 +294,35 @@ test "no part can end up doubling itself, or a part that isn't there" {
     == "ERR missing part d"
 }
 
+test "a doubling can't be taken past G9, by DOUBLE or by an edit to its source" {
+  refusal = "ERR pitch would sound outside C-1 to G9 in bar 1 for part b"
+  var score = duet_after(["WRITE a 1 concert C5:1/1"])
+  expect score.ask("DOUBLE b 1 a 10") == refusal
+  expect score.lines("SHOW b") == ["1-4 rest 4 clarinet D 4/4 120"]
+  score.make(["DOUBLE b 1 a 4", "NOTE a 1 concert 1 G5"])
+  for request in ["NOTE a 1 concert 1 G#5", "WRITE a 1 concert A5:1/1", "TRANSPOSE 1 1"] {
+    expect score.ask(request) == refusal
+  }
+
+  expect score.ask("WRITE a 1 concert A9:1/1") == "ERR pitch would sound outside C-1 to G9 in bar 1"
+  expect score.ask("UNDOUBLE b 1") == "OK"
+}
+
+test "a doubling can go down to C-1, and no further" {
+  var score = duet_after(["WRITE a 1 concert r:1/2 E5+C5:1/2", "DOUBLE b 1 a -6"])
+  expect score.ask("NOTE a 1 concert 2 E5+Cb5")
+    == "ERR pitch would sound outside C-1 to G9 in bar 1 for part b"
+}
+
+test "a DOUBLE is refused for a part that's further along the chain, even in a cut bar" {
+  var score = duet_after(["PART c oboe", "WRITE a 2 concert C5:1/1", "DOUBLE c 1-4 b 3", "CUT 2"])
+  expect score.ask("DOUBLE b 1-4 a 2")
+    == "ERR pitch would sound outside C-1 to G9 in bar 2 for part c"
+  score.make(["RESTORE 2"])
+  expect not score.ask("SCORE 1-4").contains("double b")
+  score.make(["CUT 2", "DOUBLE b 1-4 a 1"])
+}
+
 // ## Swaps and warnings
 
 fn Score.warnings(edit self, part: Str) -> List<Text> {
