@@ -9,7 +9,7 @@ import ./note { Meter, Note, are_pitches_above, is_above, transposed, with_final
 import ./part { PartName }
 import ./pitch { Interval, Key, Pitch }
 import ./rejection { BarFault }
-import ./sound { Sound, is_silence, raised, sounds, without_final_rests }
+import ./sound { Sound, is_silence, raised, sounds, times_sounded, without_final_rests }
 
 pub const max_noteheads = 128  // for one part in one bar, counting rests
 
@@ -353,6 +353,18 @@ fn Bar.chain_from(self, part: PartName) -> List<Doubling> {
   }
 
   chain
+}
+
+// ## Pitches outside C-1 to G9
+
+// Whether no part sounds such a pitch more often than it did. Only a doubling in a score that an
+// older version saved can sound one at all.
+pub spec fn Bar.adds_no_extremes_to(self, before: Bar) -> Bool {
+  opaque
+  every part: PartName, height: Int {
+    0 <= height <= 127
+      or times_sounded(@heard(part), height) <= times_sounded(before.heard(part), height)
+  }
 }
 
 // ## Keys, meters and tempos

@@ -70,13 +70,22 @@ pub fn ModelBar.sound(self, player: Int) -> List<Event> {
 // The word that follows ERR.
 pub data Refusal { word: Text }
 
-// The events are at concert pitch.
-pub fn ModelBar.write(edit self, player: Int, events: [Event]) {
-  if events.sum(event => event.length) != @length() { fail Refusal { word: "length" } }
+fn check_pitches(events: [Event]) {
   if events.any(event => event.tones.any(tone => tone.height < 0 or tone.height > 127)) {
     fail Refusal { word: "pitch" }
   }
+}
 
+// Whatever the change is, every player has to be left within C-1 to G9.
+pub fn ModelBar.apply(edit self, change: fn(edit ModelBar) fails Refusal) {
+  change(edit self)
+  for player in 0..@lines.size { check_pitches(@sound(player)) }
+}
+
+// The events are at concert pitch.
+pub fn ModelBar.write(edit self, player: Int, events: [Event]) {
+  if events.sum(event => event.length) != @length() { fail Refusal { word: "length" } }
+  check_pitches(events)
   @lines[player] = :own(events)
 }
 

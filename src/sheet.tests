@@ -103,7 +103,7 @@ fn Trial.edit_both(edit self, request: Str, span: Span, change: fn(edit ModelBar
   reply = @ask(request)
   var draft = copy @model
   for at in span.start..span.end {
-    change(edit draft[at]) catch refusal {
+    draft[at].apply(change) catch refusal {
       expect (request, reply[..]) == (request, "ERR {refusal.word}"[..])
       return
     }
@@ -188,7 +188,8 @@ fn Trial.edit_part(edit self, span: Span, player: Int) {
       @edit_both("SWAP {target} {kit.name}", span, bar => { bar.kits[player] = kit })
     }
     2 | 3 => {
-      (source, octaves) = (@rng.below(3), @rng.below(5) - 2)
+      source = @rng.below(3)
+      octaves = if @one_in(4) { @rng.below(21) - 10 } else { @rng.below(5) - 2 }
       request = "DOUBLE {target} {players[source]} {octaves}"
       @edit_both(request, span, bar => bar.double(player, source, octaves))
     }

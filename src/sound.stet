@@ -20,6 +20,10 @@ pub spec fn is_silence(line: [Sound]) -> Bool {
   every sound in line { sound.heights.is_empty() }
 }
 
+pub spec fn times_sounded(line: [Sound], height: Int) -> Int {
+  line.sum(sound => sound.heights.count_of(height))
+}
+
 // The line up to the end of its last note.
 pub spec fn without_final_rests(line: [Sound]) -> [Sound] {
   if line.last() is some(last) and last.heights.is_empty() {
