@@ -26,7 +26,9 @@ None.
 - A transposed key has at most six sharps or flats, unless it moves by whole octaves. Of six sharps and six flats, it takes whichever is nearer the old signature, and sharps if neither is. Its notes are respelled with it, and so is a note that would need a triple sharp or flat.
 - A counted rest ends at a new key, meter, tempo or instrument, at a cut, and wherever counting wouldn't lead to the next label.
 - A bar that has only rests is shown as silent, but NOTE still counts the rests as they were written.
-- An unplayable note is kept, with a warning. Only one that would sound outside C-1 to G9 is refused. A doubling may go beyond those, with a warning, so that it never stops an edit to its source. But then UNDOUBLE can't copy its notes, and nor can NOTE.
+- An unplayable note is kept, with a warning. Only one that would sound outside C-1 to G9 is refused, whether it's a part's own or comes through any chain of doublings, and in cut bars too. So a doubling can stop an edit to its source.
+- If only doublings would go outside that span, the reply ends `in bar BAR for part NAME`, with the first such bar, and its first such part by name.
+- A score that an older version saved may have a doubling that's already outside the span. A request may keep or mend any of those notes, but is refused if the part would sound some pitch outside the span more often in that bar than it did. UNDOUBLE and NOTE can't make such a note the part's own.
 - A swap needs the time to put one instrument down and pick the other up, between the last note on one and the first on the other. Its warning is on the bar of that first note. Each rest's time is rounded up to a nanosecond, and their total down to a millisecond.
 - If two people edit the same bar, the later edit stands.
 - A part can't be removed or renamed.

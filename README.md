@@ -64,7 +64,7 @@ A request is one line. `bars` is one bar or a range, as in `12` or `12A-16`.
 | `SUBSCRIBE part [concert]` | The same, and then sends its changes. A connection can follow several parts |
 | `UNSUBSCRIBE part` | Stops them |
 
-**Notes** are a pitch and a fraction of a whole note: `F#4:1/4`, a rest `r:3/8`, a chord `C4+E4:1/2`, a triplet eighth `Bb3:1/12`, or tied to the next, `G4:1/1~`. Middle C is C4. `for` is `concert`, or the instrument whose written pitch you're giving. If the player doesn't have that one in this bar, the edit is refused, so a swap that you haven't seen can't change how your notes sound.
+**Notes** are a pitch and a fraction of a whole note: `F#4:1/4`, a rest `r:3/8`, a chord `C4+E4:1/2`, a triplet eighth `Bb3:1/12`, or tied to the next, `G4:1/1~`. Middle C is C4. `for` is `concert`, or the instrument whose written pitch you're giving. If the player doesn't have that one in this bar, the edit is refused, so a swap that you haven't seen can't change how your notes sound. A request that would make any part sound outside C-1 to G9 gets `ERR pitch`, which names the bar, and the part too if only a doubling would.
 
 **Bar labels** sort in playing order, by number and then by the ASCII order of the rest. Between 12A and 12B comes 12AA, between 12 and 12A comes 12.A, and after 12Z comes 12ZA.
 
@@ -110,6 +110,7 @@ The proofs begin at a request that has been read, and end just before a part's l
 - A concert view shows each note at its sound. A written view moves the notes and the signature by exactly the instrument's transposition, so notes that were written for it read back at the same pitch.
 - A doubling sounds its source's notes at its octave, through any chain of doublings. UNDOUBLE keeps that sound, and CLEAR silences the part.
 - CUT, RESTORE, KEY, TEMPO and SWAP leave every part's notes sounding as they did, and METER changes only the silence at the end of a bar. TRANSPOSE moves the signature and every part's notes alike, doubled ones too.
+- No accepted command has a part sound a pitch outside C-1 to G9 more often in a bar than it did, through any chain of doublings, and in cut bars too. So a score that has none never gets one. This is checked on every bar that's edited, and the check is proved to name a part only if the edit gave it such a pitch.
 - How notes and keys are spelled, which pitch a name stands for, the tie on a note that NOTE changes, and the table of instruments are only tested.
 
 **Subscribers**

@@ -264,9 +264,7 @@ fn check_notes(notes: [Note], meter: Meter) {
 
   if notes.sum(note => note.ticks) != meter.ticks() { fail BarFault.wrong_length }
   if count_noteheads(notes) > max_noteheads { fail BarFault.too_many_notes }
-  if not notes.all(note => note.pitches.all(pitch => 0 <= pitch.height() <= 127)) {
-    fail BarFault.extreme_pitch
-  }
+  if not extreme_heights(notes, 0).is_empty() { fail BarFault.extreme_pitch }
 }
 
 // ## Instruments
@@ -361,10 +359,106 @@ fn Bar.chain_from(self, part: PartName) -> List<Doubling> {
 // older version saved can sound one at all.
 pub spec fn Bar.adds_no_extremes_to(self, before: Bar) -> Bool {
   opaque
-  every part: PartName, height: Int {
+  every part: PartName { @adds_none_for(part, before) }
+}
+
+pub spec fn Bar.adds_none_for(self, part: PartName, before: Bar) -> Bool {
+  opaque
+  every height: Int {
     0 <= height <= 127
       or times_sounded(@heard(part), height) <= times_sounded(before.heard(part), height)
   }
+}
+
+// Returns the first part, by name, that an edit has given such a pitch.
+pub fn Bar.part_with_new_extreme(self, before: Bar) -> PartName? {
+  claim if result is none { @adds_no_extremes_to(before) }
+  claim if result is some(part) { not @adds_none_for(part, before) }
+
+  if @setting.meter == before.setting.meter
+      and @notes == before.notes
+      and @doublings == before.doublings {
+    prove every part: PartName { @heard(part) == before.heard(part) } by {
+      equal_bars_sound_alike(before, self, part, @doublings.size)
+    }
+
+    return none
+  }
+
+  players = (@notes.keys() + @doublings.keys()).sorted()
+  prove every part: PartName {
+    players.has(part) == (@notes.has(part) or @doublings.has(part))
+  }
+
+  prove every part: PartName { players.has(part) or @adds_none_for(part, before) } by {
+    a_resting_part_adds_none(before, self, part)
+  }
+
+  players.first_where(part => @has_new_extreme(part, before))
+}
+
+fn Bar.has_new_extreme(self, part: PartName, before: Bar) -> Bool {
+  claim result != @adds_none_for(part, before)
+
+  now = @extremes(part)
+  if now.is_empty() { return false }
+  was = before.extremes(part)
+  now != was and now.any(height => occurrences(now, height) > occurrences(was, height))
+}
+
+fn occurrences(heights: [Int], height: Int) -> Int {
+  claim result == heights.count_of(height)
+
+  heights.count(other => other == height)
+}
+
+// The heights of a part's pitches that are outside the span. This runs for every part in every bar
+// of an edit, so it doesn't spell out a doubling's notes as `sounding` does.
+fn Bar.extremes(self, part: PartName) -> List<Int> {
+  claim every height: Int {
+    result.count_of(height)
+      == if 0 <= height <= 127 { 0 } else { times_sounded(@heard(part), height) }
+  }
+
+  chain = @chain_from(part)
+  notes = @notes.get(chain.last()?.source else part) else return []
+  extreme_heights(notes, 12 * chain.sum(link => Int(link.octaves)))
+}
+
+// The same for notes that sound this many semitones higher.
+fn extreme_heights(notes: [Note], semitones: Int) -> List<Int> {
+  claim every height: Int {
+    result.count_of(height)
+      == if 0 <= height <= 127 {
+        0
+      } else {
+        times_sounded(raised(sounds(notes), semitones), height)
+      }
+  }
+
+  spec line = raised(sounds(notes), semitones)
+  var extremes = List<Int>()
+  for at, note in notes {
+    invariant every h: Int {
+      extremes.count_of(h) == if 0 <= h <= 127 { 0 } else { times_sounded(line[..at], h) }
+    }
+
+    for done, pitch in note.pitches {
+      invariant every h: Int {
+        extremes.count_of(h)
+          == if 0 <= h <= 127 {
+            0
+          } else {
+            times_sounded(line[..at], h) + line[at].heights[..done].count_of(h)
+          }
+      }
+
+      height = pitch.height() + semitones
+      if height < 0 or height > 127 { extremes.push(height) }
+    }
+  }
+
+  extremes
 }
 
 // ## Keys, meters and tempos

@@ -10,7 +10,7 @@ import ./score { Score }
 pub fn run(edit score: Score, command: Command) -> Text {
   claim if succeeds { effects.is_carried_out(command, old score, score) }
   claim if succeeds { effects.adds_as_asked(command, old score, score) }
-  claim if succeeds { effects.keeps_to_the_span(old score, score) }
+  claim if succeeds { score.adds_no_extremes_to(old score) }
   claim if succeeds { score.marks_changes_since(old score) }
 
   match command {

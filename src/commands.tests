@@ -409,16 +409,19 @@ test "a swap makes no difference to a tie, whose warning comes last in its bar" 
 
 // ## Limits and malformed requests
 
-test "the longest chain of doublings adds up its octaves, and is flagged if no one could play it" {
-  var score = score_after(["APPEND 1", "PART p0 piano", "WRITE p0 1 piano C4:1/1"])
-  octaves = each(-10, 10)
+test "the longest chain of doublings adds up its octaves, and no part in it may pass C-1 or G9" {
+  var score = score_after(["APPEND 2", "PART p0 piano"])
+  (start, octaves, end) = each(("C-1", 10, "C9"), ("C9", -10, "C-1"))
+  score.make(["WRITE p0 1 piano {start}:1/1"])
   for at in 1..64 {
-    score.make(["PART p{at} piano", "DOUBLE p{at} 1 p{at - 1} {octaves}"])
+    score.make(["PART p{at} piano", "DOUBLE p{at} 2 p{at - 1} {octaves}"])
+    score.make(["DOUBLE p{at} 1 p{at - 1} {if at % 2 == 1 { octaves } else { -octaves }}"])
   }
 
   expect score.lines("SHOW p63")
-    == ["1 play piano C 4/4 120 C{4 + 63 * octaves}:1/1", "1 warn range at note 1"]
-  expect score.ask("UNDOUBLE p63 1") == "ERR pitch would sound outside C-1 to G9 in bar 1"
+    == ["1 play piano C 4/4 120 {end}:1/1", "1 warn range at note 1", "2 rest 1 piano C 4/4 120"]
+  expect score.ask("WRITE p0 2 piano C4:1/1")
+    == "ERR pitch would sound outside C-1 to G9 in bar 2 for part p1"
   expect score.ask("DOUBLE p0 1 p63 0") == "ERR loop of doublings in bar 1"
   expect score.ask("PART p64 piano") == "ERR limit of 64 parts"
 }

@@ -2,7 +2,6 @@
 import ./bar { Bar, is_repitched, leaves_others_alone }
 import ./label { Label, Passage }
 import ./measure { Setting }
-import ./part { PartName }
 import ./protocol { Command, Target }
 import ./score { Score }
 import ./sound { is_silence }
@@ -33,19 +32,6 @@ pub spec fn adds_as_asked(command: Command, before: Score, after: Score) -> Bool
       labels.size == count and after.adds(before, labels)
     }
     else => true
-  }
-}
-
-// No part is given a pitch outside C-1 to G9, in any bar, whether it's cut or not.
-pub spec fn keeps_to_the_span(before: Score, after: Score) -> Bool {
-  every label: Label {
-    if after.bars.row(label) is some(now) {
-      if before.bars.row(label) is some(was) {
-        now.adds_no_extremes_to(was)
-      } else {
-        every part: PartName { is_silence(now.heard(part)) }
-      }
-    }
   }
 }
 

@@ -11,6 +11,7 @@ pub type Rejection =
   | bar_is_cut(Label)
   | no_letters_left(Label)
   | in_bar(Label, BarFault)
+  | extreme_doubling(bar: Label, part: Text)
   | not_subscribed
   | no_memory
   | over_limit(limit: Int, things: Text)
@@ -35,6 +36,8 @@ pub fn Rejection.reply(self) -> Text {
     :bar_is_cut(label) => "ERR cut bar {label}"
     :no_letters_left(label) => "ERR limit of letters after bar {label}"
     :in_bar(label, fault) => "ERR {fault.message} in bar {label}"
+    :extreme_doubling(label, part) =>
+      "ERR {BarFault.extreme_pitch.message} in bar {label} for part {part}"
     :not_subscribed => "ERR missing subscription"
     :no_memory => "ERR busy"
     :over_limit(limit, things) => "ERR limit of {limit} {things}"

@@ -9,6 +9,7 @@ import ./label { Label, Passage }
 import ./layout { PartBar, conducted_ticks, gather, played_ticks }
 import ./part { Part, PartName }
 import ./rejection { BarFault, Rejection }
+import ./sound { is_silence }
 
 const max_parts = 64
 const max_bars = 5_000
@@ -339,6 +340,20 @@ pub fn Score.labels_in(self, passage: Passage, limit: Size) -> List<Label> {
   labels
 }
 
+// No part is given a pitch outside C-1 to G9, in any bar, whether it's cut or not.
+pub spec fn Score.adds_no_extremes_to(self, before: Score) -> Bool {
+  opaque
+  every label: Label {
+    if @bars.row(label) is some(now) {
+      if before.bars.row(label) is some(was) {
+        now.adds_no_extremes_to(was)
+      } else {
+        every part: PartName { is_silence(now.heard(part)) }
+      }
+    }
+  }
+}
+
 fn edited(bar: Bar, make_edit: fn(edit Bar) fails BarFault) -> Bar {
   var draft = bar
   make_edit(edit draft)
@@ -363,6 +378,7 @@ pub fn Score.edit_bars(edit self, passage: Passage, make_edit: fn(edit Bar) fail
     }
   }
 
+  claim if succeeds { @adds_no_extremes_to(old self) }
   claim if succeeds { @marks_changes_since(old self) }
 
   parts = @parts.all().to_list()
@@ -378,6 +394,12 @@ pub fn Score.edit_bars(edit self, passage: Passage, make_edit: fn(edit Bar) fail
       }
     }
 
+    invariant every other: Label {
+      if (old @bars).row(other) is some(was) and @bars.row(other) is some(now) {
+        now.adds_no_extremes_to(was)
+      }
+    }
+
     invariant identical(@parts, old @parts)
     invariant every name: PartName {
       if @parts.row(name) is some(part) {
@@ -387,6 +409,10 @@ pub fn Score.edit_bars(edit self, passage: Passage, make_edit: fn(edit Bar) fail
 
     before = @bar(label)
     bar = edited(before, make_edit) catch fault { fail Rejection.in_bar(label, fault) }
+    if bar.part_with_new_extreme(before) is some(name) {
+      fail Rejection.extreme_doubling(label, name)
+    }
+
     add_changed_parts(edit changed, parts, before, bar)
     @bars.put(label, bar)
   }

@@ -48,3 +48,18 @@ proof fn doublings_keep_their_notes_too(before: Bar, after: Bar, part: PartName,
     sound.raising_keeps_final_rests(before.heard_within(link.source, links - 1), 12 * link.octaves)
   }
 }
+
+proof fn equal_bars_sound_alike(before: Bar, after: Bar, part: PartName, links: Int) {
+  require after.notes == before.notes, after.doublings == before.doublings
+  require after.setting.meter == before.setting.meter
+  claim after.heard_within(part, links) == before.heard_within(part, links)
+  decreases links
+
+  if links > 0 and before.doublings.get(part) is some(link) {
+    equal_bars_sound_alike(before, after, link.source, links - 1)
+  }
+}
+
+proof fn a_resting_part_adds_none(before: Bar, after: Bar, part: PartName) {
+  claim after.notes.has(part) or after.doublings.has(part) or after.adds_none_for(part, before)
+}
