@@ -60,5 +60,6 @@ pub fn memory_for(score: Score, query: Query) -> Int {
   }
 }
 
-// The fullest part was measured at about 120 bytes for each notehead.
-fn memory_for_line(bar: Bar, part: PartName) -> Int { 512 + 150 * bar.notehead_count(part) }
+// The fullest part was measured at about 165 bytes for each notehead, with every note flagged
+// twice.
+fn memory_for_line(bar: Bar, part: PartName) -> Int { 512 + 170 * bar.notehead_count(part) }
