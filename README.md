@@ -46,7 +46,7 @@ A request is one line. `bars` is one bar or a range, as in `12` or `12A-16`.
 |-|-|
 | `PART name instrument` | Adds a player. A name is made of a-z, 0-9 and `_`. The instruments are in [src/instrument.stet](src/instrument.stet) |
 | `APPEND count` | Adds numbered bars at the end, and replies with their labels |
-| `INSERT bar count` | Adds lettered bars after a bar, or after `0` for the start, and replies with their labels |
+| `INSERT bar count` | Adds lettered bars after a bar, or after `0` for the start, and replies with their labels. Inside a doubled passage, they're doubled too |
 | `CUT bars`, `RESTORE bars` | Takes bars out, or puts them back with their notes |
 | `KEY bars key` | Sets the concert key signature, such as `Bb` or `F#m`. The notes stay |
 | `TRANSPOSE bars semitones` | Moves the key and everyone's notes |
@@ -98,6 +98,7 @@ The proofs begin at a request that has been read, and end just before a part's l
 - No change takes a label out of the score. This is also checked before every save.
 - A label goes on naming its own bar. A command changes only the bars that it names, and each only as it asks.
 - APPEND and INSERT add as many bars as were asked for. A new bar is silent, and has a label that no bar had. Appended bars count on from the highest number. An inserted bar has the number of the bar that it follows, with letters, and sorts after that bar and before the next one that's played. Which letters it gets, and its key, meter, tempo and instruments, are only tested.
+- Adding bars changes no note and no doubling in any other bar. A bar that's made between two others has exactly the doublings that they agree on. Finding those two, and that a bar at either end doubles nothing, are only tested.
 
 **Counted rests**
 - A part has every bar of the score, in order, and with its rests counted out lasts exactly as long as the bars that aren't cut.

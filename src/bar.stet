@@ -32,11 +32,32 @@ pub Bar is Bytes
 pub fn Bar.new() -> Bar { Bar { setting: Setting {} } }
 
 pub spec fn Bar.is_blank(self) -> Bool {
-  not @is_cut and @notes.is_empty() and @doublings.is_empty()
+  not @is_cut and @notes.is_empty() and every part: PartName { is_silence(@heard(part)) }
 }
 
 // Returns a silent bar to go next to this one.
 pub fn Bar.blank_copy(self) -> Bar { Bar { setting: @setting, swaps: @swaps } }
+
+// The same for a bar between this one and the next, with the doublings that the two agree on. Those
+// are some of this bar's, so they can't form a loop.
+pub fn Bar.blank_before(self, next: Bar) -> Bar {
+  claim result.is_blank()
+  claim every part: PartName {
+    result.doubling(part)
+      == if @doubling(part) == next.doubling(part) { @doubling(part) } else { none }
+  }
+
+  var blank = @blank_copy()
+  for part, doubling in @doublings {
+    if next.doubling(part) == doubling { blank.doublings[part] = doubling }
+  }
+
+  prove every part: PartName { is_silence(blank.heard(part)) } by {
+    doubled_silence_is_silent(blank, part, blank.doublings.size)
+  }
+
+  blank
+}
 
 // ## Cuts
 

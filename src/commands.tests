@@ -323,6 +323,36 @@ test "a DOUBLE is refused for a part that's further along the chain, even in a c
   score.make(["CUT 2", "DOUBLE b 1-4 a 1"])
 }
 
+test "a bar that's inserted in a doubled passage is doubled, and one at its edge isn't" {
+  var score = duet_after(["DOUBLE b 1-3 a 0", "DOUBLE b 4 a -1"])
+  score.make(["INSERT 2 1", "INSERT 3 1", "INSERT 4 1"])
+  expect score.lines("SHOW b")[1] == "2A rest 1 clarinet D 4/4 120"
+  for bar in ["2A", "3A", "4A"] { score.make(["WRITE a {bar} concert C5:1/1"]) }
+  expect score.lines("SHOW b").filter(line => line.contains("A ")) == [
+    "2A play clarinet D 4/4 120 D5:1/1",
+    "3A rest 1 clarinet D 4/4 120",
+    "4A rest 1 clarinet D 4/4 120",
+  ]
+}
+
+fn Score.doublings(edit self, bars: Str) -> List<Text> {
+  @lines("SCORE {bars}").filter(line => line.contains(" double "))
+}
+
+test "new bars take each part's doubling from the nearest bars that aren't cut" {
+  var score = duet_after(["PART c oboe", "DOUBLE b 1-4 a 1", "CLEAR b 2-3"])
+  score.make(["DOUBLE c 1-3 a 0", "DOUBLE c 4 b 0", "INSERT 1 1"])
+  expect score.doublings("1A") == ["1A double c a 0"]
+  score.make(["CUT 1A-3", "INSERT 1 2"])
+  expect score.doublings("1B-1C") == ["1B double b a 1", "1C double b a 1"]
+}
+
+test "a bar at either end of the score doubles nothing, even beside a cut one that does" {
+  var score = duet_after(["DOUBLE b 1-4 a 0", "CUT 4", "APPEND 1", "CUT 5"])
+  score.make(["INSERT 0 1", "INSERT 3 1", "RESTORE 5"])
+  expect score.doublings(each("0A", "3A", "5")) == []
+}
+
 // ## Swaps and warnings
 
 fn Score.warnings(edit self, part: Str) -> List<Text> {

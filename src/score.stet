@@ -302,15 +302,27 @@ fn Score.add_bars(edit self, labels: [Label]) {
 fn Score.blank_bar_at(self, label: Label) -> Bar {
   claim result.is_blank()
 
+  match (@played_before(label), @played_after(label)) {
+    (some(previous), some(next)) => previous.blank_before(next)
+    (some(neighbor), none) | (none, some(neighbor)) => neighbor.blank_copy()
+    (none, none) => Bar()
+  }
+}
+
+fn Score.played_before(self, label: Label) -> Bar? {
   for row in @bars.all().before(label).reversed() {
-    if not row.read(bar => bar.is_cut) { return row.value().blank_copy() }
+    if not row.read(bar => bar.is_cut) { return row.value() }
   }
 
+  none
+}
+
+fn Score.played_after(self, label: Label) -> Bar? {
   for row in @bars.all().after(label) {
-    if not row.read(bar => bar.is_cut) { return row.value().blank_copy() }
+    if not row.read(bar => bar.is_cut) { return row.value() }
   }
 
-  Bar()
+  none
 }
 
 fn Score.check_room_for(self, count: BarCount) {

@@ -114,16 +114,23 @@ fn Trial.edit_both(edit self, request: Str, span: Span, change: fn(edit ModelBar
 }
 
 fn Trial.add_to_model(edit self, place: Int, labels: [Str]) {
-  like = @model[..place].last_where(bar => not bar.is_cut)
-    else @model[place..].first_where(bar => not bar.is_cut)
-  blank = copy like else ModelBar { label: "", kits: @main_kits }
+  previous = copy @model[..place].last_where(bar => not bar.is_cut)
+  next = copy @model[place..].first_where(bar => not bar.is_cut)
+  blank = copy previous else next else ModelBar { label: "", kits: @main_kits }
+  lines = List.filled_by(3, player => {
+    if previous is some(left)
+        and next is some(right)
+        and left.lines[player] is :follows(_, _)
+        and left.lines[player] == right.lines[player] {
+      return left.lines[player]
+    }
+
+    blank.silence()
+  })
+
   for offset, label in labels {
     expect not @model.any(other => other.label == label)
-    @model.insert(place + offset, ModelBar {
-      ..blank,
-      label,
-      lines: List.filled(3, blank.silence()),
-    })
+    @model.insert(place + offset, ModelBar { ..blank, label, lines })
   }
 }
 
