@@ -40,7 +40,7 @@ Connect with a line client, such as `nc 127.0.0.1 9000`. Here `>` marks what you
     + 2A rest 1 clarinet D 4/4 120
 
 ## Requests
-A request is one line. `bars` is one bar or a range, as in `12` or `12A-16`.
+A request is one line. A line that's empty or only white space is ignored, and gets no reply. `bars` is one bar or a range, as in `12` or `12A-16`.
 
 | Request | What it does |
 |-|-|
@@ -85,7 +85,7 @@ A reply is `OK …` or `ERR word …`, and a listing is `OK n` followed by n lin
 
 Between replies, a subscriber is sent `CHANGE part n` and n lines. Remove those marked `-`, add those marked `+`, and sort by first bar and then by text to have what SHOW would give. A client that falls behind gets several edits as one change.
 
-An error's word is `bad`, `missing`, `exists`, `cut`, `length`, `pitch`, `instrument`, `loop`, `limit`, `busy`, `unsaved`, `unsure` or `unknown`. After `unsure`, or no reply, look before you send a change again. After any other, nothing has changed. An unknown command, an empty line or an overlong line also closes the connection.
+An error's word is `bad`, `missing`, `exists`, `cut`, `length`, `pitch`, `instrument`, `loop`, `limit`, `busy`, `unsaved`, `unsure` or `unknown`. After `unsure`, or no reply, look before you send a change again. After any other, nothing has changed. An unknown command or an overlong line also closes the connection.
 
 **Limits:** 64 parts, 5,000 bars including cut ones, 32 letters in a label, 128 noteheads and rests in a part's bar, and 4,096 bytes in a request. One request edits up to 500 bars, and SCORE shows up to 50. Each insert straight after the same bar needs a longer label (12A, 12.A, 12..A), so the 33rd is refused.
 

@@ -47,9 +47,31 @@ test "a line that isn't a command closes the connection, and the lines after it 
   })
 }
 
-test "a line that's too long is refused" {
+test "a line that's too long closes the connection, even if it's blank" {
+  line = each("PART {"a".repeat(5_000)} flute", " ".repeat(5_000))
   with_server(() => {
-    expect send("client", "PART {"a".repeat(5_000)} flute") == "ERR limit of 4096 bytes in a line"
+    reply = write_bytes("client", "{line}\n", 10s)
+    expect reply.bytes() == "ERR limit of 4096 bytes in a line\n"
+    expect reply.is_closed()
+  })
+}
+
+test "a blank line gets no reply, and holds up no other" {
+  blank = each("", "\r", " \t ", "\u{b}\u{c}", "\u{a0}\u{3000}")
+  with_server(() => {
+    reply = write_bytes("client", "{blank}\nAPPEND 1\n{blank}\nAPPEND 1\n{blank}\n", 1s)
+    expect reply.bytes() == "OK 1\nOK 2\n"
+    expect not reply.is_closed()
+  })
+}
+
+test "a blank line keeps an idle connection open" {
+  with_server(() => {
+    expect send("client", "PARTS") == "OK 0"
+    wait(20m)
+    expect send("client", "") == ""
+    wait(20m)
+    expect send("client", "PARTS") == "OK 0"
   })
 }
 
@@ -139,6 +161,15 @@ test "a tie's warning comes and goes as the bars after it change" {
     make(["WRITE b 1A clarinet D5:1/1"])
     expect receive("player")
       == ["CHANGE b 3", "- {warning}", "- {rest}", "+ 1A play clarinet D 4/4 120 D5:1/1"]
+  })
+}
+
+test "a stray Enter leaves a player subscribed" {
+  with_server(() => {
+    make(["PART a flute", "PART b clarinet", "APPEND 4"])
+    _ = send("player", "SUBSCRIBE a")
+    expect send("player", "\n  \nTEMPO 1-4 90").lines()
+      == ["OK", "CHANGE a 2", "- 1-4 rest 4 flute C 4/4 120", "+ 1-4 rest 4 flute C 4/4 90"]
   })
 }
 

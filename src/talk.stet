@@ -35,6 +35,7 @@ pub fn handle_connection(edit connection: listener.Connection) {
   loop {
     send_changes(edit connection, edit subscriptions)
     line = wait_for_request(edit connection, subscriptions) else continue
+    if line.utf8() is some(text) and text.is_blank() { continue }
     reply = respond(edit connection, line, edit subscriptions) catch Rejection(reason) {
       // The client may be speaking another protocol, so its later lines mustn't run as commands.
       if reason is :unknown_command { return connection.send("{reason.reply()}\n") }
