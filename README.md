@@ -89,7 +89,7 @@ An error's word is `bad`, `missing`, `exists`, `cut`, `length`, `pitch`, `instru
 
 **Limits:** 64 parts, 5,000 bars including cut ones, 32 letters in a label, 128 noteheads and rests in a part's bar, and 4,096 bytes in a request. One request edits up to 500 bars, and SCORE shows up to 50. Each insert straight after the same bar needs a longer label (12A, 12.A, 12..A), so the 33rd is refused.
 
-**Memory** is limited by `STET_MEMORY`, or else by the machine. SUBSCRIBE gets `ERR busy` if it would take the server past 60% of that. When memory is short, long replies and changes wait their turn, and a client that has waited 30 to 60 s is sent `ERR busy` and disconnected. The fullest part takes about 110 MB to work out, and 6 MB for each subscriber, or up to 15 MB if all of its notes are flagged.
+**Memory** is limited by `STET_MEMORY`, or else by the machine. SUBSCRIBE gets `ERR busy` if it would take the server past 60% of that. When memory is short, long replies and changes wait their turn, and a client that has waited 30 to 60 s is sent `ERR busy` and disconnected. The fullest part takes about 110 MB to work out, and 6 MB for each subscriber, or 15 MB if all of its notes are flagged.
 
 ## What's proved
 The proofs begin at a request that has been read, and end just before a part's lines are put into words. They're about calls that return, and take the store's word for its tables. [src/effects.stet](src/effects.stet) says what each accepted command does. The claims share a few small definitions with the code, such as how high a pitch is and what a rest is, so those are only tested.

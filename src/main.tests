@@ -254,6 +254,15 @@ test "a note that's written during a swap is either refused or sounds as it was 
   })
 }
 
+test "of a DOUBLE and a WRITE that together would pass G9, only one succeeds" {
+  with_server(() => {
+    make(["PART a flute", "PART b flute", "APPEND 1"])
+    requests = ["DOUBLE b 1 a 4", "WRITE a 1 concert A5:1/1"]
+    replies = simulate(only: [], () => tasks.map_index(2, i => send("client-{i}", requests[i])))
+    expect replies.sorted() == ["ERR pitch would sound outside C-1 to G9 in bar 1 for part b", "OK"]
+  })
+}
+
 test "a subscriber that stops reading holds nobody up, and catches up later" {
   with_server(() => {
     make(["PART a piano", "APPEND 30"])

@@ -11,7 +11,7 @@ fn rehearse(port: net.Port) {
   _ = orchestrator.ask("APPEND 5000")
   for at in 0..part_count { _ = orchestrator.ask("PART p{at} clarinet") }
   for bar in 1..=full_bars {
-    _ = orchestrator.ask("WRITE p0 {bar} concert{" C4:1/128".repeat(128)}")
+    _ = orchestrator.ask("WRITE p0 {bar} concert{" C4:1/128~".repeat(128)}")
   }
 
   for at in 1..part_count {
@@ -29,11 +29,26 @@ fn rehearse(port: net.Port) {
   }
 
   _ = orchestrator.ask("TRANSPOSE 1-{full_bars} 2")
-  expected = "+ {full_bars} play clarinet E 4/4 120{" E4:1/128".repeat(128)}"
+  expected = "+ {full_bars} play clarinet E 4/4 120{" E4:1/128~".repeat(128)}"
   for edit player in players {
     heading = player.next_line()
     lines = player.lines_after(heading)
     if lines.size != 2 * full_bars or lines.last() != expected { panic("a change is wrong") }
+  }
+
+  // This breaks a tie in every part, and leaves no room above the passage's last bar.
+  _ = orchestrator.ask("NOTE p0 {full_bars} concert 1 G9")
+  for edit player in players {
+    heading = player.next_line()
+    if not player.lines_after(heading).has("+ {full_bars - 1} warn tie at note 128") {
+      panic("a broken tie isn't flagged")
+    }
+  }
+
+  orchestrator.send("DOUBLE p1 1-{full_bars} p0 1")
+  if orchestrator.next_line()
+      != "ERR pitch would sound outside C-1 to G9 in bar {full_bars} for part p1" {
+    panic("a doubling above G9 isn't refused")
   }
 }
 
