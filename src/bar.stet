@@ -411,10 +411,6 @@ pub fn Bar.part_with_new_extreme(self, before: Bar) -> PartName? {
     players.has(part) == (@notes.has(part) or @doublings.has(part))
   }
 
-  prove every part: PartName { players.has(part) or @adds_none_for(part, before) } by {
-    a_resting_part_adds_none(before, self, part)
-  }
-
   players.first_where(part => @has_new_extreme(part, before))
 }
 

@@ -85,21 +85,21 @@ pub fn gather(bars: [PartBar]) -> List<Entry> {
   for at, bar in bars {
     invariant counted_out(entries) == bars[..at].map(done => done.measure)
     invariant are_labeled_as(entries, bars[..at])
+
+    // A bar with a note always begins a new entry.
     invariant every i in 0..at {
       not has_a_note(bars[i].measure) or has_line_for(entries, bars[i])
     }
 
+    // An entry is only begun where the last one can't go on.
     invariant every i in 1..entries.size { not could_be_joined(entries[i - 1], entries[i]) }
 
     if entries.last() is some(last) and last.goes_on_to(bar) {
       spec earlier = entries[..entries.size - 1]
-      spec count = last.count
-      prove counted_out(entries) == counted_out(earlier) + repeated(count, bar.measure)
       edit entry = entries[entries.size - 1]
       entry.bars.last = bar.label
       entry.count += 1
       prove entries[..entries.size - 1] == earlier
-      prove counted_out(entries) == counted_out(earlier) + repeated(count + 1, bar.measure)
     } else {
       entries.push(Entry {
         bars: Passage { first: bar.label, last: bar.label },

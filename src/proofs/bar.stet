@@ -60,10 +60,6 @@ proof fn equal_bars_sound_alike(before: Bar, after: Bar, part: PartName, links: 
   }
 }
 
-proof fn a_resting_part_adds_none(before: Bar, after: Bar, part: PartName) {
-  claim after.notes.has(part) or after.doublings.has(part) or after.adds_none_for(part, before)
-}
-
 proof fn doubled_silence_is_silent(bar: Bar, part: PartName, links: Int) {
   require bar.notes.is_empty()
   claim is_silence(bar.heard_within(part, links))
@@ -71,6 +67,5 @@ proof fn doubled_silence_is_silent(bar: Bar, part: PartName, links: Int) {
 
   if links > 0 and bar.doublings.get(part) is some(link) {
     doubled_silence_is_silent(bar, link.source, links - 1)
-    sound.raising_keeps_silence(bar.heard_within(link.source, links - 1), 12 * link.octaves)
   }
 }
