@@ -429,46 +429,36 @@ fn occurrences(heights: [Int], height: Int) -> Int {
   heights.count(other => other == height)
 }
 
-// The heights of a part's pitches that are outside the span. This runs for every part in every bar
-// of an edit, so it doesn't spell out a doubling's notes as `sounding` does.
-fn Bar.extremes(self, part: PartName) -> List<Int> {
-  claim every height: Int {
-    result.count_of(height)
-      == if 0 <= height <= 127 { 0 } else { times_sounded(@heard(part), height) }
+// Whether these are the line's heights that are outside the span, each as often as it's sounded.
+spec fn are_extremes_of(heights: [Int], line: [Sound]) -> Bool {
+  every height: Int {
+    heights.count_of(height) == if 0 <= height <= 127 { 0 } else { times_sounded(line, height) }
   }
+}
+
+// This runs for every part in every bar of an edit, so it doesn't spell out a doubling's notes as
+// `sounding` does.
+fn Bar.extremes(self, part: PartName) -> List<Int> {
+  claim are_extremes_of(result, @heard(part))
 
   chain = @chain_from(part)
   notes = @notes.get(chain.last()?.source else part) else return []
   extreme_heights(notes, 12 * chain.sum(link => Int(link.octaves)))
 }
 
-// The same for notes that sound this many semitones higher.
 fn extreme_heights(notes: [Note], semitones: Int) -> List<Int> {
-  claim every height: Int {
-    result.count_of(height)
-      == if 0 <= height <= 127 {
-        0
-      } else {
-        times_sounded(raised(sounds(notes), semitones), height)
-      }
-  }
+  claim are_extremes_of(result, raised(sounds(notes), semitones))
 
   spec line = raised(sounds(notes), semitones)
   var extremes = List<Int>()
   for at, note in notes {
-    invariant every h: Int {
-      extremes.count_of(h) == if 0 <= h <= 127 { 0 } else { times_sounded(line[..at], h) }
-    }
+    invariant are_extremes_of(extremes, line[..at])
 
     for done, pitch in note.pitches {
-      invariant every h: Int {
-        extremes.count_of(h)
-          == if 0 <= h <= 127 {
-            0
-          } else {
-            times_sounded(line[..at], h) + line[at].heights[..done].count_of(h)
-          }
-      }
+      invariant are_extremes_of(
+        extremes,
+        line[..at] + [Sound { ..line[at], heights: line[at].heights[..done] }],
+      )
 
       height = pitch.height() + semitones
       if height < 0 or height > 127 { extremes.push(height) }
