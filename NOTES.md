@@ -8,7 +8,7 @@ None.
 2. My part, with its rests counted out, lasts exactly as long as the score, and no counted rest hides a note of mine.
 3. A note edited in a transposed part sounds at the same pitch in every view.
 4. I'm sent every change to my part, and nothing about anyone else's.
-5. I'm warned of every note that I can't play, and every swap that I haven't time for.
+5. I'm warned of every note that I can't play, fingering aside, and every swap that I haven't time for.
 6. A change that was confirmed is never lost, and one that was refused changes nothing.
 7. I'm warned of every tie in my part that doesn't lead to its own pitches, and of no other tie.
 8. No accepted request makes any part sound a note outside C-1 to G9.
