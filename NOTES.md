@@ -10,26 +10,33 @@ None.
 4. I'm sent every change to my part, and nothing about anyone else's.
 5. I'm warned of every note that I can't play, fingering aside, and every swap that I haven't time for.
 6. A change that was confirmed is never lost, and one that was refused changes nothing.
-7. I'm warned of every tie in my part that doesn't lead to its own pitches, and of no other tie.
+7. I'm warned of every tie in my part that, on some pass, doesn't lead to its own pitches, and of no other tie.
 8. No accepted request makes any part sound a note outside C-1 to G9.
 9. Inserting bars changes no note and no doubling in any other bar.
+10. Counting my rests and taking my repeats, I play the same bars in the same order as the conductor, whatever has been cut or inserted.
+11. I'm warned of every rushed swap and broken tie that I could meet on any pass, however long a vamp runs, and of no others.
+12. No counted rest hides a mark or a repeat sign.
 
 ## Other rules
 - New bars go after any lettered bars that were cut from the same place. So once 12A is cut, inserting after 12 makes 12B, and a restored 12A is played before it.
 - A new bar is silent. It has the key, meter, tempo and instruments of the bar that's played before it, or at the very start, after it. The first bars are in C and 4/4, at 120.
 - A new bar takes a part's doubling if the nearest bars on both sides that aren't cut give that part the same source and octaves. Otherwise, and so at either end of the score, the part doubles nothing there.
-- An edit to a range applies to its cut bars too, so they fit if they're restored. WRITE, NOTE and INSERT refuse a cut bar.
+- An edit to a range applies to its cut bars too, so they fit if they're restored. WRITE, NOTE, INSERT and MARK refuse a cut bar.
 - METER adds or drops silence at the end of a bar, and is refused if a note wouldn't fit, or the added rest would be one too many for the bar.
 - DOUBLE discards the part's own notes in those bars. A part may double one that doubles a third, but never in a loop.
 - An edit to a doubled bar stays in the edited part, and ends its doubling in that bar. It never changes the part that was being doubled.
 - SWAP leaves the notes sounding as they did.
 - A transposed key has at most six sharps or flats, unless it moves by whole octaves. Of six sharps and six flats, it takes whichever is nearer the old signature, and sharps if neither is. Its notes are respelled with it, and so is a note that would need a triple sharp or flat.
-- A counted rest ends at a new key, meter, tempo or instrument, at a cut, and wherever counting wouldn't lead to the next label.
+- A counted rest ends at a new key, meter, tempo or instrument, at a cut, at a mark or a repeat sign, and wherever counting wouldn't lead to the next label.
 - A bar that has only rests is shown as silent, but NOTE still counts the rests as they were written.
 - An unplayable note is kept, with a warning. Only one that would sound outside C-1 to G9 is refused, whether it's a part's own or comes through any chain of doublings, and in cut bars too. So a doubling can stop an edit to its source.
 - If only doublings would go outside that span, the reply ends `in bar BAR for part NAME`, with the first such bar, and its first such part by name.
 - A score that an older version saved may have a doubling that's already outside the span. A request may keep or mend any of those notes, but is refused if the part would sound some pitch outside the span more often in that bar than it did. UNDOUBLE and NOTE can't make such a note the part's own.
-- A swap needs the time to put one instrument down and pick the other up, between the last note on one and the first on the other. Its warning is on the bar of that first note. Each rest's time is rounded up to a nanosecond, and their total down to a millisecond.
+- A swap needs the time to put one instrument down and pick the other up, between the last note on one and the first on the other. Its warning is on the bar of that first note. Each rest's time is rounded up to a nanosecond on each pass, and their total down to a millisecond.
+- A mark's words are split as any request's are, so a tab, a form feed or a carriage return between them is a space, and isn't refused as a control character. A Unicode space is part of a word. The 80 bytes are counted once the words are joined, and a mark that's too long gets `ERR limit` even if it has a control character.
+- UNMARK goes by what's shown when it arrives. An earlier mark whose section was wholly cut is kept, and as its section now runs further, it may appear on the bar that was just unmarked.
+- A repeat may begin or end on a cut bar. The 500 bars of a request limit the range that it names, and not a repeat that inserts have made longer, so UNREPEAT of any one bar still removes that.
+- `ERR overlap` ends with the other repeat's bars, as in `ERR overlap with repeat 3-6`, or `ERR overlap with repeat 3` if it has just one.
 - If two people edit the same bar, the later edit stands.
 - A part can't be removed or renamed.
 - Everyone who can connect is trusted, so there's no quota. One client can take all the room for subscribers, and if its parts then grow, others can be disconnected with `ERR busy`.
