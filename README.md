@@ -98,7 +98,7 @@ The proofs begin at a request that has been read, and end just before a part's l
 - No change takes a label out of the score. This is also checked before every save.
 - A label goes on naming its own bar. A command changes only the bars that it names, and each only as it asks.
 - APPEND and INSERT add as many bars as were asked for. A new bar is silent, and has a label that no bar had. Appended bars count on from the highest number. An inserted bar has the number of the bar that it follows, with letters, and sorts after that bar and before the next one that's played. Which letters it gets, and its key, meter, tempo and instruments, are only tested.
-- Adding bars changes no note and no doubling in any other bar. A bar that's made between two others has exactly the doublings that they agree on. Finding those two, and that a bar at either end doubles nothing, are only tested.
+- Adding bars changes no note and no doubling in any other bar. An appended bar doubles nothing. A bar that's made between two others has exactly the doublings that they agree on. Finding those two, and that a bar that's inserted at either end doubles nothing, are only tested.
 
 **Counted rests**
 - A part has every bar of the score, in order, and with its rests counted out lasts exactly as long as the bars that aren't cut.

@@ -35,6 +35,8 @@ pub spec fn Bar.is_blank(self) -> Bool {
   not @is_cut and @notes.is_empty() and every part: PartName { is_silence(@heard(part)) }
 }
 
+pub spec fn Bar.doubles_nothing(self) -> Bool { @doublings.is_empty() }
+
 // Returns a silent bar to go next to this one.
 pub fn Bar.blank_copy(self) -> Bar { Bar { setting: @setting, swaps: @swaps } }
 

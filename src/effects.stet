@@ -18,7 +18,7 @@ pub spec fn is_carried_out(command: Command, before: Score, after: Score) -> Boo
           identical(now, was)
         }
     } else {
-      after.bars.row(label) is none or is_new_bar_for(command, before, label)
+      if after.bars.row(label) is some(added) { is_new_bar_for(command, before, label, added) }
     }
   }
 }
@@ -35,9 +35,9 @@ pub spec fn adds_as_asked(command: Command, before: Score, after: Score) -> Bool
   }
 }
 
-spec fn is_new_bar_for(command: Command, before: Score, label: Label) -> Bool {
+spec fn is_new_bar_for(command: Command, before: Score, label: Label, bar: Bar) -> Bool {
   match command {
-    :append(_) => label.letters.is_empty() and before.ends_before(label)
+    :append(_) => label.letters.is_empty() and before.ends_before(label) and bar.doubles_nothing()
     :insert(after, _) => before.is_played_next(after, label)
     else => false
   }

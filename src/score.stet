@@ -214,6 +214,10 @@ pub fn Score.append(edit self, count: BarCount) -> List<Label> {
     result.size == count and @adds(old self, result) and (old self).goes_on_with(result)
   }
 
+  claim if succeeds {
+    every label in result { @bars.row(label) is some(bar) and bar.doubles_nothing() }
+  }
+
   claim if succeeds { @marks_changes_since(old self) }
 
   @check_room_for(count)
@@ -291,6 +295,10 @@ fn Score.add_bars(edit self, labels: [Label]) {
   proved require every label in labels { @bars.row(label) is none }
   proved require every at in 1..labels.size { labels[at - 1] < labels[at] }
   claim @adds(old self, labels)
+  claim if (old self).ends_before(labels[0]) {
+    every label in labels { @bars.row(label) is some(bar) and bar.doubles_nothing() }
+  }
+
   claim @marks_changes_since(old self)
 
   blank = @blank_bar_at(labels[0])
@@ -301,6 +309,7 @@ fn Score.add_bars(edit self, labels: [Label]) {
 // A new bar takes after the one that's played before it, or at the very start, the one after it.
 fn Score.blank_bar_at(self, label: Label) -> Bar {
   claim result.is_blank()
+  claim if @ends_before(label) { result.doubles_nothing() }
 
   match (@played_before(label), @played_after(label)) {
     (some(previous), some(next)) => previous.blank_before(next)
@@ -318,6 +327,8 @@ fn Score.played_before(self, label: Label) -> Bar? {
 }
 
 fn Score.played_after(self, label: Label) -> Bar? {
+  claim if @ends_before(label) { result is none }
+
   for row in @bars.all().after(label) {
     if not row.read(bar => bar.is_cut) { return row.value() }
   }
