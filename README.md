@@ -58,6 +58,8 @@ A request is one line. A line that's empty or only white space is ignored, and g
 | `DOUBLE part bars source octaves` | Has a part play whatever another does, this many octaves higher (`0` for unison) |
 | `UNDOUBLE part bars` | Ends that, and keeps a copy of the notes |
 | `SWAP part bars instrument` | Gives the player another instrument in these bars |
+| `MARK bar words...` | Puts a rehearsal mark on a bar, in place of any that was put there |
+| `UNMARK bars` | Removes the marks that were put on these bars, or are shown on them |
 | `PARTS` | Lists the parts |
 | `SCORE bars` | Shows the full score at concert pitch, with its doublings |
 | `SHOW part [concert]` | Shows a part as its player reads it, or at concert pitch |
@@ -71,6 +73,7 @@ A request is one line. A line that's empty or only white space is ignored, and g
 ## Replies
 A reply is `OK …` or `ERR word …`, and a listing is `OK n` followed by n lines. A part has these:
 
+    BAR mark WORDS
     BAR play INSTRUMENT KEY METER TEMPO NOTE...
     BARS rest COUNT INSTRUMENT KEY METER TEMPO
     BARS cut
@@ -78,6 +81,8 @@ A reply is `OK …` or `ERR word …`, and a listing is `OK n` followed by n lin
     BAR warn range at note POSITION...
     BAR warn swap FROM to TO has TIME needs TIME
     BAR warn tie at note POSITION...
+
+A mark's section runs from its bar up to the next bar that a mark was put on, or to the end. The mark is shown on the section's first bar that isn't cut. A section that's wholly cut shows nothing, but keeps its mark for RESTORE.
 
 `range` flags a note that's outside the instrument's range, and `chord` one with more pitches than it can sound at once, where C5+C5 counts as two. Fingering isn't checked, so a violin's G3+A3, which are on one string, gets no warning.
 
@@ -87,7 +92,7 @@ Between replies, a subscriber is sent `CHANGE part n` and n lines. Remove those 
 
 An error's word is `bad`, `missing`, `exists`, `cut`, `length`, `pitch`, `instrument`, `loop`, `limit`, `busy`, `unsaved`, `unsure` or `unknown`. After `unsure`, or no reply, look before you send a change again. After any other, nothing has changed. An unknown command or an overlong line also closes the connection.
 
-**Limits:** 64 parts, 5,000 bars including cut ones, 32 letters in a label, 128 noteheads and rests in a part's bar, and 4,096 bytes in a request. One request edits up to 500 bars, and SCORE shows up to 50. Each insert straight after the same bar needs a longer label (12A, 12.A, 12..A), so the 33rd is refused.
+**Limits:** 64 parts, 5,000 bars including cut ones, 32 letters in a label, 128 noteheads and rests in a part's bar, 80 bytes in a mark, and 4,096 bytes in a request. One request edits up to 500 bars, and SCORE shows up to 50. Each insert straight after the same bar needs a longer label (12A, 12.A, 12..A), so the 33rd is refused.
 
 **Memory** is limited by `STET_MEMORY`, or else by the machine. SUBSCRIBE gets `ERR busy` if it would take the server past 60% of that. When memory is short, long replies and changes wait their turn, and a client that has waited 30 to 60 s is sent `ERR busy` and disconnected. The fullest part takes about 110 MB to work out, and 6 MB for each subscriber, or 15 MB if all of its notes are flagged.
 

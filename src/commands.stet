@@ -10,6 +10,7 @@ import ./score { Score }
 pub fn run(edit score: Score, command: Command) -> Text {
   claim if succeeds { effects.is_carried_out(command, old score, score) }
   claim if succeeds { effects.adds_as_asked(command, old score, score) }
+  claim if succeeds { effects.has_marks_as_asked(command, old score, score) }
   claim if succeeds { score.adds_no_extremes_to(old score) }
   claim if succeeds { score.marks_changes_since(old score) }
 
@@ -46,6 +47,8 @@ pub fn run(edit score: Score, command: Command) -> Text {
       score.check_has_part(part)
       score.edit_bars(passage, bar => bar.swap_to(part, instrument))
     }
+    :mark(label, words) => score.mark(label, words)
+    :unmark(passage) => score.unmark(passage)
   }
 
   "OK"

@@ -437,6 +437,55 @@ test "a swap makes no difference to a tie, whose warning comes last in its bar" 
   expect score.warnings("a") == ["1 warn tie at note 1", swap]
 }
 
+// ## Marks
+
+fn eight_bars_after(commands: [Str]) -> Score {
+  var score = duet_after(["APPEND 4"])
+  score.make(commands)
+  score
+}
+
+// Part a's lines, without the flute's usual setting.
+fn Score.outline(edit self) -> List<Text> {
+  @lines("SHOW a").map(line => line.replace(" flute C 4/4 120", ""))
+}
+
+fn Score.shown_marks(edit self) -> List<Text> { @outline().filter(line => line.contains(" mark ")) }
+
+test "a cut moves a mark within its section, and hides it if none of that is left" {
+  var score = eight_bars_after(["MARK 3 Verse", "MARK 6 Chorus", "CUT 3-4"])
+  expect score.outline()
+    == ["1-2 rest 2", "3-4 cut", "5 mark Verse", "5 rest 1", "6 mark Chorus", "6-8 rest 3"]
+  score.make(["CUT 5-6"])
+  expect score.shown_marks() == ["7 mark Chorus"]
+  expect score.ask("MARK 6 Tag") == "ERR cut bar 6"
+  score.make(["UNMARK {each(7, 6)}", "RESTORE 1-8"])
+  expect score.outline() == ["1-2 rest 2", "3 mark Verse", "3-8 rest 6"]
+}
+
+test "MARK keeps a mark that had moved to its bar, and UNMARK brings that back into view" {
+  var score = eight_bars_after(["MARK 3 Verse", "CUT 3-4", "MARK 5 Tag", "MARK 5 Chorus"])
+  expect score.shown_marks() == ["5 mark Chorus"]
+  score.make(["UNMARK 5-6"])
+  expect score.shown_marks() == ["5 mark Verse"]
+  score.make(["UNMARK 4"])
+  expect score.shown_marks() == ["5 mark Verse"]
+}
+
+test "a mark has up to 80 bytes once its words are joined, and no control characters" {
+  var score = eight_bars_after(["MARK 1 {"é".repeat(39)}  \t x\r"])
+  expect score.shown_marks() == ["1 mark {"é".repeat(39)} x"]
+  for words in ["x".repeat(81), "{"é".repeat(40)}x"] {
+    expect score.ask("MARK 8 {words}") == "ERR limit of 80 bytes in a mark"
+  }
+
+  for rest in ["", "8", "8  ", "1-2 A", "8 A\u{1b}", "8 \u{0}", "8 A\u{7f}", "8 A\u{85}B"] {
+    expect score.ask("MARK {rest}").starts_with("ERR bad ")
+  }
+
+  expect score.ask(each("MARK 9 Tag", "UNMARK 1-9")) == "ERR missing bar 9"
+}
+
 // ## Limits and malformed requests
 
 test "the longest chain of doublings adds up its octaves, and no part in it may pass C-1 or G9" {
@@ -489,6 +538,7 @@ test "a request with a word missing, added or malformed is refused" {
     "DOUBLE a 1 b 0",
     "UNDOUBLE a 1",
     "SWAP a 1 oboe",
+    "UNMARK 1",
   )
   expect score.ask("{request} ?").starts_with("ERR bad ")
   words = request.words().list()

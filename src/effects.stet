@@ -1,4 +1,4 @@
-// What each command does to the score's bars. Only claims use this.
+// What each command does to the score. Only claims use this.
 import ./bar { Bar, is_repitched, leaves_others_alone }
 import ./label { Label, Passage }
 import ./measure { Setting }
@@ -35,6 +35,17 @@ pub spec fn adds_as_asked(command: Command, before: Score, after: Score) -> Bool
   }
 }
 
+// Only MARK and UNMARK change the marks, so a cut keeps them for RESTORE.
+pub spec fn has_marks_as_asked(command: Command, before: Score, after: Score) -> Bool {
+  every put: Label {
+    match command {
+      :mark(label, words) if label == put => after.marks.row(put) == words
+      :unmark(bars) if before.has_mark_in(put, bars) => after.marks.row(put) is none
+      else => after.marks.row(put) == before.marks.row(put)
+    }
+  }
+}
+
 spec fn is_new_bar_for(command: Command, before: Score, label: Label, bar: Bar) -> Bool {
   match command {
     :append(_) => label.letters.is_empty() and before.ends_before(label) and bar.doubles_nothing()
@@ -45,7 +56,7 @@ spec fn is_new_bar_for(command: Command, before: Score, label: Label, bar: Bar) 
 
 spec fn names(command: Command, label: Label) -> Bool {
   match command {
-    :add_part(_, _) | :append(_) | :insert(_, _) => false
+    :add_part(_, _) | :append(_) | :insert(_, _) | :mark(_, _) | :unmark(_) => false
     :write(target, _) | :repitch(target, _, _) => label == target.bar
     :cut(bars)
       | :restore(bars)
@@ -62,7 +73,7 @@ spec fn names(command: Command, label: Label) -> Bool {
 
 spec fn has_effect(command: Command, score: Score, was: Bar, now: Bar) -> Bool {
   match command {
-    :add_part(_, _) | :append(_) | :insert(_, _) => false
+    :add_part(_, _) | :append(_) | :insert(_, _) | :mark(_, _) | :unmark(_) => false
     :cut(_) => now.is_cut and now.setting == was.setting and keeps_music(was, now)
     :restore(_) => not now.is_cut and now.setting == was.setting and keeps_music(was, now)
     :set_key(_, key) => is_reset(was, now, Setting { ..was.setting, key }) and keeps_music(was, now)

@@ -1,13 +1,14 @@
 // Gathers a part's silent bars into counted rests.
 import ./label { Label, Passage, is_counted_after }
 import ./measure { Measure }
+import ./signs { Signs }
 
 // A bar that's cut has no measure.
-pub data PartBar { label: Label, measure: Measure? }
+pub data PartBar { label: Label, measure: Measure?, signs: Signs }
 
 // One line of a part, which stands for `count` bars that are all alike. It's a bar to play, a
 // counted rest or a cut.
-pub data Entry { bars: Passage, count: Size, measure: Measure? }
+pub data Entry { bars: Passage, count: Size, measure: Measure?, signs: Signs }
 
 // What a player gets by counting the entries out, bar by bar.
 spec fn counted_out(entries: [Entry]) -> [Measure?] {
@@ -56,10 +57,11 @@ spec fn is_countable(bars: [PartBar], start: Int) -> Bool {
 }
 
 // Two cuts could be one line, and so could two rests that are alike, if counting leads from the
-// first to the second.
+// first to the second and no sign comes between them.
 spec fn could_be_joined(entry: Entry, next: Entry) -> Bool {
   next.measure == entry.measure
     and not has_a_note(entry.measure)
+    and next.signs.mark is none
     and (entry.measure is none or is_counted_after(entry.bars.last, next.bars.first))
 }
 
@@ -105,6 +107,7 @@ pub fn gather(bars: [PartBar]) -> List<Entry> {
         bars: Passage { first: bar.label, last: bar.label },
         count: 1,
         measure: bar.measure,
+        signs: bar.signs,
       })
     }
   }
@@ -115,8 +118,9 @@ pub fn gather(bars: [PartBar]) -> List<Entry> {
 fn has_notes(measure: Measure?) -> Bool { measure is some(played) and not played.is_silent() }
 
 // A rest ends wherever a player has something to see: a new key, meter, tempo or instrument, a cut,
-// or a label that counting wouldn't lead to.
+// a sign, or a label that counting wouldn't lead to.
 fn Entry.goes_on_to(self, bar: PartBar) -> Bool {
   if has_notes(bar.measure) or bar.measure != @measure { return false }
+  if bar.signs.mark is not none { return false }
   bar.measure is none or @bars.last.counts_on_to(bar.label)
 }

@@ -51,6 +51,7 @@ pub data ModelBar {
   tempo: Int = 120,
   kits: List<Kit>,
   lines: List<Line> = [],
+  mark: Text? = none,  // the one that was put here
 }
 
 pub fn ModelBar.length(self) -> Int { semibreve * @beats / @unit }
@@ -114,6 +115,30 @@ pub fn ModelBar.set_meter(edit self, beats: Int, unit: Int) {
     spare = @length() - kept.sum(event => event.length)
     @write(player, if spare > 0 { kept + [Event { length: spare }] } else { copy kept })
   }
+}
+
+// ## Signs
+
+// Where the mark that was put on this bar is shown.
+pub fn mark_place(bars: [ModelBar], put: Int) -> Int? {
+  if bars[put].mark is none { return none }
+  for at in put..bars.size {
+    if at > put and bars[at].mark is not none { break }
+    if not bars[at].is_cut { return at }
+  }
+
+  none
+}
+
+fn signs_before(bars: [ModelBar], at: Int) -> List<Text> {
+  var lines = List<Text>()
+  for put, bar in bars {
+    if bar.mark is some(words) and mark_place(bars, put) == at {
+      lines.push("{bars[at].label} mark {words}")
+    }
+  }
+
+  lines
 }
 
 // ## What a player is shown
@@ -213,7 +238,13 @@ pub fn part_lines(bars: [ModelBar], player: Int, is_written: Bool) -> List<Text>
   var lines = List<Text>(), count = 0
   for at, bar in bars {
     count += 1
-    if bars.get(at + 1) is some(next) and bar.shares_line(next, player) { continue }
+    lines.append(signs_before(bars, at))
+    if bars.get(at + 1) is some(next)
+        and bar.shares_line(next, player)
+        and signs_before(bars, at + 1).is_empty() {
+      continue
+    }
+
     labels = if count == 1 { copy bar.label } else { "{bars[at + 1 - count].label}-{bar.label}" }
     if bar.is_cut {
       lines.push("{labels} cut")
@@ -233,15 +264,19 @@ pub fn part_lines(bars: [ModelBar], player: Int, is_written: Bool) -> List<Text>
 }
 
 // The lines that SCORE should give.
-pub fn ModelBar.score_lines(self) -> List<Text> {
-  if @is_cut { return ["{@label} cut"] }
-  var lines: List<Text> = ["{@label} bar {@key.text()} {@beats}/{@unit} {@tempo}"]
+pub fn score_lines(bars: [ModelBar], at: Int) -> List<Text> {
+  bar = bars[at]
+  if bar.is_cut { return ["{bar.label} cut"] }
+  var lines: List<Text> = ["{bar.label} bar {bar.key.text()} {bar.beats}/{bar.unit} {bar.tempo}"]
+  lines.append(signs_before(bars, at))
   for player, name in players {
-    if @lines[player] is :follows(other, octaves) {
-      lines.push("{@label} double {name} {players[other]} {octaves}")
+    if bar.lines[player] is :follows(other, octaves) {
+      lines.push("{bar.label} double {name} {players[other]} {octaves}")
     }
 
-    if not @is_silent(player) { lines.push("{@label} part {name} {@text(player, false)}") }
+    if not bar.is_silent(player) {
+      lines.push("{bar.label} part {name} {bar.text(player, false)}")
+    }
   }
 
   lines

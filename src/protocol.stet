@@ -8,6 +8,7 @@ import ./part { PartName }
 import ./pitch { Key, Pitch }
 import ./rejection { Rejection }
 import ./score { BarCount }
+import ./signs { MarkWords, max_mark_bytes }
 
 pub type Request =
   | query(Query)
@@ -37,6 +38,8 @@ pub type Command =
   | double(PartName, Passage, Doubling)
   | undouble(PartName, Passage)
   | swap(PartName, Passage, Instrument)
+  | mark(Label, MarkWords)
+  | unmark(Passage)
 
 // A message of several lines begins with how many follow.
 pub fn listing(heading: Str, lines: [Text]) -> Text {
@@ -152,6 +155,14 @@ fn parse_command(verb: Str, arguments: [Str]) -> Command {
       [part, bars, instrument] = arguments else fail Rejection.bad("SWAP part bars instrument")
       :swap(parse_name(part), parse_passage(bars), parse_instrument(instrument))
     }
+    "MARK" => {
+      [bar, _, ..] = arguments else fail Rejection.bad("MARK bar words...")
+      :mark(parse_label(bar), parse_mark(arguments[1..]))
+    }
+    "UNMARK" => {
+      [bars] = arguments else fail Rejection.bad("UNMARK bars")
+      :unmark(parse_passage(bars))
+    }
     else => fail Rejection.unknown_command
   }
 }
@@ -188,6 +199,13 @@ fn parse_number(word: Str, low: Int, high: Int) -> Int {
 
 fn parse_note(word: Str) -> Note {
   Note.parse(word) else fail Rejection.bad("a note such as F#4:1/4")
+}
+
+fn parse_mark(words: [Str]) -> MarkWords {
+  mark =
+    MarkWords.of(words.join(" ")) else fail Rejection.over_limit(max_mark_bytes, "bytes in a mark")
+  if mark.has_controls() { fail Rejection.bad("words with no control characters") }
+  mark
 }
 
 fn parse_target(part: Str, bar: Str, written_for: Str) -> Target {

@@ -29,6 +29,7 @@ fn full_score(score: Score, passage: Passage) -> List<Text> {
     }
 
     lines.push("{label} bar {bar.setting}")
+    lines.append(score.signs_on(label).opening_lines(label))
     for (name, part) in score.parts.all().to_list() {
       if bar.doubling(name) is some(doubling) {
         lines.push("{label} double {name} {doubling.source} {doubling.octaves}")

@@ -1,5 +1,5 @@
 // The one score, which is all that the server saves.
-part proofs/score
+part marks, proofs/score
 
 import server/saved_state
 import server/store
@@ -9,6 +9,7 @@ import ./label { Label, Passage }
 import ./layout { PartBar, conducted_ticks, gather, played_ticks }
 import ./part { Part, PartName }
 import ./rejection { BarFault, Rejection }
+import ./signs { MarkWords, Signs }
 import ./sound { is_silence }
 
 const max_parts = 64
@@ -18,6 +19,7 @@ const max_passage_bars = 500  // Other writers wait while one change goes throug
 pub type Score {
   pub readonly parts: store.Table<PartName, Part> = store.Table(max_rows: max_parts),
   pub readonly bars: store.Table<Label, Bar> = store.Table(max_rows: max_bars),
+  pub readonly marks: store.Table<Label, MarkWords> = store.Table(),
 }
 
 pub Score is store.Tables
@@ -64,7 +66,12 @@ spec fn look_same(bar: Bar?, other: Bar?, name: PartName, instrument: Instrument
   first.measure(name, instrument) == second.measure(name, instrument)
 }
 
-// Each part stays, with its instrument. Its revision rises if it looks different, and only then.
+pub spec fn Score.has_marks_of(self, other: Score) -> Bool {
+  every label: Label { @marks.row(label) == other.marks.row(label) }
+}
+
+// Each part stays, with its instrument. Its revision rises if its bars look different or the marks
+// have changed, and only then.
 pub spec fn Score.marks_changes_since(self, before: Score) -> Bool {
   every name: PartName {
     if before.parts.row(name) is some(was) {
@@ -72,7 +79,7 @@ pub spec fn Score.marks_changes_since(self, before: Score) -> Bool {
         and now.instrument == was.instrument
         and now.revision >= was.revision
         and (now.revision == was.revision)
-          == all_look_same(@bars, before.bars, name, was.instrument)
+          == (all_look_same(@bars, before.bars, name, was.instrument) and @has_marks_of(before))
     }
   }
 }
@@ -146,7 +153,8 @@ pub fn Score.bars_of(self, name: PartName) -> List<PartBar> {
     }
 
     prove bars.size < rows.size and row.key() == rows[bars.size].0
-    bars.push(PartBar { label: row.key(), measure: row.read(bar => bar.measure(name, instrument)) })
+    measure = row.read(bar => bar.measure(name, instrument))
+    bars.push(PartBar { label: row.key(), measure, signs: @signs_on(row.key()) })
   }
 
   bars
@@ -162,6 +170,38 @@ pub proof fn a_part_lasts_as_long_as_the_score(score: Score, name: PartName) {
   claim if score.bars_of(name) returns bars {
     gather(bars).sum(entry => entry.count * played_ticks(entry.measure)) == score.ticks()
   }
+}
+
+// ## Signs
+
+pub spec fn Score.plays(self, label: Label) -> Bool {
+  @bars.row(label) is some(bar) and not bar.is_cut
+}
+
+// Whether every bar from `start` up to `label` is cut, and `label` isn't.
+pub spec fn Score.is_first_played_from(self, start: Label, label: Label) -> Bool {
+  start <= label and @plays(label) and every other: Label {
+    if start <= other < label { not @plays(other) }
+  }
+}
+
+pub fn Score.signs_on(self, label: Label) -> Signs {
+  Signs { mark: if @mark_shown_on(label) is some(put) { @marks.get(put) } else { none } }
+}
+
+fn Score.is_played(self, label: Label) -> Bool { @bars.read(label, bar => bar.is_cut) == false }
+
+// Whether this is the first bar from `start` on that isn't cut. It looks backward, so that asking
+// it of every bar goes through each cut just once.
+fn Score.comes_first_from(self, start: Label, label: Label) -> Bool {
+  claim if start <= label { result == @is_first_played_from(start, label) }
+
+  if not @is_played(label) { return false }
+  for row in @bars.all().from(start).before(label).reversed() {
+    if not row.read(bar => bar.is_cut) { return false }
+  }
+
+  true
 }
 
 // ## Adding bars

@@ -96,6 +96,7 @@ fn lines_of(bars: [PartBar], view: View) -> List<Text> {
 
     // A bar's lines are in the order of their text, which is how a subscriber sorts them.
     label = entry.bars.first
+    sheet.append(entry.signs.opening_lines(label))
     sheet.push(entry_line(entry, view))
     if entry.measure is some(measure) { sheet.append(note_warnings(label, measure)) }
     if rushed_swaps.get(label) is some(rushed) { sheet.push(swap_warning(label, rushed)) }

@@ -3,7 +3,7 @@
 import random
 import ./commands
 import ./instrument { Instrument }
-import ./model { Kit, ModelBar, Refusal, part_lines, players, tempos }
+import ./model { Kit, ModelBar, Refusal, mark_place, part_lines, players, score_lines, tempos }
 import ./notation { Event, Signature, Tone, events_text, semibreve, shifted, tones_text }
 import ./protocol
 import ./queries
@@ -130,7 +130,7 @@ fn Trial.add_to_model(edit self, place: Int, labels: [Str]) {
 
   for offset, label in labels {
     expect not @model.any(other => other.label == label)
-    @model.insert(place + offset, ModelBar { ..blank, label, lines })
+    @model.insert(place + offset, ModelBar { ..blank, label, lines, mark: none })
   }
 }
 
@@ -239,7 +239,28 @@ fn Trial.edit_notes(edit self, at: Int, player: Int) {
   })
 }
 
+fn Trial.edit_marks(edit self, span: Span) {
+  if @one_in(3) {
+    expect @ask("UNMARK {@passage(span)}") == "OK"
+    places = List.filled_by(@model.size, put => mark_place(@model, put) else put)
+    for put, shown in places {
+      if [put, shown].any(at => span.start <= at < span.end) { @model[put].mark = none }
+    }
+  } else {
+    words = if @one_in(2) { "Verse" } else { "Dance break" }
+    first = Span { start: span.start, end: span.start + 1 }
+    @edit_both("MARK {@passage(first)} {words}", first, bar => {
+      if bar.is_cut { fail Refusal { word: "cut" } }
+      bar.mark = words
+    })
+  }
+}
+
 // ## Comparing them
+
+fn Trial.kept_signs(self) -> List<Text> {
+  @model.filter_map(bar => bar.mark.map(words => "{bar.label} {words}"))
+}
 
 // Applies a change as README.md tells a client to.
 fn applied(lines: [Text], changes: Changes) -> List<Text> {
@@ -251,7 +272,7 @@ fn applied(lines: [Text], changes: Changes) -> List<Text> {
   })
 }
 
-fn compare_with_model(seed: u64, view: View) {
+fn compare_with_model(seed: u64, view: View, has_signs: Bool) {
   var trial = Trial { rng: random.new(seed) }
   for name in players {
     kit = trial.pick(Kit.all)
@@ -264,10 +285,12 @@ fn compare_with_model(seed: u64, view: View) {
   for _ in 0..150 {
     start = trial.rng.below(trial.model.size)
     span = Span { start, end: min(start + trial.pick([1, 1, 2, 4]), trial.model.size) }
-    match trial.rng.below(3) {
+    signs = trial.kept_signs()
+    match trial.rng.below(if has_signs { 4 } else { 3 }) {
       0 => trial.edit_bars(span)
       1 => trial.edit_part(span, trial.rng.below(3))
-      else => trial.edit_notes(start, trial.rng.below(3))
+      2 => trial.edit_notes(start, trial.rng.below(3))
+      else => trial.edit_marks(span)
     }
 
     for player, name in players {
@@ -276,24 +299,39 @@ fn compare_with_model(seed: u64, view: View) {
         latest = Sheet(trial.score, name, view)
         expect applied(seen[player].lines, latest.changes_since(seen[player])) == latest.lines
 
-        // A new concert key can leave the written part as it was, as C sharp and D flat do.
-        if view is :concert { expect latest.lines != seen[player].lines }
+        // A new concert key can leave the written part as it was, as C sharp and D flat do. So can
+        // a change to a sign that isn't shown.
+        if view is :concert and trial.kept_signs() == signs {
+          expect latest.lines != seen[player].lines
+        }
+
         seen[player] = latest
       }
 
       expect seen[player].lines == part_lines(trial.model, player, view is :written)
     }
 
-    lines = trial.model[span.start..span.end].flat_map(bar => bar.score_lines())
+    lines = List
+      .filled_by(span.end - start, at => start + at)
+      .flat_map(at => score_lines(trial.model, at))
     expect trial.ask("SCORE {trial.passage(span)}") == "OK {lines.size}\n{lines.join("\n")}"
   }
 }
 
 test "after any edits, each subscriber's part has exactly the model's lines" {
   set_time_limit(120s)
-  compare_with_model(u64(each(0..40)), each(View.all))
+  compare_with_model(u64(each(0..40)), each(View.all), has_signs: false)
 }
 
-test "the same holds for seeds that the test runner chooses" (seed: u64, view: View) {
-  compare_with_model(seed, view)
+test "the same holds when the edits include signs" {
+  set_time_limit(120s)
+  compare_with_model(u64(each(0..40)), each(View.all), has_signs: true)
+}
+
+test "the same holds for seeds that the test runner chooses" (
+  seed: u64,
+  view: View,
+  has_signs: Bool,
+) {
+  compare_with_model(seed, view, has_signs)
 }
