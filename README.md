@@ -60,6 +60,9 @@ A request is one line. A line that's empty or only white space is ignored, and g
 | `SWAP part bars instrument` | Gives the player another instrument in these bars |
 | `MARK bar words...` | Puts a rehearsal mark on a bar, in place of any that was put there |
 | `UNMARK bars` | Removes the marks that were put on these bars, or are shown on them |
+| `REPEAT bars times` | Has a passage played 2 to 99 times in all |
+| `VAMP bars` | Makes a repeat that's played once or more, until the conductor goes on |
+| `UNREPEAT bars` | Removes, whole, any repeats that hold one of these bars |
 | `PARTS` | Lists the parts |
 | `SCORE bars` | Shows the full score at concert pitch, with its doublings |
 | `SHOW part [concert]` | Shows a part as its player reads it, or at concert pitch |
@@ -68,21 +71,28 @@ A request is one line. A line that's empty or only white space is ignored, and g
 
 **Notes** are a pitch and a fraction of a whole note: `F#4:1/4`, a rest `r:3/8`, a chord `C4+E4:1/2`, a triplet eighth `Bb3:1/12`, or tied to the next, `G4:1/1~`. Middle C is C4. `for` is `concert`, or the instrument whose written pitch you're giving. If the player doesn't have that one in this bar, the edit is refused, so a swap that you haven't seen can't change how your notes sound. A request that would make any part sound outside C-1 to G9 gets `ERR pitch`, which names the bar, and the part too if only a doubling would.
 
+**A repeat** holds every bar whose label sorts from its first to its last, cut or not, including those inserted later. REPEAT or VAMP with the same first and last bars replaces it. Sharing a bar in any other way gets `ERR overlap`, which names the earliest such repeat.
+
 **Bar labels** sort in playing order, by number and then by the ASCII order of the rest. Between 12A and 12B comes 12AA, between 12 and 12A comes 12.A, and after 12Z comes 12ZA.
 
 ## Replies
 A reply is `OK …` or `ERR word …`, and a listing is `OK n` followed by n lines. A part has these:
 
+    BAR begin repeat TIMES
+    BAR begin vamp
     BAR mark WORDS
     BAR play INSTRUMENT KEY METER TEMPO NOTE...
     BARS rest COUNT INSTRUMENT KEY METER TEMPO
     BARS cut
+    BAR then back to BAR
     BAR warn chord at note POSITION...
     BAR warn range at note POSITION...
     BAR warn swap FROM to TO has TIME needs TIME
     BAR warn tie at note POSITION...
 
-A mark's section runs from its bar up to the next bar that a mark was put on, or to the end. The mark is shown on the section's first bar that isn't cut. A section that's wholly cut shows nothing, but keeps its mark for RESTORE.
+Every part has the same signs, and SCORE gives them straight after their bar's `bar` line. A counted rest ends before a bar with `begin` or `mark`, and after one with `then`, and counts its bars once.
+
+Cuts move the signs. `begin` is shown on a repeat's first bar that isn't cut, and `then` on its last. A mark's section runs from its bar up to the next bar that a mark was put on, or to the end. The mark is shown on the section's first bar that isn't cut. A repeat or a section that's wholly cut shows nothing, but is kept for RESTORE.
 
 `range` flags a note that's outside the instrument's range, and `chord` one with more pitches than it can sound at once, where C5+C5 counts as two. Fingering isn't checked, so a violin's G3+A3, which are on one string, gets no warning.
 
@@ -90,7 +100,7 @@ A mark's section runs from its bar up to the next bar that a mark was put on, or
 
 Between replies, a subscriber is sent `CHANGE part n` and n lines. Remove those marked `-`, add those marked `+`, and sort by first bar and then by text to have what SHOW would give. A client that falls behind gets several edits as one change.
 
-An error's word is `bad`, `missing`, `exists`, `cut`, `length`, `pitch`, `instrument`, `loop`, `limit`, `busy`, `unsaved`, `unsure` or `unknown`. After `unsure`, or no reply, look before you send a change again. After any other, nothing has changed. An unknown command or an overlong line also closes the connection.
+An error's word is `bad`, `missing`, `exists`, `cut`, `length`, `pitch`, `instrument`, `loop`, `overlap`, `limit`, `busy`, `unsaved`, `unsure` or `unknown`. After `unsure`, or no reply, look before you send a change again. After any other, nothing has changed. An unknown command or an overlong line also closes the connection.
 
 **Limits:** 64 parts, 5,000 bars including cut ones, 32 letters in a label, 128 noteheads and rests in a part's bar, 80 bytes in a mark, and 4,096 bytes in a request. One request edits up to 500 bars, and SCORE shows up to 50. Each insert straight after the same bar needs a longer label (12A, 12.A, 12..A), so the 33rd is refused.
 

@@ -11,6 +11,10 @@ pub fn run(edit score: Score, command: Command) -> Text {
   claim if succeeds { effects.is_carried_out(command, old score, score) }
   claim if succeeds { effects.adds_as_asked(command, old score, score) }
   claim if succeeds { effects.has_marks_as_asked(command, old score, score) }
+  claim if succeeds and (old score).has_repeats_apart() {
+    effects.has_repeats_as_asked(command, old score, score) and score.has_repeats_apart()
+  }
+
   claim if succeeds { score.adds_no_extremes_to(old score) }
   claim if succeeds { score.marks_changes_since(old score) }
 
@@ -49,6 +53,8 @@ pub fn run(edit score: Score, command: Command) -> Text {
     }
     :mark(label, words) => score.mark(label, words)
     :unmark(passage) => score.unmark(passage)
+    :repeat(passage, passes) => score.repeat(passage, passes)
+    :unrepeat(passage) => score.unrepeat(passage)
   }
 
   "OK"

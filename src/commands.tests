@@ -486,6 +486,71 @@ test "a mark has up to 80 bytes once its words are joined, and no control charac
   expect score.ask(each("MARK 9 Tag", "UNMARK 1-9")) == "ERR missing bar 9"
 }
 
+// ## Repeats
+
+test "a counted rest ends at each sign, and SCORE gives the signs straight after their bar" {
+  var score = eight_bars_after(["REPEAT 3-6 3", "MARK 3 Dance   break"])
+  expect score.outline() == [
+    "1-2 rest 2", "3 begin repeat 3", "3 mark Dance break", "3-6 rest 4", "6 then back to 3",
+    "7-8 rest 2",
+  ]
+  expect score.lines("SCORE 3") == ["3 bar C 4/4 120", "3 begin repeat 3", "3 mark Dance break"]
+  score.make(["WRITE a 6 flute C5:1/1"])
+  expect score.lines("SCORE 6")
+    == ["6 bar C 4/4 120", "6 then back to 3", "6 part a flute C 4/4 120 C5:1/1"]
+}
+
+test "cuts move a repeat's signs, and one that's wholly cut is kept" {
+  var score = eight_bars_after(["REPEAT 3-6 2", "CUT 2-3", "CUT 6"])
+  expect score.outline() == [
+    "1 rest 1", "2-3 cut", "4 begin repeat 2", "4-5 rest 2", "5 then back to 4", "6 cut",
+    "7-8 rest 2",
+  ]
+  score.make(["CUT 4-5"])
+  expect score.outline() == ["1 rest 1", "2-6 cut", "7-8 rest 2"]
+  expect score.ask("VAMP 6-7") == "ERR overlap with repeat 3-6"
+  score.make(["RESTORE 6"])
+  expect score.outline()[2..] == ["6 begin repeat 2", "6 rest 1", "6 then back to 6", "7-8 rest 2"]
+}
+
+test "a repeat holds the bars that are inserted inside it, and any of its bars removes it" {
+  var score = eight_bars_after(["VAMP 3-4", "INSERT 2 1", "INSERT 3 1", "INSERT 4 1", "CUT 4"])
+  expect score.outline() == [
+    "1-2 rest 2", "2A rest 1", "3 begin vamp", "3 rest 1", "3A rest 1", "3A then back to 3",
+    "4 cut", "4A rest 1", "5-8 rest 4",
+  ]
+  for _ in 0..2 {
+    expect score.ask("UNREPEAT 4") == "OK"
+    expect score.outline()[2..5] == ["3 rest 1", "3A rest 1", "4 cut"]
+  }
+}
+
+test "a repeat that shares a bar with others is refused, by naming the earliest" {
+  var score = eight_bars_after(["VAMP 6", "REPEAT 2-4 99"])
+  bars = each("1-2", "1-8", "2", "2-3", "2-5", "3", "3-4", "4-6")
+  expect score.ask(each("VAMP {bars}", "REPEAT {bars} 2")) == "ERR overlap with repeat 2-4"
+  expect score.ask("VAMP 5-6") == "ERR overlap with repeat 6"
+  score.make(["VAMP 2-4", "REPEAT 6 2", "VAMP 1", "VAMP 5"])
+}
+
+test "a repeat's count, bars and length are checked, though inserts can make it longer" {
+  var score = eight_bars_after([])
+  expect score.ask("REPEAT 1-2 {each(-2, 0, 1, 100)}")
+    == "ERR bad request, expected a number from 2 to 99"
+  for request in ["REPEAT 1-9 2", "VAMP 1-9", "UNREPEAT 9"] {
+    expect score.ask(request) == "ERR missing bar 9"
+  }
+
+  score.make(["APPEND 492", "VAMP 1-500", "INSERT 1 1"])
+  for request in ["REPEAT 1-500 2", "VAMP 1-500", "UNREPEAT 1-500", "UNMARK 1-500"] {
+    expect score.ask(request) == "ERR limit of 500 bars at once"
+  }
+
+  expect score.outline().last() == "500 then back to 1"
+  score.make(["UNREPEAT 1A"])
+  expect score.outline() == ["1 rest 1", "1A rest 1", "2-500 rest 499"]
+}
+
 // ## Limits and malformed requests
 
 test "the longest chain of doublings adds up its octaves, and no part in it may pass C-1 or G9" {
@@ -539,6 +604,9 @@ test "a request with a word missing, added or malformed is refused" {
     "UNDOUBLE a 1",
     "SWAP a 1 oboe",
     "UNMARK 1",
+    "REPEAT 1 2",
+    "VAMP 1",
+    "UNREPEAT 1",
   )
   expect score.ask("{request} ?").starts_with("ERR bad ")
   words = request.words().list()

@@ -3,7 +3,7 @@ import ./bar { Bar, is_repitched, leaves_others_alone }
 import ./label { Label, Passage }
 import ./measure { Setting }
 import ./protocol { Command, Target }
-import ./score { Score }
+import ./score { Repeat, Score }
 import ./sound { is_silence }
 
 // Each label goes on naming its own bar, which changes only if the command names it, and only as
@@ -46,6 +46,19 @@ pub spec fn has_marks_as_asked(command: Command, before: Score, after: Score) ->
   }
 }
 
+// The same goes for repeats, and REPEAT, VAMP and UNREPEAT.
+pub spec fn has_repeats_as_asked(command: Command, before: Score, after: Score) -> Bool {
+  every first: Label {
+    match command {
+      :repeat(bars, passes) if bars.first == first => after.repeats.row(first)
+          == (Repeat { last: bars.last, passes })
+        and (before.repeats.row(first)?.last else bars.last) == bars.last
+      :unrepeat(bars) if before.holds_any_of(first, bars) => after.repeats.row(first) is none
+      else => after.repeats.row(first) == before.repeats.row(first)
+    }
+  }
+}
+
 spec fn is_new_bar_for(command: Command, before: Score, label: Label, bar: Bar) -> Bool {
   match command {
     :append(_) => label.letters.is_empty() and before.ends_before(label) and bar.doubles_nothing()
@@ -56,7 +69,8 @@ spec fn is_new_bar_for(command: Command, before: Score, label: Label, bar: Bar) 
 
 spec fn names(command: Command, label: Label) -> Bool {
   match command {
-    :add_part(_, _) | :append(_) | :insert(_, _) | :mark(_, _) | :unmark(_) => false
+    :add_part(_, _) | :append(_) | :insert(_, _) => false
+    :mark(_, _) | :unmark(_) | :repeat(_, _) | :unrepeat(_) => false
     :write(target, _) | :repitch(target, _, _) => label == target.bar
     :cut(bars)
       | :restore(bars)
@@ -73,7 +87,8 @@ spec fn names(command: Command, label: Label) -> Bool {
 
 spec fn has_effect(command: Command, score: Score, was: Bar, now: Bar) -> Bool {
   match command {
-    :add_part(_, _) | :append(_) | :insert(_, _) | :mark(_, _) | :unmark(_) => false
+    :add_part(_, _) | :append(_) | :insert(_, _) => false
+    :mark(_, _) | :unmark(_) | :repeat(_, _) | :unrepeat(_) => false
     :cut(_) => now.is_cut and now.setting == was.setting and keeps_music(was, now)
     :restore(_) => not now.is_cut and now.setting == was.setting and keeps_music(was, now)
     :set_key(_, key) => is_reset(was, now, Setting { ..was.setting, key }) and keeps_music(was, now)

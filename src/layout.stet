@@ -7,7 +7,7 @@ import ./signs { Signs }
 pub data PartBar { label: Label, measure: Measure?, signs: Signs }
 
 // One line of a part, which stands for `count` bars that are all alike. It's a bar to play, a
-// counted rest or a cut.
+// counted rest or a cut. `signs.back_to` is its last bar's, and its other signs are its first's.
 pub data Entry { bars: Passage, count: Size, measure: Measure?, signs: Signs }
 
 // What a player gets by counting the entries out, bar by bar.
@@ -61,6 +61,8 @@ spec fn is_countable(bars: [PartBar], start: Int) -> Bool {
 spec fn could_be_joined(entry: Entry, next: Entry) -> Bool {
   next.measure == entry.measure
     and not has_a_note(entry.measure)
+    and entry.signs.back_to is none
+    and next.signs.begin is none
     and next.signs.mark is none
     and (entry.measure is none or is_counted_after(entry.bars.last, next.bars.first))
 }
@@ -101,6 +103,7 @@ pub fn gather(bars: [PartBar]) -> List<Entry> {
       edit entry = entries[entries.size - 1]
       entry.bars.last = bar.label
       entry.count += 1
+      entry.signs.back_to = bar.signs.back_to
       prove entries[..entries.size - 1] == earlier
     } else {
       entries.push(Entry {
@@ -121,6 +124,9 @@ fn has_notes(measure: Measure?) -> Bool { measure is some(played) and not played
 // a sign, or a label that counting wouldn't lead to.
 fn Entry.goes_on_to(self, bar: PartBar) -> Bool {
   if has_notes(bar.measure) or bar.measure != @measure { return false }
-  if bar.signs.mark is not none { return false }
+  if @signs.back_to is not none or bar.signs.begin is not none or bar.signs.mark is not none {
+    return false
+  }
+
   bar.measure is none or @bars.last.counts_on_to(bar.label)
 }

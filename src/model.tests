@@ -42,6 +42,9 @@ pub const players: List<Text> = ["a", "b", "c"]
 
 pub type Line = own(List<Event>) | follows(player: Int, octaves: Int)
 
+// Every bar that a repeat holds has a copy of it. A vamp has no `times`.
+pub data ModelRepeat { bars: Text, times: Int? }
+
 pub data ModelBar {
   label: Text,
   is_cut: Bool = false,
@@ -52,6 +55,7 @@ pub data ModelBar {
   kits: List<Kit>,
   lines: List<Line> = [],
   mark: Text? = none,  // the one that was put here
+  repeat: ModelRepeat? = none,
 }
 
 pub fn ModelBar.length(self) -> Int { semibreve * @beats / @unit }
@@ -130,8 +134,25 @@ pub fn mark_place(bars: [ModelBar], put: Int) -> Int? {
   none
 }
 
+// The places of the bars that are played on one pass.
+fn pass_of(bars: [ModelBar], repeat: ModelRepeat) -> List<Int> {
+  List
+    .filled_by(bars.size, at => at)
+    .filter(at => bars[at].repeat == repeat and not bars[at].is_cut)
+}
+
+fn signs_after(bars: [ModelBar], at: Int) -> List<Text> {
+  pass = pass_of(bars, bars[at].repeat else return [])
+  if pass.last() != at { return [] }
+  ["{bars[at].label} then back to {bars[pass[0]].label}"]
+}
+
 fn signs_before(bars: [ModelBar], at: Int) -> List<Text> {
   var lines = List<Text>()
+  if bars[at].repeat is some(repeat) and pass_of(bars, repeat).first() == at {
+    lines.push("{bars[at].label} begin {repeat.times.map(times => "repeat {times}") else "vamp"}")
+  }
+
   for put, bar in bars {
     if bar.mark is some(words) and mark_place(bars, put) == at {
       lines.push("{bars[at].label} mark {words}")
@@ -233,14 +254,24 @@ fn tie_warning(bar: ModelBar, later: [ModelBar], player: Int) -> Text? {
   if positions == "" { none } else { "{bar.label} warn tie at note{positions}" }
 }
 
+// Sorts by first bar, and then by text.
+pub fn sorted_lines(lines: [Text]) -> List<Text> {
+  lines.sorted_by(line => {
+    label = line.cut(' ').0.cut('-').0
+    end = label.skip(0, ascii_set("0123456789"))
+    (label[..end].to_int() else panic("no number"), label[end..], line[..])
+  })
+}
+
 // The lines that SHOW should give.
 pub fn part_lines(bars: [ModelBar], player: Int, is_written: Bool) -> List<Text> {
   var lines = List<Text>(), count = 0
   for at, bar in bars {
     count += 1
-    lines.append(signs_before(bars, at))
+    lines.append(signs_before(bars, at) + signs_after(bars, at))
     if bars.get(at + 1) is some(next)
         and bar.shares_line(next, player)
+        and signs_after(bars, at).is_empty()
         and signs_before(bars, at + 1).is_empty() {
       continue
     }
@@ -260,7 +291,7 @@ pub fn part_lines(bars: [ModelBar], player: Int, is_written: Bool) -> List<Text>
     count = 0
   }
 
-  lines
+  sorted_lines(lines)
 }
 
 // The lines that SCORE should give.
@@ -268,7 +299,7 @@ pub fn score_lines(bars: [ModelBar], at: Int) -> List<Text> {
   bar = bars[at]
   if bar.is_cut { return ["{bar.label} cut"] }
   var lines: List<Text> = ["{bar.label} bar {bar.key.text()} {bar.beats}/{bar.unit} {bar.tempo}"]
-  lines.append(signs_before(bars, at))
+  lines.append(signs_before(bars, at) + signs_after(bars, at))
   for player, name in players {
     if bar.lines[player] is :follows(other, octaves) {
       lines.push("{bar.label} double {name} {players[other]} {octaves}")

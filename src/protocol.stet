@@ -8,7 +8,7 @@ import ./part { PartName }
 import ./pitch { Key, Pitch }
 import ./rejection { Rejection }
 import ./score { BarCount }
-import ./signs { MarkWords, max_mark_bytes }
+import ./signs { MarkWords, Passes, max_mark_bytes, max_times, min_times }
 
 pub type Request =
   | query(Query)
@@ -40,6 +40,8 @@ pub type Command =
   | swap(PartName, Passage, Instrument)
   | mark(Label, MarkWords)
   | unmark(Passage)
+  | repeat(Passage, Passes)
+  | unrepeat(Passage)
 
 // A message of several lines begins with how many follow.
 pub fn listing(heading: Str, lines: [Text]) -> Text {
@@ -162,6 +164,18 @@ fn parse_command(verb: Str, arguments: [Str]) -> Command {
     "UNMARK" => {
       [bars] = arguments else fail Rejection.bad("UNMARK bars")
       :unmark(parse_passage(bars))
+    }
+    "REPEAT" => {
+      [bars, times] = arguments else fail Rejection.bad("REPEAT bars times")
+      :repeat(parse_passage(bars), :times(parse_number(times, min_times, max_times)))
+    }
+    "VAMP" => {
+      [bars] = arguments else fail Rejection.bad("VAMP bars")
+      :repeat(parse_passage(bars), :vamp)
+    }
+    "UNREPEAT" => {
+      [bars] = arguments else fail Rejection.bad("UNREPEAT bars")
+      :unrepeat(parse_passage(bars))
     }
     else => fail Rejection.unknown_command
   }

@@ -29,7 +29,9 @@ fn full_score(score: Score, passage: Passage) -> List<Text> {
     }
 
     lines.push("{label} bar {bar.setting}")
-    lines.append(score.signs_on(label).opening_lines(label))
+    signs = score.signs_on(label)
+    lines.append(signs.opening_lines(label))
+    if signs.closing_line(label) is some(line) { lines.push(line) }
     for (name, part) in score.parts.all().to_list() {
       if bar.doubling(name) is some(doubling) {
         lines.push("{label} double {name} {doubling.source} {doubling.octaves}")

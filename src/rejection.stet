@@ -1,4 +1,4 @@
-import ./label { Label }
+import ./label { Label, Passage }
 
 // Why a request was refused. The client is sent "ERR" and the text, whose first word is for
 // programs to read.
@@ -12,6 +12,7 @@ pub type Rejection =
   | no_letters_left(Label)
   | in_bar(Label, BarFault)
   | extreme_doubling(bar: Label, part: Text)
+  | overlap(Passage)
   | not_subscribed
   | no_memory
   | over_limit(limit: Int, things: Text)
@@ -38,6 +39,7 @@ pub fn Rejection.reply(self) -> Text {
     :in_bar(label, fault) => "ERR {fault.message} in bar {label}"
     :extreme_doubling(label, part) =>
       "ERR {BarFault.extreme_pitch.message} in bar {label} for part {part}"
+    :overlap(passage) => "ERR overlap with repeat {passage}"
     :not_subscribed => "ERR missing subscription"
     :no_memory => "ERR busy"
     :over_limit(limit, things) => "ERR limit of {limit} {things}"

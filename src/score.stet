@@ -1,5 +1,5 @@
 // The one score, which is all that the server saves.
-part marks, proofs/score
+part marks, proofs/score, repeats
 
 import server/saved_state
 import server/store
@@ -9,7 +9,7 @@ import ./label { Label, Passage }
 import ./layout { PartBar, conducted_ticks, gather, played_ticks }
 import ./part { Part, PartName }
 import ./rejection { BarFault, Rejection }
-import ./signs { MarkWords, Signs }
+import ./signs { MarkWords, Passes, Signs }
 import ./sound { is_silence }
 
 const max_parts = 64
@@ -20,6 +20,7 @@ pub type Score {
   pub readonly parts: store.Table<PartName, Part> = store.Table(max_rows: max_parts),
   pub readonly bars: store.Table<Label, Bar> = store.Table(max_rows: max_bars),
   pub readonly marks: store.Table<Label, MarkWords> = store.Table(),
+  pub readonly repeats: store.Table<Label, Repeat> = store.Table(),
 }
 
 pub Score is store.Tables
@@ -66,12 +67,14 @@ spec fn look_same(bar: Bar?, other: Bar?, name: PartName, instrument: Instrument
   first.measure(name, instrument) == second.measure(name, instrument)
 }
 
-pub spec fn Score.has_marks_of(self, other: Score) -> Bool {
-  every label: Label { @marks.row(label) == other.marks.row(label) }
+pub spec fn Score.keeps_signs_of(self, other: Score) -> Bool {
+  every label: Label {
+    @marks.row(label) == other.marks.row(label) and @repeats.row(label) == other.repeats.row(label)
+  }
 }
 
 // Each part stays, with its instrument. Its revision rises if its bars look different or the marks
-// have changed, and only then.
+// or repeats have changed, and only then.
 pub spec fn Score.marks_changes_since(self, before: Score) -> Bool {
   every name: PartName {
     if before.parts.row(name) is some(was) {
@@ -79,7 +82,7 @@ pub spec fn Score.marks_changes_since(self, before: Score) -> Bool {
         and now.instrument == was.instrument
         and now.revision >= was.revision
         and (now.revision == was.revision)
-          == (all_look_same(@bars, before.bars, name, was.instrument) and @has_marks_of(before))
+          == (all_look_same(@bars, before.bars, name, was.instrument) and @keeps_signs_of(before))
     }
   }
 }
@@ -186,7 +189,11 @@ pub spec fn Score.is_first_played_from(self, start: Label, label: Label) -> Bool
 }
 
 pub fn Score.signs_on(self, label: Label) -> Signs {
-  Signs { mark: if @mark_shown_on(label) is some(put) { @marks.get(put) } else { none } }
+  Signs {
+    begin: @begin_sign(label),
+    mark: if @mark_shown_on(label) is some(put) { @marks.get(put) } else { none },
+    back_to: @back_sign(label),
+  }
 }
 
 fn Score.is_played(self, label: Label) -> Bool { @bars.read(label, bar => bar.is_cut) == false }

@@ -98,6 +98,7 @@ fn lines_of(bars: [PartBar], view: View) -> List<Text> {
     label = entry.bars.first
     sheet.append(entry.signs.opening_lines(label))
     sheet.push(entry_line(entry, view))
+    if entry.signs.closing_line(entry.bars.last) is some(line) { sheet.push(line) }
     if entry.measure is some(measure) { sheet.append(note_warnings(label, measure)) }
     if rushed_swaps.get(label) is some(rushed) { sheet.push(swap_warning(label, rushed)) }
     if broken_ties.get(label) is some(positions) {

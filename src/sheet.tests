@@ -3,7 +3,10 @@
 import random
 import ./commands
 import ./instrument { Instrument }
-import ./model { Kit, ModelBar, Refusal, mark_place, part_lines, players, score_lines, tempos }
+import ./model {
+  Kit, ModelBar, ModelRepeat, Refusal, mark_place, part_lines, players, score_lines, sorted_lines,
+  tempos,
+}
 import ./notation { Event, Signature, Tone, events_text, semibreve, shifted, tones_text }
 import ./protocol
 import ./queries
@@ -128,9 +131,11 @@ fn Trial.add_to_model(edit self, place: Int, labels: [Str]) {
     blank.silence()
   })
 
+  var repeat = copy @model.get(place - 1)?.repeat
+  if repeat != @model.get(place)?.repeat { repeat = none }
   for offset, label in labels {
     expect not @model.any(other => other.label == label)
-    @model.insert(place + offset, ModelBar { ..blank, label, lines, mark: none })
+    @model.insert(place + offset, ModelBar { ..blank, label, lines, mark: none, repeat })
   }
 }
 
@@ -256,20 +261,35 @@ fn Trial.edit_marks(edit self, span: Span) {
   }
 }
 
+fn Trial.edit_repeats(edit self, span: Span) {
+  bars = @passage(span)
+  if @one_in(3) {
+    expect @ask("UNREPEAT {bars}") == "OK"
+    removed = @model[span.start..span.end].map(bar => copy bar.repeat)
+    for edit bar in @model {
+      if removed.has(bar.repeat) { bar.repeat = none }
+    }
+  } else {
+    times = if @one_in(2) { none } else { some(@pick([2, 2, 3, 5])) }
+    request = times.map(count => "REPEAT {bars} {count}") else "VAMP {bars}"
+    @edit_both(request, span, bar => {
+      if bar.repeat is some(other) and other.bars != bars { fail Refusal { word: "overlap" } }
+      bar.repeat = ModelRepeat { bars, times }
+    })
+  }
+}
+
 // ## Comparing them
 
-fn Trial.kept_signs(self) -> List<Text> {
-  @model.filter_map(bar => bar.mark.map(words => "{bar.label} {words}"))
+fn Trial.kept_signs(self) -> (List<Text>, List<ModelRepeat>) {
+  var repeats = @model.filter_map(bar => copy bar.repeat)
+  repeats.dedup()
+  (@model.filter_map(bar => bar.mark.map(words => "{bar.label} {words}")), repeats)
 }
 
 // Applies a change as README.md tells a client to.
 fn applied(lines: [Text], changes: Changes) -> List<Text> {
-  unsorted = lines.filter(line => not changes.removed.has(line)) + changes.added
-  unsorted.sorted_by(line => {
-    label = line.cut(' ').0.cut('-').0
-    end = label.skip(0, ascii_set("0123456789"))
-    (label[..end].to_int() else panic("no number"), label[end..], line[..])
-  })
+  sorted_lines(lines.filter(line => not changes.removed.has(line)) + changes.added)
 }
 
 fn compare_with_model(seed: u64, view: View, has_signs: Bool) {
@@ -290,7 +310,7 @@ fn compare_with_model(seed: u64, view: View, has_signs: Bool) {
       0 => trial.edit_bars(span)
       1 => trial.edit_part(span, trial.rng.below(3))
       2 => trial.edit_notes(start, trial.rng.below(3))
-      else => trial.edit_marks(span)
+      else => if trial.one_in(3) { trial.edit_marks(span) } else { trial.edit_repeats(span) }
     }
 
     for player, name in players {
