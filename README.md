@@ -96,7 +96,7 @@ Cuts move the signs. `begin` is shown on a repeat's first bar that isn't cut, an
 
 `range` flags a note that's outside the instrument's range, and `chord` one with more pitches than it can sound at once, where C5+C5 counts as two. Fingering isn't checked, so a violin's G3+A3, which are on one string, gets no warning.
 
-`tie` flags a tied note unless the part's next note sounds every one of its pitches. That's the next note in the bar, or else the first in the next bar that isn't cut, so a tie into a rest, a silent bar or the end of the score is flagged. Only the sound counts, whatever the spelling, view or instrument, and doubled notes count as the part's own. The tie is kept as written.
+`tie` flags a tied note unless the part's next note sounds every one of its pitches. That's the next note in the bar, or else the first in the next bar that isn't cut, so a tie into a rest, a silent bar or the end of the score is flagged. A tie at a repeat's end has to fit both going back and going on. Only the sound counts, whatever the spelling, view or instrument, and doubled notes count as the part's own. The tie is kept as written.
 
 Between replies, a subscriber is sent `CHANGE part n` and n lines. Remove those marked `-`, add those marked `+`, and sort by first bar and then by text to have what SHOW would give. A client that falls behind gets several edits as one change.
 

@@ -551,6 +551,19 @@ test "a repeat's count, bars and length are checked, though inserts can make it 
   expect score.outline() == ["1 rest 1", "1A rest 1", "2-500 rest 499"]
 }
 
+test "a tie at a repeat's end has to fit both going back and going on" {
+  (part, request) = (each("a", "b"), each("REPEAT 1-2 2", "VAMP 1-2"))
+  var score = eight_bars_after(["WRITE a 1 concert E5:1/1", "WRITE a 2 concert C5:1/1~"])
+  score.make(["WRITE a 3 concert C5:1/1", "DOUBLE b 1-3 a 0"])
+  expect score.warnings(part) == []
+  score.make([request])
+  expect score.warnings(part) == ["2 warn tie at note 1"]
+  score.make(["CUT 1"])
+  expect score.warnings(part) == []
+  score.make(["CLEAR a 3"])
+  expect score.warnings(part) == ["2 warn tie at note 1"]
+}
+
 // ## Limits and malformed requests
 
 test "the longest chain of doublings adds up its octaves, and no part in it may pass C-1 or G9" {

@@ -141,6 +141,21 @@ fn pass_of(bars: [ModelBar], repeat: ModelRepeat) -> List<Int> {
     .filter(at => bars[at].repeat == repeat and not bars[at].is_cut)
 }
 
+// The places of the bars in the order of playing, with every pass written out.
+pub fn conducted(bars: [ModelBar], vamp_passes: Int) -> List<Int> {
+  var show = List<Int>()
+  for at, bar in bars {
+    if bar.is_cut or show.has(at) { continue }
+    if bar.repeat is some(repeat) {
+      for _ in 0..(repeat.times else vamp_passes) { show.append(pass_of(bars, repeat)) }
+    } else {
+      show.push(at)
+    }
+  }
+
+  show
+}
+
 fn signs_after(bars: [ModelBar], at: Int) -> List<Text> {
   pass = pass_of(bars, bars[at].repeat else return [])
   if pass.last() != at { return [] }
@@ -177,7 +192,7 @@ fn ModelBar.text(self, player: Int, is_written: Bool) -> Text {
 }
 
 // What a player who is counting would call the next bar.
-fn label_after(label: Str) -> Text {
+pub fn label_after(label: Str) -> Text {
   if label.to_int() is some(number) { return "{number + 1}" }
   "{label[..label.size - 1]}{Char(label[label.size - 1] + 1)}"
 }
@@ -233,25 +248,28 @@ fn swap_warning(earlier: [ModelBar], bar: ModelBar, player: Int) -> Text? {
   none
 }
 
-// Lays out the rest of the part as one line of notes, and compares each with the one after it.
-fn tie_warning(bar: ModelBar, later: [ModelBar], player: Int) -> Text? {
-  events = bar.sound(player)
+// Wherever the bar is played, compares each of its notes with the one after it.
+fn tie_warning(bars: [ModelBar], shows: [List<Int>], place: Int, player: Int) -> Text? {
+  events = bars[place].sound(player)
   if not events.any(event => event.is_tied) { return none }
-  var line = copy events, positions = ""
-  for other in later {
-    if not other.is_cut { line.append(other.sound(player)) }
-  }
+  var positions = Set<Int>()
+  for show in shows {
+    for step, played in show {
+      if played != place { continue }
+      line = events + (show.get(step + 1).map(next => bars[next].sound(player)) else [])
+      for at, event in events {
+        var lost = Set.of(event.tones.map(tone => tone.height))
+        if line.get(at + 1) is some(next) {
+          for tone in next.tones { lost.swap_remove(tone.height) }
+        }
 
-  for at, event in events {
-    var lost = Set.of(event.tones.map(tone => tone.height))
-    if line.get(at + 1) is some(next) {
-      for tone in next.tones { lost.swap_remove(tone.height) }
+        if event.is_tied and not lost.is_empty() { positions.add(at + 1) }
+      }
     }
-
-    if event.is_tied and not lost.is_empty() { positions.add(" {at + 1}") }
   }
 
-  if positions == "" { none } else { "{bar.label} warn tie at note{positions}" }
+  if positions.is_empty() { return none }
+  "{bars[place].label} warn tie at note {positions.keys().sorted().map(at => "{at}").join(" ")}"
 }
 
 // Sorts by first bar, and then by text.
@@ -265,6 +283,7 @@ pub fn sorted_lines(lines: [Text]) -> List<Text> {
 
 // The lines that SHOW should give.
 pub fn part_lines(bars: [ModelBar], player: Int, is_written: Bool) -> List<Text> {
+  shows = [1, 2, 3].map(vamp_passes => conducted(bars, vamp_passes))
   var lines = List<Text>(), count = 0
   for at, bar in bars {
     count += 1
@@ -285,7 +304,7 @@ pub fn part_lines(bars: [ModelBar], player: Int, is_written: Bool) -> List<Text>
       lines.push("{labels} play {bar.text(player, is_written)}")
       lines.append(bar.note_warnings(player))
       if swap_warning(bars[..at], bar, player) is some(warning) { lines.push(warning) }
-      if tie_warning(bar, bars[at + 1..], player) is some(warning) { lines.push(warning) }
+      if tie_warning(bars, shows, at, player) is some(warning) { lines.push(warning) }
     }
 
     count = 0

@@ -4,8 +4,8 @@ import random
 import ./commands
 import ./instrument { Instrument }
 import ./model {
-  Kit, ModelBar, ModelRepeat, Refusal, mark_place, part_lines, players, score_lines, sorted_lines,
-  tempos,
+  Kit, ModelBar, ModelRepeat, Refusal, conducted, label_after, mark_place, part_lines, players,
+  score_lines, sorted_lines, tempos,
 }
 import ./notation { Event, Signature, Tone, events_text, semibreve, shifted, tones_text }
 import ./protocol
@@ -354,4 +354,76 @@ test "the same holds for seeds that the test runner chooses" (
   has_signs: Bool,
 ) {
   compare_with_model(seed, view, has_signs)
+}
+
+// ## The order of playing
+
+// The bars that a player plays, going by nothing but the lines of their part.
+fn read_aloud(lines: [Text], vamp_passes: Int) -> List<Text> {
+  var played = List<Text>(), passes = 0
+  for line in lines {
+    words = line.words().list()
+    match words[1..] {
+      ["begin", "vamp"] => passes = vamp_passes
+      ["begin", "repeat", times] => passes = times.to_int() else panic("no count")
+      ["play", ..] => played.push(words[0])
+      ["rest", count, ..] => {
+        played.push(words[0].cut('-').0)
+        for _ in 1..(count.to_int() else panic("no count")) {
+          played.push(label_after(played[played.size - 1]))
+        }
+      }
+      ["then", "back", "to", target] => {
+        pass = copy played[(played.find(target) else panic("no such bar"))..]
+        for _ in 1..passes { played.extend(pass) }
+      }
+      else => {}
+    }
+  }
+
+  played
+}
+
+// Gives the first player one of a few instruments and figures, so that many ties and swaps only
+// just fit.
+fn Trial.write_figure(edit self, at: Int) {
+  (label, span) = (copy @model[at].label, Span { start: at, end: at + 1 })
+  kit = @pick([Kit.flute, :oboe, :clarinet])
+  @edit_both("SWAP a {label} {kit.name}", span, bar => { bar.kits[0] = kit })
+  events = List.filled_by(2, _ => {
+    if not @one_in(3) { return Event { length: semibreve / 2 } }
+    tone = Tone(if @one_in(4) { "E5" } else { "C5" })
+    Event { tones: [tone], length: semibreve / 2, is_tied: not @one_in(3) }
+  })
+
+  @edit_both("WRITE a {label} concert {events_text(events)}", span, bar => {
+    if bar.is_cut { fail Refusal { word: "cut" } }
+    bar.write(0, events)
+  })
+}
+
+test "among many repeats, a player stays with the conductor and is warned of what each pass meets" {
+  set_time_limit(120s)
+  var trial = Trial { rng: random.new(u64(each(0..100))), main_kits: [:flute, :flute, :flute] }
+  expect trial.ask("PART a flute") == "OK"
+  trial.append(7)
+  trial.edit_both("TEMPO 1-7 240", Span { start: 0, end: 7 }, bar => { bar.tempo = 240 })
+  for _ in 0..120 {
+    start = trial.rng.below(trial.model.size)
+    span = Span { start, end: min(start + trial.pick([1, 1, 2, 3, 4]), trial.model.size) }
+    match trial.rng.below(24) {
+      0 => trial.insert(start, 1)
+      1 => trial.edit_marks(span)
+      2 => trial.edit_both("CUT {trial.passage(span)}", span, bar => { bar.is_cut = true })
+      3..=5 => trial.edit_both("RESTORE {trial.passage(span)}", span, bar => { bar.is_cut = false })
+      6..=11 => trial.edit_repeats(span)
+      else => trial.write_figure(start)
+    }
+
+    lines = Sheet(trial.score, "a", :written).lines
+    expect lines == part_lines(trial.model, 0, true)
+    passes = 1 + trial.rng.below(3)
+    expect read_aloud(lines, passes)
+      == conducted(trial.model, passes).map(at => copy trial.model[at].label)
+  }
 }

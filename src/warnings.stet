@@ -4,6 +4,7 @@ import ./label { Label }
 import ./layout { PartBar, has_a_note }
 import ./measure { Measure, Tempo }
 import ./note { Note, Ticks, whole_note }
+import ./performance { repeat_ending, repeated_bars }
 
 // Returns the positions of the notes that the instrument can't reach.
 pub fn out_of_range(measure: Measure) -> List<Size> {
@@ -54,51 +55,63 @@ spec fn sounds_all_of(next: Note, note: Note) -> Bool {
   }
 }
 
-// Whether this is the warning that's due on a bar which comes before the `later` ones.
-pub spec fn is_tie_warning(bar: PartBar, later: [PartBar], warning: List<Size>?) -> Bool {
-  measure = bar.measure else return warning is none
-  positions = warning else return every at: Size { not is_broken_tie(measure.notes, at, later) }
-  not positions.is_empty()
-    and every at: Size { positions.has(at) == is_broken_tie(measure.notes, at, later) }
+// Whether a tie in the bar at `place` is broken by going on, or by going back for a repeat.
+spec fn can_break(bars: [PartBar], place: Int, at: Int) -> Bool {
+  measure = bars.get(place)?.measure else return false
+  again = repeated_bars(bars[..place + 1])
+  is_broken_tie(measure.notes, at, bars[place + 1..])
+    or (not again.is_empty() and is_broken_tie(measure.notes, at, again))
+}
+
+// Whether this is the warning that's due on the bar at `place`.
+pub spec fn is_tie_warning(bars: [PartBar], place: Int, warning: List<Size>?) -> Bool {
+  positions = warning else return every at: Size { not can_break(bars, place, at) }
+  not positions.is_empty() and every at: Size { positions.has(at) == can_break(bars, place, at) }
 }
 
 // Returns the positions of the ties that don't lead to their own pitches, in each bar that has any.
 pub fn broken_ties(bars: [PartBar]) -> Map<Label, List<Size>> {
   proved require bars.all_distinct(bar => bar.label)
-  claim every at, bar in bars { is_tie_warning(bar, bars[at + 1..], result.get(bar.label)) }
+  claim every at, bar in bars { is_tie_warning(bars, at, result.get(bar.label)) }
 
   var broken = Map<Label, List<Size>>()
   for at, bar in bars {
-    invariant every i in 0..at {
-      is_tie_warning(bars[i], bars[i + 1..], broken.get(bars[i].label))
-    }
+    invariant every i in 0..at { is_tie_warning(bars, i, broken.get(bars[i].label)) }
 
     invariant every i in at..bars.size { not broken.has(bars[i].label) }
 
     measure = bar.measure else continue
-    positions = broken_ties_in(measure.notes, bars[at + 1..])
+    positions = broken_ties_in(measure.notes, bars[at + 1..], repeat_ending(bars[..at + 1]))
     if not positions.is_empty() { broken[bar.label] = positions }
   }
 
   broken
 }
 
-fn broken_ties_in(notes: [Note], later: [PartBar]) -> List<Size> {
-  claim every at: Size { result.has(at) == is_broken_tie(notes, at, later) }
+fn broken_ties_in(notes: [Note], later: [PartBar], again: [PartBar]) -> List<Size> {
+  claim every at: Size {
+    result.has(at)
+      == (is_broken_tie(notes, at, later)
+        or (not again.is_empty() and is_broken_tie(notes, at, again)))
+  }
 
-  next_bar = later.first_where(bar => bar.measure is not none)
   var positions = List<Size>()
-  for at, note in notes {
-    invariant every i: Size {
-      positions.has(i) == (i < at and is_broken_tie(notes, i, later))
+  for at in 0..notes.size {
+    if breaks(notes, at, later) or (not again.is_empty() and breaks(notes, at, again)) {
+      positions.push(at)
     }
-
-    if not note.is_tied { continue }
-    following = notes.get(at + 1) else next_bar?.measure?.notes.first()
-    if not (following is some(next) and leads_to(note, next)) { positions.push(at) }
   }
 
   positions
+}
+
+fn breaks(notes: [Note], at: Size, later: [PartBar]) -> Bool {
+  claim result == is_broken_tie(notes, at, later)
+
+  if not notes[at].is_tied { return false }
+  following =
+    notes.get(at + 1) else later.first_where(bar => bar.measure is not none)?.measure?.notes.first()
+  not (following is some(next) and leads_to(notes[at], next))
 }
 
 fn leads_to(note: Note, next: Note) -> Bool {
