@@ -98,6 +98,8 @@ Cuts move the signs. `begin` is shown on a repeat's first bar that isn't cut, an
 
 `tie` flags a tied note unless the part's next note sounds every one of its pitches. That's the next note in the bar, or else the first in the next bar that isn't cut, so a tie into a rest, a silent bar or the end of the score is flagged. A tie at a repeat's end has to fit both going back and going on. Only the sound counts, whatever the spelling, view or instrument, and doubled notes count as the part's own. The tie is kept as written.
 
+`swap` flags a change of instrument that's rushed on any pass, including on the way back. A bar gets one line for each instrument that it's rushed from, with the shortest such time. A repeat in which the player is silent gives them the time of all its passes, but a vamp gives only one.
+
 Between replies, a subscriber is sent `CHANGE part n` and n lines. Remove those marked `-`, add those marked `+`, and sort by first bar and then by text to have what SHOW would give. A client that falls behind gets several edits as one change.
 
 An error's word is `bad`, `missing`, `exists`, `cut`, `length`, `pitch`, `instrument`, `loop`, `overlap`, `limit`, `busy`, `unsaved`, `unsure` or `unknown`. After `unsure`, or no reply, look before you send a change again. After any other, nothing has changed. An unknown command or an overlong line also closes the connection.

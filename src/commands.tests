@@ -564,6 +564,34 @@ test "a tie at a repeat's end has to fit both going back and going on" {
   expect score.warnings(part) == ["2 warn tie at note 1"]
 }
 
+test "a silent repeat gives the time of all its passes for a swap, and a vamp gives one" {
+  rushed: List<Text> = ["3 warn swap clarinet to flute has 2000ms needs 4000ms"]
+  var score = eight_bars_after(["WRITE b 1 concert C5:1/1", "SWAP b 3-8 flute"])
+  score.make(["WRITE b 3 concert C5:1/1"])
+  expect score.warnings("b") == rushed
+  score.make(["REPEAT 2 2"])
+  expect score.warnings("b") == []
+  score.make(["VAMP 2"])
+  expect score.warnings("b") == rushed
+  score.make(["REPEAT 2 99", "METER 2 1/32", "TEMPO 2 600"])
+  expect score.warnings("b") == ["3 warn swap clarinet to flute has 1237ms needs 4000ms"]
+}
+
+test "a bar gets the shortest time from each instrument, including on the way back" {
+  back: Text = "2 warn swap flute to clarinet has 1000ms needs 4000ms"
+  var score = eight_bars_after(["WRITE b 2 concert C5:1/1", "SWAP b 5 flute"])
+  score.make(["WRITE b 5 concert C5:1/2 r:1/2"])
+  expect score.warnings("b") == []
+  score.make(["VAMP 2-5"])
+  expect score.warnings("b") == [back]
+  score.make(["SWAP b 1 oboe", "WRITE b 1 concert C5:1/4 r:3/4"])
+  expect score.warnings("b") == [back, "2 warn swap oboe to clarinet has 1500ms needs 5000ms"]
+  score.make(["SWAP b 1 flute"])
+  expect score.warnings("b") == [back]
+  score.make(["WRITE b 1 concert C5:3/4 r:1/4"])
+  expect score.warnings("b") == ["2 warn swap flute to clarinet has 500ms needs 4000ms"]
+}
+
 // ## Limits and malformed requests
 
 test "the longest chain of doublings adds up its octaves, and no part in it may pass C-1 or G9" {

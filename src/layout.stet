@@ -118,7 +118,7 @@ pub fn gather(bars: [PartBar]) -> List<Entry> {
   entries
 }
 
-fn has_notes(measure: Measure?) -> Bool { measure is some(played) and not played.is_silent() }
+pub fn has_notes(measure: Measure?) -> Bool { measure is some(played) and not played.is_silent() }
 
 // A rest ends wherever a player has something to see: a new key, meter, tempo or instrument, a cut,
 // a sign, or a label that counting wouldn't lead to.

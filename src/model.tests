@@ -224,28 +224,42 @@ fn ModelBar.note_warnings(self, player: Int) -> List<Text> {
 pub const tempos = [10, 30, 72, 91, 120, 240, 600]
 const common_tempo = 327_600
 
-// Looks back from a bar's first note to the one before it.
-fn swap_warning(earlier: [ModelBar], bar: ModelBar, player: Int) -> Text? {
+// Looks back from a bar's first note to the one before it. Returns what that was played on, and
+// the milliseconds in between.
+fn gap_before(bars: [ModelBar], earlier: [Int], bar: ModelBar, player: Int) -> (Kit, Int)? {
   events = bar.sound(player)
   first = try events.find_where(event => not event.tones.is_empty())
   var gap = events[..first].sum(event => event.length) * (common_tempo / bar.tempo)
-  for other in reverse earlier {
-    if other.is_cut { continue }
+  for place in reverse earlier {
+    other = bars[place]
     for event in reverse other.sound(player) {
-      if event.tones.is_empty() {
-        gap += event.length * (common_tempo / other.tempo)
-        continue
+      if not event.tones.is_empty() {
+        return (other.kits[player], gap * 4 * 60_000 / (semibreve * common_tempo))
       }
 
-      (from, to) = (other.kits[player], bar.kits[player])
-      has = gap * 4 * 60_000 / (semibreve * common_tempo)
-      needs = 1000 * (from.seconds + to.seconds)
-      if from == to or has >= needs { return none }
-      return "{bar.label} warn swap {from.name} to {to.name} has {has}ms needs {needs}ms"
+      gap += event.length * (common_tempo / other.tempo)
     }
   }
 
   none
+}
+
+fn swap_warnings(bars: [ModelBar], shows: [List<Int>], place: Int, player: Int) -> List<Text> {
+  var gaps = Map<Kit, Int>()
+  for show in shows {
+    for step, played in show {
+      if played != place { continue }
+      (from, has) = gap_before(bars, show[..step], bars[place], player) else continue
+      gaps[from] = min(has, gaps.get(from) else has)
+    }
+  }
+
+  to = bars[place].kits[player]
+  gaps.filter_map((from, has) => {
+    needs = 1000 * (from.seconds + to.seconds)
+    if from == to or has >= needs { return none }
+    some("{bars[place].label} warn swap {from.name} to {to.name} has {has}ms needs {needs}ms")
+  })
 }
 
 // Wherever the bar is played, compares each of its notes with the one after it.
@@ -303,7 +317,7 @@ pub fn part_lines(bars: [ModelBar], player: Int, is_written: Bool) -> List<Text>
     } else {
       lines.push("{labels} play {bar.text(player, is_written)}")
       lines.append(bar.note_warnings(player))
-      if swap_warning(bars[..at], bar, player) is some(warning) { lines.push(warning) }
+      lines.append(swap_warnings(bars, shows, at, player))
       if tie_warning(bars, shows, at, player) is some(warning) { lines.push(warning) }
     }
 

@@ -58,11 +58,7 @@ fn lines_of(bars: [PartBar], view: View) -> List<Text> {
     }
   }
 
-  claim every bar in bars {
-    if warnings.rushed_swaps(bars).get(bar.label) is some(rushed) {
-      result.has(swap_warning(bar.label, rushed))
-    }
-  }
+  claim every rushed in warnings.rushed_swaps(bars) { result.has(swap_warning(rushed)) }
 
   claim every bar in bars {
     if has_a_note(bar.measure) and warnings.broken_ties(bars).get(bar.label) is some(positions) {
@@ -70,7 +66,8 @@ fn lines_of(bars: [PartBar], view: View) -> List<Text> {
     }
   }
 
-  rushed_swaps = warnings.rushed_swaps(bars)
+  rushed_swaps =
+    warnings.rushed_swaps(bars).sorted_by(swap => swap.from.name).group_by(swap => swap.bar)
   broken_ties = warnings.broken_ties(bars)
   var sheet = List<Text>()
   entries = layout.gather(bars)
@@ -84,7 +81,7 @@ fn lines_of(bars: [PartBar], view: View) -> List<Text> {
 
     invariant every i in 0..done {
       if rushed_swaps.get(entries[i].bars.first) is some(rushed) {
-        sheet.has(swap_warning(entries[i].bars.first, rushed))
+        every swap in rushed { sheet.has(swap_warning(swap)) }
       }
     }
 
@@ -100,7 +97,7 @@ fn lines_of(bars: [PartBar], view: View) -> List<Text> {
     sheet.push(entry_line(entry, view))
     if entry.signs.closing_line(entry.bars.last) is some(line) { sheet.push(line) }
     if entry.measure is some(measure) { sheet.append(note_warnings(label, measure)) }
-    if rushed_swaps.get(label) is some(rushed) { sheet.push(swap_warning(label, rushed)) }
+    if rushed_swaps.get(label) is some(rushed) { sheet.append(rushed.map(swap_warning)) }
     if broken_ties.get(label) is some(positions) {
       sheet.push(note_warning(label, "tie", positions))
     }
@@ -134,7 +131,7 @@ fn note_warning(label: Label, kind: Str, positions: [Size]) -> Text {
   "{label} warn {kind} at note {positions.map(at => "{at + 1}").join(" ")}"
 }
 
-fn swap_warning(label: Label, rushed: RushedSwap) -> Text {
+fn swap_warning(rushed: RushedSwap) -> Text {
   times = "has {rushed.available.ms()}ms needs {rushed.needed.ms()}ms"
-  "{label} warn swap {rushed.from.name} to {rushed.to.name} {times}"
+  "{rushed.bar} warn swap {rushed.from.name} to {rushed.to.name} {times}"
 }

@@ -1,10 +1,10 @@
 // Finds what a player couldn't play.
 import ./instrument { Instrument }
 import ./label { Label }
-import ./layout { PartBar, has_a_note }
+import ./layout { PartBar, has_a_note, has_notes }
 import ./measure { Measure, Tempo }
 import ./note { Note, Ticks, whole_note }
-import ./performance { repeat_ending, repeated_bars }
+import ./performance { performed, repeat_ending, repeated_bars }
 
 // Returns the positions of the notes that the instrument can't reach.
 pub fn out_of_range(measure: Measure) -> List<Size> {
@@ -123,7 +123,14 @@ fn leads_to(note: Note, next: Note) -> Bool {
 
 // ## Swaps
 
-pub data RushedSwap { from: Instrument, to: Instrument, available: Duration, needed: Duration }
+// `bar` has the first note on the new instrument.
+pub data RushedSwap {
+  bar: Label,
+  from: Instrument,
+  to: Instrument,
+  available: Duration,
+  needed: Duration,
+}
 
 // The instrument that the last note in these bars was played on.
 spec fn last_instrument(bars: [PartBar]) -> Instrument? {
@@ -170,46 +177,93 @@ pub spec fn is_swap_warning(earlier: [PartBar], bar: PartBar, warning: RushedSwa
   needs_ms = from.handling.ms() + measure.instrument.handling.ms()
   if from == measure.instrument or has >= needs_ms * 1_000_000 { return warning is none }
   warning is some(rushed)
+    and rushed.bar == bar.label
     and rushed.from == from
     and rushed.to == measure.instrument
     and rushed.available.ms() == has / 1_000_000
     and rushed.needed.ms() == needs_ms
 }
 
-// A player has from the end of the last note on one instrument to the start of the first on the
-// next. Each rushed swap is listed under the bar of that first note.
-pub fn rushed_swaps(bars: [PartBar]) -> Map<Label, RushedSwap> {
-  proved require bars.all_distinct(bar => bar.label)
-  claim every at, bar in bars { is_swap_warning(bars[..at], bar, result.get(bar.label)) }
+// Whether a player who goes straight through these bars meets this rushed swap.
+pub spec fn meets(played: [PartBar], swap: RushedSwap) -> Bool {
+  last = played.last() else return false
+  earlier = played[..played.size - 1]
+  meets(earlier, swap) or is_swap_warning(earlier, last, swap)
+}
 
-  var rushed = Map<Label, RushedSwap>(), last_played: Instrument? = none, silent_nanos = 0
-  for at, bar in bars {
-    invariant last_played == last_instrument(bars[..at])
-    invariant silent_nanos == final_silence(bars[..at]) and silent_nanos >= 0
-    invariant every i in 0..at {
-      is_swap_warning(bars[..i], bars[i], rushed.get(bars[i].label))
-    }
+// A vamp is hardest if the conductor goes back when the player has notes, and not when they rest.
+pub spec fn hardest_vamps(vamp: [PartBar]) -> Int {
+  if vamp.any(bar => has_a_note(bar.measure)) { 1 } else { 0 }
+}
 
-    invariant every i in at..bars.size { not rushed.has(bars[i].label) }
+// Whether one of the warnings is for this bar and instrument, with this time or a shorter one.
+pub spec fn warns_of(warnings: [RushedSwap], swap: RushedSwap) -> Bool {
+  any warning in warnings {
+    warning.bar == swap.bar and warning.from == swap.from and warning.available <= swap.available
+  }
+}
 
-    measure = bar.measure else continue
-    if measure.notes.find_where(note => not note.is_rest()) is some(first) {
-      spare_nanos = silence_until(silent_nanos, measure.notes[..first], measure.setting.tempo)
-      if last_played is some(from) and from != measure.instrument {
-        available = Duration.from_ms(spare_nanos / 1_000_000)
-        needed = from.handling + measure.instrument.handling
-        if available < needed {
-          rushed[bar.label] = RushedSwap { from, to: measure.instrument, available, needed }
-        }
-      }
-
-      last_played = measure.instrument
-    }
-
-    silent_nanos = silence_until(silent_nanos, measure.notes, measure.setting.tempo)
+// A bar gets one warning for each instrument that it's rushed from, with the shortest time.
+pub fn rushed_swaps(bars: [PartBar]) -> List<RushedSwap> {
+  claim every swap in result { meets(performed(bars, hardest_vamps), swap) }
+  claim every swap: RushedSwap {
+    if meets(performed(bars, hardest_vamps), swap) { warns_of(result, swap) }
   }
 
-  rushed
+  claim result.all_distinct(swap => (swap.bar, swap.from))
+
+  var shortest = Map<(Label, Instrument), RushedSwap>()
+  for swap in swaps_on_any_pass(bars) {
+    key = (swap.bar, swap.from)
+    if shortest.get(key) is some(other) and other.available <= swap.available { continue }
+    shortest[key] = swap
+  }
+
+  shortest.values()
+}
+
+// No repeat is played more than twice here, since each later pass is just like the second.
+fn swaps_on_any_pass(bars: [PartBar]) -> List<RushedSwap> {
+  var player = Player {}
+  for at, bar in bars {
+    player.play(bar)
+    repeat = repeat_ending(bars[..at + 1])
+    if repeat.any(again => has_notes(again.measure)) {
+      for again in repeat { player.play(again) }
+    } else if repeat.first()?.signs.begin is some(:times(times)) {
+      before = player.silent_nanos
+      for again in repeat { player.play(again) }
+      player.silent_nanos += (times - 2) * (player.silent_nanos - before)
+    }
+  }
+
+  player.rushed
+}
+
+type Player {
+  last_played: Instrument? = none,
+  silent_nanos: Int = 0,
+  rushed: List<RushedSwap> = [],
+}
+
+// A player has from the end of the last note on one instrument to the start of the first on the
+// next.
+fn Player.play(edit self, bar: PartBar) {
+  measure = bar.measure else return
+  if measure.notes.find_where(note => not note.is_rest()) is some(first) {
+    spare_nanos = silence_until(@silent_nanos, measure.notes[..first], measure.setting.tempo)
+    if @last_played is some(from) and from != measure.instrument {
+      available = Duration.from_ms(spare_nanos / 1_000_000)
+      needed = from.handling + measure.instrument.handling
+      if available < needed {
+        @rushed.push(RushedSwap { bar: bar.label, from, to: measure.instrument, available, needed })
+      }
+    }
+
+    @last_played = measure.instrument
+  }
+
+  @silent_nanos = silence_until(@silent_nanos, measure.notes, measure.setting.tempo)
 }
 
 // Returns how long the player has been silent at the end of these notes.
