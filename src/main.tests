@@ -192,6 +192,37 @@ test "a client can follow several parts, in either view, until it unsubscribes" 
   })
 }
 
+test "a subscriber sees signs come, move and go, and is sent nothing if their lines stay" {
+  with_server(() => {
+    make(["PART a flute", "PART b clarinet", "APPEND 8", "REPEAT 3-6 3", "MARK 3 Dance   break"])
+    expect send("player", "SUBSCRIBE a").starts_with("OK 6\n")
+    make(["VAMP 3-6"])
+    expect receive("player") == ["CHANGE a 2", "- 3 begin repeat 3", "+ 3 begin vamp"]
+    make(["VAMP 3-6", "MARK 3 Dance break", "UNMARK 4-8", "UNREPEAT 7"])
+    expect receive("player") == []
+
+    make(["CUT 3"])
+    expect receive("player").filter(line => not line.contains(" rest ")) == [
+      "CHANGE a 9",
+      "- 3 begin vamp",
+      "- 3 mark Dance break",
+      "- 6 then back to 3",
+      "+ 3 cut",
+      "+ 4 begin vamp",
+      "+ 4 mark Dance break",
+      "+ 6 then back to 4",
+    ]
+    make(["MARK 4 Dance break", "UNMARK 3"])
+    expect receive("player") == []
+    make(["UNMARK 4"])
+    expect receive("player") == ["CHANGE a 1", "- 4 mark Dance break"]
+    make(["UNREPEAT 3"])
+    expect receive("player").last() == "+ 4-8 rest 5 flute C 4/4 120"
+    make(["REPEAT 3 2"])
+    expect receive("player") == []
+  })
+}
+
 // ## Races and failures
 
 // Replays all that a subscriber was sent, and returns the lines that it ends up with.
@@ -347,5 +378,43 @@ test "a subscriber is warned when someone else's edit, bars earlier, rushes thei
     expect not send("player", "SUBSCRIBE a").contains("warn")
     make(["WRITE b 2 oboe C5:1/12 r:11/12"])
     expect receive("player").last() == "+ 4 warn swap clarinet to flute has 3833ms needs 4000ms"
+  })
+}
+
+test "marks and repeats survive a power failure, and a new part has them too" {
+  with_server(() => {
+    make(["PART a flute", "PART b clarinet", "APPEND 8"])
+    make(["REPEAT 1-2 99", "VAMP 3-4", "MARK 8 Button"])
+    expect send("before", "REPEAT 1-4 2") == "ERR overlap with repeat 1-2"
+
+    power_loss()
+    start([])
+    expect send("after", "PART c flute") == "OK"
+    for part in ["a", "c"] {
+      expect send("after", "SHOW {part}").replace(" flute C 4/4 120", "").lines() == [
+        "OK 9", "1 begin repeat 99", "1-2 rest 2", "2 then back to 1", "3 begin vamp", "3-4 rest 2",
+        "4 then back to 3", "5-7 rest 3", "8 mark Button", "8 rest 1",
+      ]
+    }
+  })
+}
+
+test "of two overlapping repeats that are sent at once, one is made, and a subscriber sees it" {
+  with_server(() => {
+    make(["PART a flute", "APPEND 4"])
+    requests = ["REPEAT 1-3 2", "VAMP 3-4", "CUT 3", "SUBSCRIBE a"]
+    replies =
+      simulate(only: [], () => tasks.map_index(4, i => reply_lines("client-{i}", requests[i])))
+    shown = reply_lines("reader", "SHOW a")
+    signs = shown.filter(line => line.contains(" begin ") or line.contains(" then "))
+    outcome = (replies[0] + replies[1] + signs).join(", ")
+    expect outcome
+      == if replies[0] == ["OK"] {
+        "OK, ERR overlap with repeat 1-3, 1 begin repeat 2, 2 then back to 1"
+      } else {
+        "ERR overlap with repeat 3-4, OK, 4 begin vamp, 4 then back to 4"
+      }
+
+    expect mirror(replies[3] + receive("client-3")) == mirror(shown)
   })
 }

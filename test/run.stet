@@ -52,4 +52,31 @@ fn rehearse(port: net.Port) {
   }
 }
 
-fn main() { with_server([], rehearse) }
+// The full passage is played 99 times, and each later bar has the longest mark and its own vamp.
+fn add_signs(port: net.Port) {
+  var orchestrator = Client(port)
+  _ = orchestrator.ask("REPEAT 1-{full_bars} 99")
+  for bar in full_bars + 1..=5000 {
+    _ = orchestrator.ask("MARK {bar} {"x".repeat(80)}")
+    _ = orchestrator.ask("VAMP {bar}")
+  }
+
+  heading = orchestrator.ask("SUBSCRIBE p63")
+  if orchestrator.lines_after(heading).count(line => line.contains(" then ")) != 4501 {
+    panic("a repeat isn't shown")
+  }
+
+  _ = orchestrator.ask("SWAP p63 {full_bars} flute")
+  change = orchestrator.next_line()
+  if not orchestrator.lines_after(change)
+      .has("+ 1 warn swap flute to clarinet has 0ms needs 4000ms") {
+    panic("a swap on the way back isn't flagged")
+  }
+}
+
+fn main() {
+  with_server([], port => {
+    rehearse(port)
+    add_signs(port)
+  })
+}
