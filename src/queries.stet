@@ -59,9 +59,13 @@ pub fn memory_for(score: Score, query: Query) -> Int {
         parts.sum(part => memory_for_line(bar, part))
       })
     }
-    :show(part, _) => score.bars.all().map(row => row.read(bar => memory_for_line(bar, part))).sum()
+    :show(part, _) => score.bars.size() * memory_for_signs
+      + score.bars.all().map(row => row.read(bar => memory_for_line(bar, part))).sum()
   }
 }
+
+// For each bar. This was measured with the longest mark, a repeat and a rushed swap on every one.
+const memory_for_signs = 1_024
 
 // The fullest part was measured at about 165 bytes for each notehead, with every note flagged
 // twice.
