@@ -25,24 +25,52 @@ pub spec fn Score.has_repeats_apart(self) -> Bool {
   }
 }
 
+// The same as `holds`, given that repeats are apart. This is true of at most one, even if they
+// aren't.
+pub spec fn Score.is_in_repeat(self, first: Label, label: Label) -> Bool {
+  claim if @has_repeats_apart() { result == @holds(first, label) }
+
+  @holds(first, label) and every other: Label {
+    if first < other <= label { @repeats.row(other) is none }
+  }
+}
+
 fn Score.repeat_under(self, first: Label) -> Repeat {
   @repeats.get(first) else panic("that's one of the table's keys")
 }
 
 // Returns the first bar of the repeat that holds this one.
 fn Score.repeat_holding(self, label: Label) -> Label? {
+  claim every first: Label { @is_in_repeat(first, label) == (result == first) }
+
   first = try @repeats.all().through(label).reversed().limit(1).keys().first()
   if label <= @repeat_under(first).last { first } else { none }
 }
 
 // Returns the first bar of each repeat that holds one of these, in order.
 fn Score.repeats_in(self, passage: Passage) -> List<Label> {
+  claim if succeeds {
+    every first in result { @repeats.row(first) is not none }
+  }
+
+  claim if succeeds {
+    every at in 1..result.size { result[at - 1] < result[at] }
+  }
+
+  claim if succeeds and @has_repeats_apart() {
+    every first: Label { result.has(first) == @holds_any_of(first, passage) }
+  }
+
   _ = @labels_in(passage, max_passage_bars)
   start = @repeat_holding(passage.first) else passage.first
   @repeats.all().from(start).through(passage.last).keys()
 }
 
 pub fn Score.repeat(edit self, passage: Passage, passes: Passes) {
+  require passage.first <= passage.last
+  claim if succeeds and (old self).has_repeats_apart() { @has_repeats_apart() }
+  claim if succeeds { @marks_changes_since(old self) }
+
   if @repeats_in(passage).first() is some(first) {
     other = Passage { first, last: @repeat_under(first).last }
     if other != passage { fail Rejection.overlap(other) }
@@ -55,30 +83,91 @@ pub fn Score.repeat(edit self, passage: Passage, passes: Passes) {
 }
 
 pub fn Score.unrepeat(edit self, passage: Passage) {
+  claim if succeeds and (old self).has_repeats_apart() {
+    every first: Label {
+      @repeats.row(first)
+        == if (old self).holds_any_of(first, passage) { none } else { (old @repeats).row(first) }
+    }
+  }
+
+  claim if succeeds { @marks_changes_since(old self) }
+
   firsts = @repeats_in(passage)
   if firsts.is_empty() { return }
-  for first in firsts { @repeats.remove(first) }
+  for done, first in firsts {
+    invariant every other: Label {
+      @repeats.row(other)
+        == if firsts[..done].has(other) { none } else { (old @repeats).row(other) }
+    }
+
+    @repeats.remove(first)
+  }
+
+  prove @repeats.row(firsts[0]) != (old @repeats).row(firsts[0])
   mark_changed(edit @parts, @parts.all().keys())
 }
 
 // ## Where the signs are shown
 
+pub spec fn Score.is_begin_due(self, label: Label, passes: Passes?) -> Bool {
+  if passes is none {
+    return every first: Label {
+      not (@is_in_repeat(first, label) and @is_first_played_from(first, label))
+    }
+  }
+
+  any first: Label {
+    @is_in_repeat(first, label)
+      and @is_first_played_from(first, label)
+      and @repeats.row(first)?.passes == passes
+  }
+}
+
+// Whether this is the last bar that isn't cut, in the repeat under `first`.
+pub spec fn Score.ends_repeat(self, first: Label, label: Label) -> Bool {
+  @is_in_repeat(first, label) and @plays(label) and every other: Label {
+    if label < other and @holds(first, other) { not @plays(other) }
+  }
+}
+
+pub spec fn Score.is_then_due(self, label: Label, back_to: Label?) -> Bool {
+  target = back_to else return every first: Label { not @ends_repeat(first, label) }
+  any first: Label {
+    @ends_repeat(first, label) and @is_first_played_from(first, target)
+  }
+}
+
 fn Score.begin_sign(self, label: Label) -> Passes? {
+  claim @is_begin_due(label, result)
+
   first = try @repeat_holding(label)
   if @comes_first_from(first, label) { @repeat_under(first).passes } else { none }
 }
 
 // If this is a repeat's last bar that isn't cut, returns its first.
 fn Score.back_sign(self, label: Label) -> Label? {
+  claim @is_then_due(label, result)
+
   first = try @repeat_holding(label)
   if not @is_played(label) { return none }
   for row in @bars.all().after(label).through(@repeat_under(first).last) {
+    prove label < row.key()
+      and @holds(first, row.key())
+      and @plays(row.key()) != row.read(bar => bar.is_cut)
     if not row.read(bar => bar.is_cut) { return none }
   }
 
+  prove @ends_repeat(first, label)
+
   for row in @bars.all().from(first).before(label) {
+    invariant every other: Label {
+      if first <= other < label and @plays(other) { _rest.rows_left().has(other) }
+    }
+
+    prove @plays(row.key()) == @is_first_played_from(first, row.key())
     if not row.read(bar => bar.is_cut) { return row.key() }
   }
 
+  prove @is_first_played_from(first, label)
   label
 }

@@ -8,6 +8,7 @@ import ./instrument { Instrument }
 import ./label { Label, Passage }
 import ./layout { PartBar, conducted_ticks, gather, played_ticks }
 import ./part { Part, PartName }
+import ./performance { has_orderly_repeats }
 import ./rejection { BarFault, Rejection }
 import ./signs { MarkWords, Passes, Signs }
 import ./sound { is_silence }
@@ -103,6 +104,19 @@ pub proof fn an_unmarked_part_is_as_it_was(before: Score, after: Score, name: Pa
 
   if before.parts.row(name) is some(part) and not after.has_changed(name, part.revision) {
     same_labels_are_listed_alike(before.bars, after.bars)
+    if before.bars_of(name) returns seen and after.bars_of(name) returns latest {
+      prove latest.size == seen.size
+      prove every at in 0..seen.size {
+        latest[at].label == seen[at].label and latest[at].measure == seen[at].measure
+      }
+
+      prove every (label, _) in before.bars.entries() { after.plays(label) == before.plays(label) }
+      prove every label: Label { after.plays(label) == before.plays(label) }
+      prove every at in 0..seen.size { latest[at].signs == seen[at].signs } by {
+        prove latest[at].label == seen[at].label
+        same_cuts_show_same_signs(before, after, seen[at].label, seen[at].signs, latest[at].signs)
+      }
+    }
   }
 }
 
@@ -126,7 +140,9 @@ pub spec fn Score.is_listed_as(self, name: PartName, bars: [PartBar]) -> Bool {
   part = @parts.row(name) else return false
   rows = @bars.entries()
   bars.size == rows.size and every at in 0..rows.size {
-    bars[at].label == rows[at].0 and rows[at].1.gives(name, part.instrument, bars[at].measure)
+    bars[at].label == rows[at].0
+      and rows[at].1.gives(name, part.instrument, bars[at].measure)
+      and @shows(bars[at].label, bars[at].signs)
   }
 }
 
@@ -135,6 +151,7 @@ pub fn Score.bars_of(self, name: PartName) -> List<PartBar> {
   claim succeeds == @parts.has(name)
   claim if succeeds { @is_listed_as(name, result) }
   claim if succeeds { result.all_distinct(bar => bar.label) }
+  claim if succeeds { has_orderly_repeats(result) }
   claim if succeeds {
     every at, (_, bar) in @bars.entries() {
       result[at].measure == bar.measure(name, @part(name).instrument)
@@ -153,6 +170,7 @@ pub fn Score.bars_of(self, name: PartName) -> List<PartBar> {
       listed.label == rows[at].0
         and rows[at].1.gives(name, instrument, listed.measure)
         and listed.measure == rows[at].1.measure(name, instrument)
+        and @shows(listed.label, listed.signs)
     }
 
     prove bars.size < rows.size and row.key() == rows[bars.size].0
@@ -160,6 +178,7 @@ pub fn Score.bars_of(self, name: PartName) -> List<PartBar> {
     bars.push(PartBar { label: row.key(), measure, signs: @signs_on(row.key()) })
   }
 
+  proof shown_repeats_are_orderly(self, bars)
   bars
 }
 
@@ -188,7 +207,17 @@ pub spec fn Score.is_first_played_from(self, start: Label, label: Label) -> Bool
   }
 }
 
+// Whether these are the signs that are due on a bar.
+pub spec fn Score.shows(self, label: Label, signs: Signs) -> Bool {
+  opaque
+  @is_mark_due(label, signs.mark)
+    and @is_begin_due(label, signs.begin)
+    and @is_then_due(label, signs.back_to)
+}
+
 pub fn Score.signs_on(self, label: Label) -> Signs {
+  claim @shows(label, result)
+
   Signs {
     begin: @begin_sign(label),
     mark: if @mark_shown_on(label) is some(put) { @marks.get(put) } else { none },
@@ -205,6 +234,7 @@ fn Score.comes_first_from(self, start: Label, label: Label) -> Bool {
 
   if not @is_played(label) { return false }
   for row in @bars.all().from(start).before(label).reversed() {
+    prove start <= row.key() < label and @plays(row.key()) != row.read(bar => bar.is_cut)
     if not row.read(bar => bar.is_cut) { return false }
   }
 

@@ -3,6 +3,7 @@ import ./label { Label }
 import ./layout { Entry, PartBar, has_a_note }
 import ./measure { Measure, View }
 import ./part { PartName }
+import ./performance { has_orderly_repeats }
 import ./score { Score }
 import ./warnings { RushedSwap }
 
@@ -48,7 +49,7 @@ pub fn Changes.lines(self) -> List<Text> {
 // ## Lines
 
 fn lines_of(bars: [PartBar], view: View) -> List<Text> {
-  proved require bars.all_distinct(bar => bar.label)
+  proved require bars.all_distinct(bar => bar.label), has_orderly_repeats(bars)
   claim every entry in layout.gather(bars) { result.has(entry_line(entry, view)) }
 
   // Every warning that's found reaches the page.
@@ -66,8 +67,7 @@ fn lines_of(bars: [PartBar], view: View) -> List<Text> {
     }
   }
 
-  rushed_swaps =
-    warnings.rushed_swaps(bars).sorted_by(swap => swap.from.name).group_by(swap => swap.bar)
+  rushed_swaps = by_bar(warnings.rushed_swaps(bars))
   broken_ties = warnings.broken_ties(bars)
   var sheet = List<Text>()
   entries = layout.gather(bars)
@@ -104,6 +104,12 @@ fn lines_of(bars: [PartBar], view: View) -> List<Text> {
   }
 
   sheet
+}
+
+fn by_bar(swaps: [RushedSwap]) -> Map<Label, List<RushedSwap>> {
+  claim every swap in swaps { result.get(swap.bar) is some(group) and group.has(swap) }
+
+  swaps.sorted_by(swap => swap.from.name).group_by(swap => swap.bar)
 }
 
 fn entry_line(entry: Entry, view: View) -> Text {

@@ -1,10 +1,14 @@
 // Finds what a player couldn't play.
+part proofs/warnings
+
 import ./instrument { Instrument }
 import ./label { Label }
 import ./layout { PartBar, has_a_note, has_notes }
 import ./measure { Measure, Tempo }
 import ./note { Note, Ticks, whole_note }
-import ./performance { performed, repeat_ending, repeated_bars }
+import ./performance {
+  copies, has_orderly_repeats, performed, repeat_ending, repeated_bars, times_back,
+}
 
 // Returns the positions of the notes that the instrument can't reach.
 pub fn out_of_range(measure: Measure) -> List<Size> {
@@ -58,9 +62,11 @@ spec fn sounds_all_of(next: Note, note: Note) -> Bool {
 // Whether a tie in the bar at `place` is broken by going on, or by going back for a repeat.
 spec fn can_break(bars: [PartBar], place: Int, at: Int) -> Bool {
   measure = bars.get(place)?.measure else return false
-  again = repeated_bars(bars[..place + 1])
-  is_broken_tie(measure.notes, at, bars[place + 1..])
-    or (not again.is_empty() and is_broken_tie(measure.notes, at, again))
+  breaks_either_way(measure.notes, at, bars[place + 1..], repeated_bars(bars[..place + 1]))
+}
+
+spec fn breaks_either_way(notes: [Note], at: Int, later: [PartBar], again: [PartBar]) -> Bool {
+  is_broken_tie(notes, at, later) or (not again.is_empty() and is_broken_tie(notes, at, again))
 }
 
 // Whether this is the warning that's due on the bar at `place`.
@@ -89,14 +95,14 @@ pub fn broken_ties(bars: [PartBar]) -> Map<Label, List<Size>> {
 }
 
 fn broken_ties_in(notes: [Note], later: [PartBar], again: [PartBar]) -> List<Size> {
-  claim every at: Size {
-    result.has(at)
-      == (is_broken_tie(notes, at, later)
-        or (not again.is_empty() and is_broken_tie(notes, at, again)))
-  }
+  claim every at: Size { result.has(at) == breaks_either_way(notes, at, later, again) }
 
   var positions = List<Size>()
   for at in 0..notes.size {
+    invariant every i: Size {
+      positions.has(i) == (i < at and breaks_either_way(notes, i, later, again))
+    }
+
     if breaks(notes, at, later) or (not again.is_empty() and breaks(notes, at, again)) {
       positions.push(at)
     }
@@ -132,25 +138,23 @@ pub data RushedSwap {
   needed: Duration,
 }
 
-// The instrument that the last note in these bars was played on.
-spec fn last_instrument(bars: [PartBar]) -> Instrument? {
-  bar = bars.last() else return none
-  if has_a_note(bar.measure) {
-    bar.measure?.instrument
-  } else {
-    last_instrument(bars[..bars.size - 1])
+// What the player's last note was played on, and how long they've been silent since.
+pub spec data Pause { last_played: Instrument? = none, nanos: Int = 0 }
+
+spec fn Pause.after(self, bars: [PartBar]) -> Pause {
+  bar = bars.last() else return self
+  @after(bars[..bars.size - 1]).after_bar(bar)
+}
+
+spec fn Pause.after_bar(self, bar: PartBar) -> Pause {
+  measure = bar.measure else return self
+  Pause {
+    last_played: if has_a_note(bar.measure) { measure.instrument } else { @last_played },
+    nanos: silence_after(@nanos, measure.notes, measure.setting.tempo),
   }
 }
 
-// The nanoseconds from the end of the last note in these bars to the end of the bars.
-spec fn final_silence(bars: [PartBar]) -> Int {
-  bar = bars.last() else return 0
-  earlier = final_silence(bars[..bars.size - 1])
-  measure = bar.measure else return earlier
-  silence_after(earlier, measure.notes, measure.setting.tempo)
-}
-
-// The same for notes that follow this much silence.
+// The nanoseconds of silence at the end of these notes, if this many came before them.
 spec fn silence_after(earlier: Int, notes: [Note], tempo: Tempo) -> Int {
   // Every rest counts.
   claim if every note in notes { note.pitches.is_empty() } {
@@ -168,32 +172,43 @@ spec fn rest_nanos(ticks: Ticks, tempo: Tempo) -> Int {
   (ticks * 4 * 60 * 1_000_000_000).ceil_div(whole_note * tempo)
 }
 
-// Whether this is the warning that's due on a bar which follows the `earlier` ones.
-pub spec fn is_swap_warning(earlier: [PartBar], bar: PartBar, warning: RushedSwap?) -> Bool {
-  measure = bar.measure else return warning is none
-  first = measure.notes.find_where(note => not note.pitches.is_empty()) else return warning is none
-  from = last_instrument(earlier) else return warning is none
-  has = silence_after(final_silence(earlier), measure.notes[..first], measure.setting.tempo)
+// Whether the bar begins with this rushed swap, if it comes straight after the pause.
+spec fn Pause.is_rushed(self, bar: PartBar, swap: RushedSwap) -> Bool {
+  measure = bar.measure else return false
+  first = measure.notes.find_where(note => not note.pitches.is_empty()) else return false
+  from = @last_played else return false
+  has = silence_after(@nanos, measure.notes[..first], measure.setting.tempo)
   needs_ms = from.handling.ms() + measure.instrument.handling.ms()
-  if from == measure.instrument or has >= needs_ms * 1_000_000 { return warning is none }
-  warning is some(rushed)
-    and rushed.bar == bar.label
-    and rushed.from == from
-    and rushed.to == measure.instrument
-    and rushed.available.ms() == has / 1_000_000
-    and rushed.needed.ms() == needs_ms
+  from != measure.instrument
+    and has < needs_ms * 1_000_000
+    and swap == RushedSwap {
+      bar: bar.label,
+      from,
+      to: measure.instrument,
+      available: Duration.from_ms(max(has, 0) / 1_000_000),
+      needed: Duration.from_ms(needs_ms),
+    }
 }
 
-// Whether a player who goes straight through these bars meets this rushed swap.
-pub spec fn meets(played: [PartBar], swap: RushedSwap) -> Bool {
+// Whether a player who goes straight through these bars, after the pause, meets this rushed swap.
+pub spec fn Pause.meets(self, played: [PartBar], swap: RushedSwap) -> Bool {
   last = played.last() else return false
   earlier = played[..played.size - 1]
-  meets(earlier, swap) or is_swap_warning(earlier, last, swap)
+  @meets(earlier, swap) or @after(earlier).is_rushed(last, swap)
+}
+
+spec fn has_any_note(bars: [PartBar]) -> Bool {
+  any bar in bars { has_a_note(bar.measure) }
+}
+
+pub spec fn has_note_in(bars: [PartBar], label: Label) -> Bool {
+  any bar in bars { bar.label == label and has_a_note(bar.measure) }
 }
 
 // A vamp is hardest if the conductor goes back when the player has notes, and not when they rest.
-pub spec fn hardest_vamps(vamp: [PartBar]) -> Int {
-  if vamp.any(bar => has_a_note(bar.measure)) { 1 } else { 0 }
+pub spec fn hardest_vamps(bars: [PartBar]) -> [Size] {
+  range_list(0, bars.size)
+    .map(at => if has_any_note(repeated_bars(bars.first_items(at + 1))) { 1 } else { 0 })
 }
 
 // Whether one of the warnings is for this bar and instrument, with this time or a shorter one.
@@ -205,15 +220,28 @@ pub spec fn warns_of(warnings: [RushedSwap], swap: RushedSwap) -> Bool {
 
 // A bar gets one warning for each instrument that it's rushed from, with the shortest time.
 pub fn rushed_swaps(bars: [PartBar]) -> List<RushedSwap> {
-  claim every swap in result { meets(performed(bars, hardest_vamps), swap) }
+  proved require has_orderly_repeats(bars)
+  spec hardest = performed(bars, hardest_vamps(bars))
+  claim every swap in result { Pause {}.meets(hardest, swap) }
   claim every swap: RushedSwap {
-    if meets(performed(bars, hardest_vamps), swap) { warns_of(result, swap) }
+    if (Pause {}).meets(hardest, swap) { warns_of(result, swap) }
   }
 
   claim result.all_distinct(swap => (swap.bar, swap.from))
+  claim every swap in result { has_note_in(bars, swap.bar) } by {
+    swaps_are_met_at_notes(hardest, swap)
+    performance.only_written_bars_are_played(bars, hardest_vamps(bars))
+  }
 
   var shortest = Map<(Label, Instrument), RushedSwap>()
-  for swap in swaps_on_any_pass(bars) {
+  swaps = swaps_on_any_pass(bars)
+  for done, swap in swaps {
+    invariant every under, kept in shortest { under == (kept.bar, kept.from) and swaps.has(kept) }
+    invariant every i in 0..done {
+      shortest.get((swaps[i].bar, swaps[i].from)) is some(kept)
+        and kept.available <= swaps[i].available
+    }
+
     key = (swap.bar, swap.from)
     if shortest.get(key) is some(other) and other.available <= swap.available { continue }
     shortest[key] = swap
@@ -224,16 +252,30 @@ pub fn rushed_swaps(bars: [PartBar]) -> List<RushedSwap> {
 
 // No repeat is played more than twice here, since each later pass is just like the second.
 fn swaps_on_any_pass(bars: [PartBar]) -> List<RushedSwap> {
+  proved require has_orderly_repeats(bars)
+  spec vamps = hardest_vamps(bars)
+  claim every swap: RushedSwap {
+    result.has(swap) == Pause {}.meets(performed(bars, vamps), swap)
+  }
+
   var player = Player {}
   for at, bar in bars {
-    player.play(bar)
+    invariant player.pause() == Pause {}.after(performed(bars[..at], vamps))
+    invariant every swap: RushedSwap {
+      player.rushed.has(swap) == Pause {}.meets(performed(bars[..at], vamps), swap)
+    }
+
+    proof one_more_bar(bars, vamps, at)
+    player.play_bar(bar)
     repeat = repeat_ending(bars[..at + 1])
     if repeat.any(again => has_notes(again.measure)) {
-      for again in repeat { player.play(again) }
+      prove has_any_note(repeat)
+      player.play(repeat)
     } else if repeat.first()?.signs.begin is some(:times(times)) {
-      before = player.silent_nanos
-      for again in repeat { player.play(again) }
-      player.silent_nanos += (times - 2) * (player.silent_nanos - before)
+      prove not has_any_note(repeat)
+      var one_pass = Player {}
+      one_pass.play(repeat)
+      player.silent_nanos += (times - 1) * one_pass.silent_nanos
     }
   }
 
@@ -245,10 +287,36 @@ type Player {
   silent_nanos: Int = 0,
   rushed: List<RushedSwap> = [],
 }
+  claim @silent_nanos >= 0
+
+spec fn Player.pause(self) -> Pause { Pause { last_played: @last_played, nanos: @silent_nanos } }
+
+fn Player.play(edit self, bars: [PartBar]) {
+  spec start = (old self).pause()
+  claim @pause() == start.after(bars)
+  claim every swap: RushedSwap {
+    @rushed.has(swap) == ((old @rushed).has(swap) or start.meets(bars, swap))
+  }
+
+  for at, bar in bars {
+    invariant @pause() == start.after(bars[..at])
+    invariant every swap: RushedSwap {
+      @rushed.has(swap) == ((old @rushed).has(swap) or start.meets(bars[..at], swap))
+    }
+
+    @play_bar(bar)
+  }
+}
 
 // A player has from the end of the last note on one instrument to the start of the first on the
 // next.
-fn Player.play(edit self, bar: PartBar) {
+fn Player.play_bar(edit self, bar: PartBar) {
+  spec start = (old self).pause()
+  claim @pause() == start.after_bar(bar)
+  claim every swap: RushedSwap {
+    @rushed.has(swap) == ((old @rushed).has(swap) or start.is_rushed(bar, swap))
+  }
+
   measure = bar.measure else return
   if measure.notes.find_where(note => not note.is_rest()) is some(first) {
     spare_nanos = silence_until(@silent_nanos, measure.notes[..first], measure.setting.tempo)
