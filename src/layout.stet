@@ -38,7 +38,7 @@ pub spec fn has_line_for(entries: [Entry], bar: PartBar) -> Bool {
   }
 }
 
-// Whether the entries take these bars in order, each with the labels of its own.
+// Whether the entries take these bars in order, each with the labels and signs of its own.
 pub spec fn are_labeled_as(entries: [Entry], bars: [PartBar]) -> Bool {
   entry = entries.last() else return bars.is_empty()
   start = bars.size - entry.count
@@ -46,6 +46,7 @@ pub spec fn are_labeled_as(entries: [Entry], bars: [PartBar]) -> Bool {
     and entry.bars.first == bars[start].label
     and entry.bars.last == bars[bars.size - 1].label
     and (entry.measure is none or is_countable(bars, start))
+    and has_signs_of(entry, bars, start)
     and are_labeled_as(entries[..entries.size - 1], bars[..start])
 }
 
@@ -56,14 +57,25 @@ spec fn is_countable(bars: [PartBar], start: Int) -> Bool {
   }
 }
 
+// Whether the entry shows every sign of the bars from `start` on, and no other.
+spec fn has_signs_of(entry: Entry, bars: [PartBar], start: Int) -> Bool {
+  first = bars.get(start) else return false
+  entry.signs == (Signs { ..first.signs, back_to: bars[bars.size - 1].signs.back_to })
+    and every at in 1..bars.size {
+      at <= start or has_no_sign_between(bars[at - 1].signs, bars[at].signs)
+    }
+}
+
+spec fn has_no_sign_between(signs: Signs, next: Signs) -> Bool {
+  signs.back_to is none and next.begin is none and next.mark is none
+}
+
 // Two cuts could be one line, and so could two rests that are alike, if counting leads from the
 // first to the second and no sign comes between them.
 spec fn could_be_joined(entry: Entry, next: Entry) -> Bool {
   next.measure == entry.measure
     and not has_a_note(entry.measure)
-    and entry.signs.back_to is none
-    and next.signs.begin is none
-    and next.signs.mark is none
+    and has_no_sign_between(entry.signs, next.signs)
     and (entry.measure is none or is_counted_after(entry.bars.last, next.bars.first))
 }
 
@@ -80,6 +92,7 @@ pub fn gather(bars: [PartBar]) -> List<Entry> {
   claim every bar in bars { not has_a_note(bar.measure) or has_line_for(result, bar) }
 
   // Each line has its first and last bars' labels, and counting a rest gives those in between.
+  // No counted rest hides a mark or a repeat sign.
   claim are_labeled_as(result, bars)
 
   // Every rest and cut is gathered as far as it can be.

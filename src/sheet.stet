@@ -52,6 +52,15 @@ fn lines_of(bars: [PartBar], view: View) -> List<Text> {
   proved require bars.all_distinct(bar => bar.label), has_orderly_repeats(bars)
   claim every entry in layout.gather(bars) { result.has(entry_line(entry, view)) }
 
+  // Every sign reaches the page, on the bar that it belongs to.
+  claim every entry in layout.gather(bars) {
+    every line in entry.signs.opening_lines(entry.bars.first) { result.has(line) }
+  }
+
+  claim every entry in layout.gather(bars) {
+    if entry.signs.closing_line(entry.bars.last) is some(line) { result.has(line) }
+  }
+
   // Every warning that's found reaches the page.
   claim every bar in bars {
     if has_a_note(bar.measure) and bar.measure is some(measure) {
@@ -73,6 +82,14 @@ fn lines_of(bars: [PartBar], view: View) -> List<Text> {
   entries = layout.gather(bars)
   for done, entry in entries {
     invariant every i in 0..done { sheet.has(entry_line(entries[i], view)) }
+    invariant every i in 0..done {
+      every line in entries[i].signs.opening_lines(entries[i].bars.first) { sheet.has(line) }
+    }
+
+    invariant every i in 0..done {
+      if entries[i].signs.closing_line(entries[i].bars.last) is some(line) { sheet.has(line) }
+    }
+
     invariant every i in 0..done {
       if entries[i].measure is some(measure) {
         every line in note_warnings(entries[i].bars.first, measure) { sheet.has(line) }

@@ -21,6 +21,8 @@ pub data Signs { begin: Passes? = none, mark: MarkWords? = none, back_to: Label?
 
 // The lines that come before a bar's music.
 pub fn Signs.opening_lines(self, label: Label) -> List<Text> {
+  claim result.size == (if @begin is none { 0 } else { 1 }) + (if @mark is none { 0 } else { 1 })
+
   var lines = List<Text>()
   match @begin {
     some(:times(times)) => lines.push("{label} begin repeat {times}")
@@ -32,4 +34,8 @@ pub fn Signs.opening_lines(self, label: Label) -> List<Text> {
   lines
 }
 
-pub fn Signs.closing_line(self, label: Label) -> Text? { "{label} then back to {try @back_to}" }
+pub fn Signs.closing_line(self, label: Label) -> Text? {
+  claim (result is none) == (@back_to is none)
+
+  "{label} then back to {try @back_to}"
+}
