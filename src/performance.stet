@@ -1,6 +1,7 @@
 // The order in which a player who follows the signs plays their bars.
 import ./layout { PartBar }
 import ./signs { Passes }
+import ./label
 
 // The bars that are played again if the player goes back from the last of these. There are none
 // unless that has a `then` sign.
@@ -40,6 +41,10 @@ pub spec fn copies<T: Exact>(count: Int, items: [T]) -> [T] {
   claim every item in result { items.has(item) }
 
   if count <= 0 { [] } else { copies(count - 1, items) + items }
+}
+
+pub spec fn labels_played(bars: [PartBar]) -> [label.Label] {
+  bars.filter(bar => bar.measure is not none).map(bar => bar.label)
 }
 
 // No cut bar has a `then` sign, and no `then` sign leads back past another.

@@ -171,3 +171,36 @@ fn Score.back_sign(self, label: Label) -> Label? {
   prove @is_first_played_from(first, label)
   label
 }
+
+// ## The order of playing
+
+// The bars that the conductor takes, up to the last of these, with every pass written out. This
+// goes by the repeats as they're kept, and not by their signs.
+pub spec fn Score.conducted(self, labels: [Label], vamps: [Size]) -> [Label] {
+  label = labels.last() else return []
+  earlier = @conducted(labels[..labels.size - 1], vamps)
+  if not @plays(label) { return earlier }
+  (first, repeat) =
+    @repeats.entries().first_where(row => @ends_repeat(row.0, label)) else return earlier + [label]
+  pass = labels.filter(other => @holds(first, other) and @plays(other))
+  earlier + [label] + copies(times_back(repeat.passes, vamps, labels.size - 1), pass)
+}
+
+// A player who follows the signs plays the conductor's bars, however long each vamp runs.
+pub proof fn a_player_stays_with_the_conductor(score: Score, name: PartName, vamps: [Size]) {
+  require score.has_repeats_apart()
+  claim if score.bars_of(name) returns bars {
+    labels_played(performed(bars, vamps))
+      == score.conducted(score.bars.entries().map(row => row.0), vamps)
+  }
+
+  if score.bars_of(name) returns bars {
+    signs_lead_as_the_conductor_does(
+      score,
+      bars,
+      score.bars.entries().map(row => row.0),
+      vamps,
+      bars.size,
+    )
+  }
+}

@@ -8,7 +8,9 @@ import ./instrument { Instrument }
 import ./label { Label, Passage }
 import ./layout { PartBar, conducted_ticks, gather, played_ticks }
 import ./part { Part, PartName }
-import ./performance { has_orderly_repeats }
+import ./performance {
+  copies, has_orderly_repeats, labels_played, performed, repeated_bars, times_back,
+}
 import ./rejection { BarFault, Rejection }
 import ./signs { MarkWords, Passes, Signs }
 import ./sound { is_silence }
@@ -37,7 +39,11 @@ pub Score is saved_state.Stored {
 
 pub const database = saved_state.Database<Score>.new()
 
-pub fn Score.new() -> Score { Score {} }
+pub fn Score.new() -> Score {
+  claim result.has_repeats_apart()
+
+  Score {}
+}
 
 // ## Parts
 
