@@ -94,6 +94,44 @@ pub fn broken_ties(bars: [PartBar]) -> Map<Label, List<Size>> {
   broken
 }
 
+// Whether a player who goes straight through these bars, and on to the `later` ones, finds that the
+// tie at `at` in a bar with this label is broken.
+pub spec fn meets_broken_tie(played: [PartBar], later: [PartBar], label: Label, at: Int) -> Bool {
+  decreases played.size
+
+  last = played.last() else return false
+  (last.label == label
+      and last.measure is some(measure)
+      and is_broken_tie(measure.notes, at, later))
+    or meets_broken_tie(played[..played.size - 1], [last] + later, label, at)
+}
+
+// However long each vamp runs, every tie that breaks is flagged. If each is played at least twice,
+// every tie that's flagged breaks.
+pub proof fn flagged_ties_are_those_that_break(
+  bars: [PartBar],
+  vamps: [Size],
+  label: Label,
+  at: Size,
+) {
+  require has_orderly_repeats(bars), bars.all_distinct(bar => bar.label)
+
+  spec is_met = meets_broken_tie(performed(bars, vamps), [], label, at)
+  claim if bars.any(bar => bar.label == label) and broken_ties(bars) returns flagged {
+    if flagged.get(label) is some(positions) and positions.has(at) {
+      is_met or not always_go_back(vamps, bars.size)
+    } else {
+      not is_met
+    }
+  }
+
+  ties_break_going_on_or_back(bars, vamps, label, at, bars.size)
+}
+
+pub spec fn always_go_back(vamps: [Size], bar_count: Int) -> Bool {
+  vamps.size >= bar_count and not vamps.has(0)
+}
+
 fn broken_ties_in(notes: [Note], later: [PartBar], again: [PartBar]) -> List<Size> {
   claim every at: Size { result.has(at) == breaks_either_way(notes, at, later, again) }
 
@@ -213,9 +251,11 @@ pub spec fn hardest_vamps(bars: [PartBar]) -> [Size] {
 
 // Whether one of the warnings is for this bar and instrument, with this time or a shorter one.
 pub spec fn warns_of(warnings: [RushedSwap], swap: RushedSwap) -> Bool {
-  any warning in warnings {
-    warning.bar == swap.bar and warning.from == swap.from and warning.available <= swap.available
-  }
+  any warning in warnings { warning.covers(swap) }
+}
+
+spec fn RushedSwap.covers(self, other: RushedSwap) -> Bool {
+  @bar == other.bar and @from == other.from and @available <= other.available
 }
 
 // A bar gets one warning for each instrument that it's rushed from, with the shortest time.
@@ -248,6 +288,14 @@ pub fn rushed_swaps(bars: [PartBar]) -> List<RushedSwap> {
   }
 
   shortest.values()
+}
+
+// However long each vamp runs, a player meets no rushed swap that they weren't warned of.
+pub proof fn no_pass_has_an_unflagged_swap(bars: [PartBar], vamps: [Size], swap: RushedSwap) {
+  require has_orderly_repeats(bars), Pause {}.meets(performed(bars, vamps), swap)
+  claim if rushed_swaps(bars) returns warnings { warns_of(warnings, swap) }
+
+  no_vamps_are_harder(bars, vamps, swap, bars.size)
 }
 
 // No repeat is played more than twice here, since each later pass is just like the second.

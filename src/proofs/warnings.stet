@@ -1,6 +1,8 @@
 // Lemmas about what a player meets on each pass of a repeat.
 part of warnings
 
+// ## Swaps
+
 proof fn pauses_join(pause: Pause, bars: [PartBar], more: [PartBar]) {
   claim pause.after(bars + more) == pause.after(bars).after(more)
   claim every swap: RushedSwap {
@@ -109,5 +111,211 @@ proof fn one_more_bar(bars: [PartBar], vamps: [Size], at: Int) {
     later_passes_are_alike(pause, repeat, count)
   } else {
     silent_passes_add_up(pause, repeat, count)
+  }
+}
+
+proof fn no_vamps_are_harder(bars: [PartBar], vamps: [Size], swap: RushedSwap, count: Int) {
+  require has_orderly_repeats(bars), 0 <= count <= bars.size
+
+  spec hardest = performed(bars[..count], hardest_vamps(bars))
+  spec played = performed(bars[..count], vamps)
+  claim Pause {}.after(hardest).is_as_short_as(Pause {}.after(played))
+  claim if (Pause {}).meets(played, swap) {
+    any other: RushedSwap { Pause {}.meets(hardest, other) and other.covers(swap) }
+  }
+
+  decreases count
+
+  if count > 0 {
+    spec short = Pause {}.after(performed(bars[..count - 1], hardest_vamps(bars)))
+    spec long = Pause {}.after(performed(bars[..count - 1], vamps))
+    no_vamps_are_harder(bars, vamps, swap, count - 1)
+    one_more_bar(bars, hardest_vamps(bars), count - 1)
+    one_more_bar(bars, vamps, count - 1)
+    a_shorter_pause_is_as_rushed(short, long, bars[count - 1], swap)
+    spec repeat = repeated_bars(bars[..count])
+    if has_any_note(repeat) {
+      spec pause = long.after_bar(bars[count - 1])
+      a_note_ends_any_pause(short.after_bar(bars[count - 1]), pause, repeat)
+      prove if pause.meets(repeat, swap) { Pause {}.meets(hardest, swap) and swap.covers(swap) }
+    } else {
+      rests_only_add_time(short, repeat)
+    }
+  }
+}
+
+spec fn Pause.is_as_short_as(self, other: Pause) -> Bool {
+  @last_played == other.last_played and @nanos <= other.nanos
+}
+
+proof fn a_shorter_pause_is_as_rushed(short: Pause, long: Pause, bar: PartBar, swap: RushedSwap) {
+  require short.is_as_short_as(long)
+  claim short.after_bar(bar).is_as_short_as(long.after_bar(bar))
+  claim if long.is_rushed(bar, swap) {
+    any other: RushedSwap { short.is_rushed(bar, other) and other.covers(swap) }
+  }
+
+  if bar.measure is some(measure) {
+    less_silence_stays_less(short.nanos, long.nanos, measure.notes, measure.setting.tempo)
+    if long.is_rushed(bar, swap)
+        and measure.notes.find_where(note => not note.pitches.is_empty()) is some(first) {
+      less_silence_stays_less(
+        short.nanos,
+        long.nanos,
+        measure.notes[..first],
+        measure.setting.tempo,
+      )
+      spec has = silence_after(short.nanos, measure.notes[..first], measure.setting.tempo)
+      spec tighter = RushedSwap { ..swap, available: Duration.from_ms(max(has, 0) / 1_000_000) }
+      prove short.is_rushed(bar, tighter) and tighter.covers(swap)
+    }
+  }
+}
+
+proof fn less_silence_stays_less(less: Int, more: Int, notes: [Note], tempo: Tempo) {
+  require less <= more
+  claim silence_after(less, notes, tempo) <= silence_after(more, notes, tempo)
+}
+
+// ## Ties
+
+proof fn ties_join(played: [PartBar], more: [PartBar], later: [PartBar], label: Label, at: Int) {
+  claim meets_broken_tie(played + more, later, label, at)
+    == (meets_broken_tie(more, later, label, at)
+      or meets_broken_tie(played, more + later, label, at))
+  decreases more.size
+
+  if more.last() is some(last) {
+    ties_join(played, more[..more.size - 1], [last] + later, label, at)
+    prove (played + more)[..played.size + more.size - 1] == played + more[..more.size - 1]
+    prove more[..more.size - 1] + ([last] + later) == more + later
+  }
+}
+
+spec fn first_measure(bars: [PartBar]) -> Measure? {
+  bars[try bars.find_where(bar => bar.measure is not none)].measure
+}
+
+proof fn ties_see_one_bar_ahead(
+  played: [PartBar],
+  later: [PartBar],
+  other: [PartBar],
+  label: Label,
+  at: Int,
+) {
+  require first_measure(later) == first_measure(other)
+  claim meets_broken_tie(played, later, label, at) == meets_broken_tie(played, other, label, at)
+  decreases played.size
+
+  if played.last() is some(last) {
+    first_measures_join([last], later)
+    first_measures_join([last], other)
+    ties_see_one_bar_ahead(played[..played.size - 1], [last] + later, [last] + other, label, at)
+  }
+}
+
+proof fn first_measures_join(bars: [PartBar], later: [PartBar]) {
+  claim first_measure(bars + later) == (first_measure(bars) else first_measure(later))
+}
+
+// Each pass leads back to the repeat's first bar, except that the last one goes on.
+proof fn ties_in_later_passes(
+  played: [PartBar],
+  repeat: [PartBar],
+  count: Int,
+  later: [PartBar],
+  label: Label,
+  at: Int,
+) {
+  require count >= 1, first_measure(repeat) is not none
+  claim meets_broken_tie(played + copies(count, repeat), later, label, at)
+    == (meets_broken_tie(played, repeat, label, at)
+      or (count > 1 and meets_broken_tie(repeat, repeat, label, at))
+      or meets_broken_tie(repeat, later, label, at))
+  decreases count
+
+  spec earlier = played + copies(count - 1, repeat)
+  prove played + copies(count, repeat) == earlier + repeat
+  ties_join(earlier, repeat, later, label, at)
+  first_measures_join(repeat, later)
+  ties_see_one_bar_ahead(earlier, repeat + later, repeat, label, at)
+  if count > 1 {
+    ties_in_later_passes(played, repeat, count - 1, repeat, label, at)
+  }
+}
+
+spec fn can_break_before(bars: [PartBar], end: Int, label: Label, at: Int) -> Bool {
+  any place in 0..min(end, bars.size) { bars[place].label == label and can_break(bars, place, at) }
+}
+
+proof fn ties_within_a_pass(bars: [PartBar], start: Int, end: Int, label: Label, at: Int) {
+  require 0 <= start <= end <= bars.size
+  claim if meets_broken_tie(bars[start..end], bars[end..], label, at) {
+    can_break_before(bars, end, label, at)
+  }
+
+  decreases end
+
+  if start < end {
+    ties_within_a_pass(bars, start, end - 1, label, at)
+    prove [bars[end - 1]] + bars[end..] == bars[end - 1..]
+  }
+}
+
+proof fn ties_break_going_on_or_back(
+  bars: [PartBar],
+  vamps: [Size],
+  label: Label,
+  at: Int,
+  count: Int,
+) {
+  require has_orderly_repeats(bars), 0 <= count <= bars.size
+
+  spec is_met = meets_broken_tie(performed(bars[..count], vamps), bars[count..], label, at)
+  claim if is_met or always_go_back(vamps, bars.size) {
+    is_met == can_break_before(bars, count, label, at)
+  }
+
+  decreases count
+
+  if count > 0 {
+    ties_break_going_on_or_back(bars, vamps, label, at, count - 1)
+    ties_in_one_more_bar(bars, vamps, label, at, count - 1)
+  }
+}
+
+proof fn ties_in_one_more_bar(bars: [PartBar], vamps: [Size], label: Label, at: Int, end: Int) {
+  require has_orderly_repeats(bars), 0 <= end < bars.size
+
+  spec earlier = performed(bars[..end], vamps)
+  spec later = bars[end + 1..]
+  spec was_met = meets_broken_tie(earlier, bars[end..], label, at)
+  spec is_met = meets_broken_tie(performed(bars[..end + 1], vamps), later, label, at)
+  spec breaks_here = bars[end].label == label and can_break(bars, end, at)
+  claim if is_met {
+    was_met or breaks_here or can_break_before(bars, end, label, at)
+  }
+
+  claim if was_met or (breaks_here and always_go_back(vamps, bars.size)) { is_met }
+
+  spec once = earlier + [bars[end]]
+  spec repeat = repeated_bars(bars[..end + 1])
+  spec count = times_back(repeat.first()?.signs.begin, vamps, end)
+  prove performed(bars[..end + 1], vamps) == once + copies(count, repeat)
+  prove [bars[end]] + later == bars[end..]
+  prove once[..once.size - 1] == earlier
+  prove if always_go_back(vamps, bars.size) { count > 0 }
+  if count > 0 and not repeat.is_empty() {
+    spec start = end + 1 - repeat.size
+    prove bars[end].measure is not none
+    prove repeat[repeat.size - 1] == bars[end] and repeat[..repeat.size - 1] == bars[start..end]
+    first_measures_join([bars[end]], repeat)
+    first_measures_join([bars[end]], later)
+    ties_in_later_passes(once, repeat, count, later, label, at)
+    ties_see_one_bar_ahead(earlier, [bars[end]] + repeat, bars[end..], label, at)
+    ties_see_one_bar_ahead(bars[start..end], [bars[end]] + repeat, bars[end..], label, at)
+    ties_within_a_pass(bars, start, end, label, at)
+  } else {
+    prove performed(bars[..end + 1], vamps) == once
   }
 }
