@@ -79,9 +79,7 @@ pub proof fn a_first_pass_goes_straight_through(bars: [PartBar], vamps: [Size], 
     == performed(bars[..end + 1 - repeat.size], vamps) + repeat
 
   spec start = end + 1 - repeat.size
-  prove bars[end].signs.back_to == bars[start].label
   goes_straight_through(bars, vamps, start, end)
-  prove repeat == bars[start..end] + [bars[end]]
 }
 
 proof fn goes_straight_through(bars: [PartBar], vamps: [Size], start: Int, end: Int) {
@@ -90,8 +88,5 @@ proof fn goes_straight_through(bars: [PartBar], vamps: [Size], start: Int, end: 
   claim performed(bars[..end], vamps) == performed(bars[..start], vamps) + bars[start..end]
   decreases end
 
-  if start < end {
-    goes_straight_through(bars, vamps, start, end - 1)
-    prove performed(bars[..end], vamps) == performed(bars[..end - 1], vamps) + [bars[end - 1]]
-  }
+  if start < end { goes_straight_through(bars, vamps, start, end - 1) }
 }

@@ -111,15 +111,12 @@ pub proof fn an_unmarked_part_is_as_it_was(before: Score, after: Score, name: Pa
   if before.parts.row(name) is some(part) and not after.has_changed(name, part.revision) {
     same_labels_are_listed_alike(before.bars, after.bars)
     if before.bars_of(name) returns seen and after.bars_of(name) returns latest {
-      prove latest.size == seen.size
       prove every at in 0..seen.size {
         latest[at].label == seen[at].label and latest[at].measure == seen[at].measure
       }
 
       prove every (label, _) in before.bars.entries() { after.plays(label) == before.plays(label) }
-      prove every label: Label { after.plays(label) == before.plays(label) }
       prove every at in 0..seen.size { latest[at].signs == seen[at].signs } by {
-        prove latest[at].label == seen[at].label
         same_cuts_show_same_signs(before, after, seen[at].label, seen[at].signs, latest[at].signs)
       }
     }

@@ -348,9 +348,6 @@ fn Player.play(edit self, bars: [PartBar]) {
 
   for at, bar in bars {
     invariant @pause() == start.after(bars[..at])
-    invariant every swap: RushedSwap {
-      @rushed.has(swap) == ((old @rushed).has(swap) or start.meets(bars[..at], swap))
-    }
 
     @play_bar(bar)
   }

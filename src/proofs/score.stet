@@ -48,31 +48,6 @@ spec fn Score.has_signed(self, bars: [PartBar]) -> Bool {
 proof fn shown_repeats_are_orderly(score: Score, bars: [PartBar]) {
   require score.has_signed(bars)
   claim has_orderly_repeats(bars)
-
-  prove every bar in bars { bar.signs.back_to is none or bar.measure is not none } by {
-    prove score.is_then_due(bar.label, bar.signs.back_to)
-  }
-
-  prove every end in 0..bars.size {
-    every at in 0..end {
-      if bars[at].signs.back_to is not none and bars[end].signs.back_to is some(target) {
-        bars[at].label < target
-      }
-    }
-  } by {
-    then_signs_never_cross(score, bars[at], bars[end])
-  }
-}
-
-proof fn then_signs_never_cross(score: Score, earlier: PartBar, later: PartBar) {
-  require score.shows(earlier.label, earlier.signs), score.shows(later.label, later.signs)
-  require earlier.label < later.label
-  claim if earlier.signs.back_to is not none and later.signs.back_to is some(target) {
-    earlier.label < target
-  }
-
-  prove score.is_then_due(earlier.label, earlier.signs.back_to)
-  prove score.is_then_due(later.label, later.signs.back_to)
 }
 
 // The same, where these are their labels, and no bar that's played is left out.
@@ -130,12 +105,8 @@ proof fn signs_enclose_their_repeat(
     == labels[..end + 1].filter(other => score.holds(first, other) and score.plays(other))
 
   prove score.is_then_due(bars[end].label, bars[end].signs.back_to)
-  prove bars[end].signs.back_to is some(target) and score.is_first_played_from(first, target)
-  prove any at in 0..end + 1 { bars[end].signs.back_to == bars[at].label }
   spec start = end + 1 - again.size
-  prove start <= end and bars[end].signs.back_to == bars[start].label
   prove score.is_begin_due(bars[start].label, bars[start].signs.begin)
-  prove score.is_in_repeat(first, bars[start].label)
   a_pass_has_the_held_bars(score, bars, labels, first, start, end + 1)
 }
 

@@ -12,10 +12,7 @@ proof fn pauses_join(pause: Pause, bars: [PartBar], more: [PartBar]) {
 
   decreases more.size
 
-  if not more.is_empty() {
-    pauses_join(pause, bars, more[..more.size - 1])
-    prove (bars + more)[..bars.size + more.size - 1] == bars + more[..more.size - 1]
-  }
+  if not more.is_empty() { pauses_join(pause, bars, more[..more.size - 1]) }
 }
 
 proof fn swaps_are_met_at_notes(played: [PartBar], swap: RushedSwap) {
@@ -100,8 +97,6 @@ proof fn one_more_bar(bars: [PartBar], vamps: [Size], at: Int) {
   claim if has_any_note(repeat) { pause.after(repeat) == pause }
 
   spec once = earlier + [bars[at]]
-  prove all == once + copies(count, repeat)
-  prove Pause {}.after(once) == pause
   pauses_join(Pause {}, once, copies(count, repeat))
   if has_any_note(repeat) {
     spec lead_in = performed(bars[..at + 1 - repeat.size], vamps)
@@ -187,8 +182,6 @@ proof fn ties_join(played: [PartBar], more: [PartBar], later: [PartBar], label: 
 
   if more.last() is some(last) {
     ties_join(played, more[..more.size - 1], [last] + later, label, at)
-    prove (played + more)[..played.size + more.size - 1] == played + more[..more.size - 1]
-    prove more[..more.size - 1] + ([last] + later) == more + later
   }
 }
 
@@ -208,14 +201,8 @@ proof fn ties_see_one_bar_ahead(
   decreases played.size
 
   if played.last() is some(last) {
-    first_measures_join([last], later)
-    first_measures_join([last], other)
     ties_see_one_bar_ahead(played[..played.size - 1], [last] + later, [last] + other, label, at)
   }
-}
-
-proof fn first_measures_join(bars: [PartBar], later: [PartBar]) {
-  claim first_measure(bars + later) == (first_measure(bars) else first_measure(later))
 }
 
 // Each pass leads back to the repeat's first bar, except that the last one goes on.
@@ -235,9 +222,7 @@ proof fn ties_in_later_passes(
   decreases count
 
   spec earlier = played + copies(count - 1, repeat)
-  prove played + copies(count, repeat) == earlier + repeat
   ties_join(earlier, repeat, later, label, at)
-  first_measures_join(repeat, later)
   ties_see_one_bar_ahead(earlier, repeat + later, repeat, label, at)
   if count > 1 {
     ties_in_later_passes(played, repeat, count - 1, repeat, label, at)
@@ -256,10 +241,7 @@ proof fn ties_within_a_pass(bars: [PartBar], start: Int, end: Int, label: Label,
 
   decreases end
 
-  if start < end {
-    ties_within_a_pass(bars, start, end - 1, label, at)
-    prove [bars[end - 1]] + bars[end..] == bars[end - 1..]
-  }
+  if start < end { ties_within_a_pass(bars, start, end - 1, label, at) }
 }
 
 proof fn ties_break_going_on_or_back(
@@ -301,21 +283,11 @@ proof fn ties_in_one_more_bar(bars: [PartBar], vamps: [Size], label: Label, at: 
   spec once = earlier + [bars[end]]
   spec repeat = repeated_bars(bars[..end + 1])
   spec count = times_back(repeat.first()?.signs.begin, vamps, end)
-  prove performed(bars[..end + 1], vamps) == once + copies(count, repeat)
-  prove [bars[end]] + later == bars[end..]
-  prove once[..once.size - 1] == earlier
-  prove if always_go_back(vamps, bars.size) { count > 0 }
   if count > 0 and not repeat.is_empty() {
     spec start = end + 1 - repeat.size
-    prove bars[end].measure is not none
-    prove repeat[repeat.size - 1] == bars[end] and repeat[..repeat.size - 1] == bars[start..end]
-    first_measures_join([bars[end]], repeat)
-    first_measures_join([bars[end]], later)
     ties_in_later_passes(once, repeat, count, later, label, at)
     ties_see_one_bar_ahead(earlier, [bars[end]] + repeat, bars[end..], label, at)
     ties_see_one_bar_ahead(bars[start..end], [bars[end]] + repeat, bars[end..], label, at)
     ties_within_a_pass(bars, start, end, label, at)
-  } else {
-    prove performed(bars[..end + 1], vamps) == once
   }
 }
