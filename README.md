@@ -106,7 +106,7 @@ An error's word is `bad`, `missing`, `exists`, `cut`, `length`, `pitch`, `instru
 
 **Limits:** 64 parts, 5,000 bars including cut ones, 32 letters in a label, 128 noteheads and rests in a part's bar, 80 bytes in a mark, and 4,096 bytes in a request. One request edits up to 500 bars, and SCORE shows up to 50. Each insert straight after the same bar needs a longer label (12A, 12.A, 12..A), so the 33rd is refused.
 
-**Memory** is limited by `STET_MEMORY`, or else by the machine. SUBSCRIBE gets `ERR busy` if it would take the server past 60% of that. When memory is short, long replies and changes wait their turn, and a client that has waited 30 to 60 s is sent `ERR busy` and disconnected. The fullest part takes about 110 MB to work out, and 6 MB for each subscriber, or 15 MB if all of its notes are flagged.
+**Memory** is limited by `STET_MEMORY`, or else by the machine. SUBSCRIBE gets `ERR busy` if it would take the server past 60% of that. When memory is short, long replies and changes wait their turn, and a client that has waited 30 to 60 s is sent `ERR busy` and disconnected. The fullest part takes about 115 MB to work out, and 6 MB for each subscriber, or 15 MB if all of its notes are flagged.
 
 ## What's proved
 The proofs begin at a request that has been read, and end just before a part's lines are put into words. They're about calls that return, and take the store's word for its tables. [src/effects.stet](src/effects.stet) says what each accepted command does. The claims share a few small definitions with the code, such as how high a pitch is and what a rest is, so those are only tested.
@@ -122,6 +122,12 @@ The proofs begin at a request that has been read, and end just before a part's l
 - Counting out a rest gives back its bars, and their labels. A bar with a note in it always has a line of its own.
 - Rests and cuts are gathered as far as they can be, so no two neighboring lines could have been one at concert pitch. A written part breaks its rests in the same places, even where two concert keys are written alike, as C# and Db are for a clarinet.
 
+**Marks and repeats**
+- Marks and repeats change only by their own commands, and only as those ask, so cuts and inserts keep them. No two repeats come to share a bar. Which one `ERR overlap` names is only tested.
+- A bar has exactly the signs that "Cuts move the signs" gives it, above.
+- No counted rest hides a mark or a repeat sign, and each sign gets a line in the part.
+- A player who counts their rests and follows their signs plays the same bars in the same order as a conductor who goes by the repeats as they're kept, whatever has been cut or inserted, and however long each vamp runs. Reading the signs back from their words is only tested.
+
 **Pitch**
 - A bar gives a part the instrument that was swapped in there, or else the one that PART named.
 - After WRITE or NOTE, the notes sound as given, less the transposition of the instrument that the request named, which has to be the player's in that bar. NOTE leaves the bar's other notes sounding as they did. Neither changes another part's own notes or doubling.
@@ -132,18 +138,18 @@ The proofs begin at a request that has been read, and end just before a part's l
 - How notes and keys are spelled, which pitch a name stands for, the tie on a note that NOTE changes, and the table of instruments are only tested.
 
 **Subscribers**
-- A command marks a part as changed exactly when it adds a bar or changes what one gives that part. A part that isn't marked has every bar as it was.
+- A command marks a part as changed exactly when it adds a bar, changes what one gives that part, or changes a mark or a repeat, shown or not. A part that isn't marked has every bar and sign as it was.
 - A change holds just the lines that differ between two versions of a part, and applying it gives the new version's lines.
 - Memory is reserved before a part or a page of the score is worked out. The proof asks for just one reservation in each round of changes, of any size. That there's enough, and turning a subscriber away, are only tested ([test/crowd.stet](test/crowd.stet)).
 - Waking a marked part's subscribers, sending them the change, and the order of its lines are only tested.
 
 **Warnings**
 - The notes that are flagged are exactly those outside the instrument's range, or with more pitches than it can sound.
-- A swap is flagged exactly when the silence between the last note on one instrument and the first on the next is too short, and with those instruments and times. Each rest is rounded up to a nanosecond, so a swap that's short by less than that for each rest may pass.
-- The ties that are flagged are exactly those whose pitches aren't all sounded by the part's next note, skipping cut bars.
+- A swap is rushed when the silence between the last note on one instrument and the first on the next is too short. With every pass written out, and however long each vamp runs, each rushed swap has a warning on its bar, from its instrument, with its time or a shorter one. Each warning is a swap that some performance has, with just those instruments and times, and a bar has only one from each instrument. Each rest is rounded up to a nanosecond, so a swap that's short by less than that for each rest played may pass.
+- The ties that are flagged are exactly those whose pitches aren't all sounded by the next note played, on some pass of some performance.
 - Every warning that's found, and every bar, rest and cut, gets a line in the part. The lines' wording, and that there are no others, are only tested.
 
 ## What's only tested
 Besides what's named above: reading requests and writing replies, passing the right command, part and view to the proved code, PARTS and SCORE, the limits, that a valid request is accepted and a refused one changes nothing, races between clients, and that confirmed changes survive a crash. So is the refusal of a loop of doublings, and the server also checks for one whenever it follows a doubling.
 
-Most of the music is compared with a plain model, which shares no code with the server ([src/model.tests](src/model.tests)). Random edits use every command, every instrument, ranges of bars, chords, ties and tuplets. After each, every line of every part has to be the model's, with its key signature, spelling and warnings, and so does the word of each refusal. Every spelling is also transposed by letter names, in every key, by up to two octaves.
+Most of the music is compared with a plain model, which shares no code with the server ([src/model.tests](src/model.tests)). Random edits use every command, every instrument, ranges of bars, chords, ties and tuplets. The model writes out every pass, and plays vamps once, twice and three times. After each edit, every line of every part has to be the model's, with its key signature, spelling and warnings, and so does the word of each refusal. Every spelling is also transposed by letter names, in every key, by up to two octaves.
