@@ -221,6 +221,8 @@ pub spec fn Score.shows(self, label: Label, signs: Signs) -> Bool {
 pub fn Score.signs_on(self, label: Label) -> Signs {
   claim @shows(label, result)
 
+  // This spares a score with no signs three searches for each bar.
+  if @marks.size() == 0 and @repeats.size() == 0 { return Signs {} }
   Signs {
     begin: @begin_sign(label),
     mark: if @mark_shown_on(label) is some(put) { @marks.get(put) } else { none },
