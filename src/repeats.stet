@@ -61,7 +61,7 @@ fn Score.repeats_in(self, passage: Passage) -> List<Label> {
     every first: Label { result.has(first) == @holds_any_of(first, passage) }
   }
 
-  _ = @labels_in(passage, max_passage_bars)
+  _ = @labels_in(passage, max_passage_bars)  // This refuses missing bars and long ranges.
   start = @repeat_holding(passage.first) else passage.first
   @repeats.all().from(start).through(passage.last).keys()
 }
