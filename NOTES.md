@@ -4,7 +4,7 @@
 None.
 
 ## Rules that must always hold
-1. A bar keeps its number for good, and no other bar is ever given it. An inserted bar gets letters that put it where it's played.
+1. A bar keeps its number for good, and no other bar is ever given it, even once it's dropped. An inserted bar gets letters that put it where it's played.
 2. My part, with its rests counted out, lasts exactly as long as the score, and no counted rest hides a note of mine.
 3. A note edited in a transposed part sounds at the same pitch in every view.
 4. I'm sent every change to my part, and nothing about anyone else's.
@@ -13,12 +13,16 @@ None.
 7. I'm warned of every tie in my part that, on some pass, doesn't lead to its own pitches, and of no other tie.
 8. No accepted request makes any part sound a note outside C-1 to G9.
 9. Inserting bars changes no note and no doubling in any other bar.
-10. Counting my rests and taking my repeats, I play the same bars in the same order as the conductor, whatever has been cut or inserted.
+10. Counting my rests and taking my repeats, I play the same bars in the same order as the conductor, whatever has been cut, dropped or inserted.
 11. I'm warned of every rushed swap and broken tie that I could meet on any pass, however long a vamp runs, and of no others.
 12. No counted rest hides a mark or a repeat sign.
+13. Only a bar that's cut is ever dropped.
+14. Dropping bars changes nothing that I play, and no sign or warning that I see.
 
 ## Other rules
 - New bars go after any lettered bars that were cut from the same place. So once 12A is cut, inserting after 12 makes 12B, and a restored 12A is played before it.
+- New bars get the labels that they would if the dropped bars were still cut. So once 12A is dropped, inserting after 12 still makes 12B, and once a last bar 80 is dropped, APPEND makes 81. Dropping frees no letters, so the 833rd bar that's tried in turn at one place gets `ERR limit`.
+- Dropped bars don't use up the numbers, which go on past 65,535.
 - A new bar is silent. It has the key, meter, tempo and instruments of the bar that's played before it, or at the very start, after it. The first bars are in C and 4/4, at 120.
 - A new bar takes a part's doubling if the nearest bars on both sides that aren't cut give that part the same source and octaves. Otherwise, and so at either end of the score, the part doubles nothing there.
 - An edit to a range applies to its cut bars too, so they fit if they're restored. WRITE, NOTE, INSERT and MARK refuse a cut bar.
@@ -35,6 +39,7 @@ None.
 - A swap needs the time to put one instrument down and pick the other up, between the last note on one and the first on the other. Its warning is on the bar of that first note. Each rest's time is rounded up to a nanosecond on each pass, and their total down to a millisecond.
 - A mark's words are split as any request's are, so a tab, a form feed or a carriage return between them is a space, and isn't refused as a control character. A Unicode space is part of a word. The 80 bytes are counted once the words are joined, and a mark that's too long gets `ERR limit` even if it has a control character.
 - UNMARK goes by what's shown when it arrives. An earlier mark whose section was wholly cut is kept, and as its section now runs further, it may appear on the bar that was just unmarked.
+- A mark or a repeat that DROP has moved stays where it went. A bar that's inserted later where the dropped bars were comes before that mark, and is outside that repeat.
 - A repeat may begin or end on a cut bar. The 500 bars of a request limit the range that it names, and not a repeat that inserts have made longer, so UNREPEAT of any one bar still removes that.
 - `ERR overlap` ends with the other repeat's bars, as in `ERR overlap with repeat 3-6`, or `ERR overlap with repeat 3` if it has just one.
 - If two people edit the same bar, the later edit stands.
