@@ -48,6 +48,7 @@ A request is one line. A line that's empty or only white space is ignored, and g
 | `APPEND count` | Adds numbered bars at the end, and replies with their labels |
 | `INSERT bar count` | Adds lettered bars after a bar, or after `0` for the start, and replies with their labels. Inside a doubled passage, they're doubled too |
 | `CUT bars`, `RESTORE bars` | Takes bars out, or puts them back with their notes |
+| `DROP bars` | Takes the cut bars among these out for good, with their notes |
 | `KEY bars key` | Sets the concert key signature, such as `Bb` or `F#m`. The notes stay |
 | `TRANSPOSE bars semitones` | Moves the key and everyone's notes |
 | `METER bars meter` | Sets the meter, such as `6/8` |
@@ -72,6 +73,8 @@ A request is one line. A line that's empty or only white space is ignored, and g
 **Notes** are a pitch and a fraction of a whole note: `F#4:1/4`, a rest `r:3/8`, a chord `C4+E4:1/2`, a triplet eighth `Bb3:1/12`, or tied to the next, `G4:1/1~`. Middle C is C4. `for` is `concert`, or the instrument whose written pitch you're giving. If the player doesn't have that one in this bar, the edit is refused, so a swap that you haven't seen can't change how your notes sound. A request that would make any part sound outside C-1 to G9 gets `ERR pitch`, which names the bar, and the part too if only a doubling would.
 
 **A repeat** holds every bar whose label sorts from its first to its last, cut or not, including those inserted later. REPEAT or VAMP with the same first and last bars replaces it. Sharing a bar in any other way gets `ERR overlap`, which names the earliest such repeat.
+
+**A dropped bar** has no line in a part or in SCORE. A request that names it, alone or as an end of a range, gets `ERR missing`, and a range that passes over it skips it. No other bar is ever given its label.
 
 **Bar labels** sort in playing order, by number and then by the ASCII order of the rest. Between 12A and 12B comes 12AA, between 12 and 12A comes 12.A, and after 12Z comes 12ZA.
 
@@ -104,7 +107,7 @@ Between replies, a subscriber is sent `CHANGE part n` and n lines. Remove those 
 
 An error's word is `bad`, `missing`, `exists`, `cut`, `length`, `pitch`, `instrument`, `loop`, `overlap`, `limit`, `busy`, `unsaved`, `unsure` or `unknown`. After `unsure`, or no reply, look before you send a change again. After any other, nothing has changed. An unknown command or an overlong line also closes the connection.
 
-**Limits:** 64 parts, 5,000 bars including cut ones, 32 letters in a label, 128 noteheads and rests in a part's bar, 80 bytes in a mark, and 4,096 bytes in a request. One request edits up to 500 bars, and SCORE shows up to 50. Each insert straight after the same bar needs a longer label (12A, 12.A, 12..A), so the 33rd is refused.
+**Limits:** 64 parts, 5,000 bars including cut ones but not dropped ones, 32 letters in a label, 128 noteheads and rests in a part's bar, 80 bytes in a mark, and 4,096 bytes in a request. One request edits up to 500 bars, and SCORE shows up to 50. Each insert straight after the same bar needs a longer label (12A, 12.A, 12..A), so the 33rd is refused.
 
 **Memory** is limited by `STET_MEMORY`, or else by the machine. SUBSCRIBE gets `ERR busy` if it would take the server past 60% of that. When memory is short, long replies and changes wait their turn, and a client that has waited 30 to 60 s is sent `ERR busy` and disconnected. The fullest part takes about 115 MB to work out, and 6 MB for each subscriber, or 15 MB if all of its notes are flagged.
 

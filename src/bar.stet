@@ -16,7 +16,7 @@ pub const max_noteheads = 128  // for one part in one bar, counting rests
 // A part that doubles another plays whatever that one does, this many octaves higher.
 pub data Doubling { source: PartName, octaves: i8 }
 
-// A cut bar stays in the score, so that it can be restored and its label is never used again.
+// A cut bar stays in the score until it's dropped, so that it can be restored.
 pub type Bar {
   pub is_cut: Bool = false,
   pub readonly setting: Setting,

@@ -24,6 +24,7 @@ pub fn run(edit score: Score, command: Command) -> Text {
     :insert(after, count) => return added(score.insert(after, count))
     :cut(passage) => score.edit_bars(passage, bar => bar.set_cut(true))
     :restore(passage) => score.edit_bars(passage, bar => bar.set_cut(false))
+    :drop(passage) => score.drop(passage)
     :set_key(passage, key) => score.edit_bars(passage, bar => bar.set_key(key))
     :set_meter(passage, meter) => score.edit_bars(passage, bar => bar.set_meter(meter))
     :set_tempo(passage, tempo) => score.edit_bars(passage, bar => bar.set_tempo(tempo))

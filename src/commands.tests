@@ -592,6 +592,80 @@ test "a bar gets the shortest time from each instrument, including on the way ba
   expect score.warnings("b") == ["2 warn swap flute to clarinet has 500ms needs 4000ms"]
 }
 
+// ## Dropped bars
+
+test "a dropped bar has no line, can't be named and isn't restored" {
+  var score = eight_bars_after(["WRITE a 3 concert C5:1/1", "CUT 3-4", "DROP 1-8"])
+  expect score.outline() == ["1-2 rest 2", "5-8 rest 4"]
+  score.make(["RESTORE 1-8"])
+  expect score.outline() == ["1-2 rest 2", "5-8 rest 4"]
+  expect score.lines("SCORE 2-5") == ["2 bar C 4/4 120", "5 bar C 4/4 120"]
+  for request in [
+    "RESTORE 3",
+    "DROP 3-4",
+    "CUT 1-3",
+    "WRITE a 3 concert C5:1/1",
+    "NOTE a 3 concert 1 D5",
+    "INSERT 3 1",
+    "MARK 3 Verse",
+    "UNMARK 3",
+    "VAMP 3-5",
+    "UNREPEAT 2-3",
+    "SCORE 3",
+  ] {
+    expect score.ask(request) == "ERR missing bar 3"
+  }
+
+  expect score.ask("TEMPO 4-6 90") == "ERR missing bar 4"
+  expect score.ask("DROP 7-9") == "ERR missing bar 9"
+}
+
+test "a dropped bar counts toward no limit on bars" {
+  var score = eight_bars_after(["APPEND 4992", "CUT 3-4"])
+  expect score.ask("APPEND 1") == "ERR limit of 5000 bars"
+  expect score.ask("DROP 1-501") == "ERR limit of 500 bars at once"
+  score.make(["DROP 3-4", "TEMPO 1-502 90"])
+  expect score.lines("SCORE 1-52").size == 50
+  expect score.ask("APPEND 2") == "OK 5001 5002"
+  expect score.ask("APPEND 1") == "ERR limit of 5000 bars"
+}
+
+test "a dropped bar's number isn't used again, even if no bar is left" {
+  var score = eight_bars_after(["CUT 7-8", "DROP 7-8"])
+  expect score.ask("APPEND 1") == "OK 9"
+  expect score.ask("INSERT 6 1") == "OK 6A"
+  expect score.ask("INSERT 0 1") == "OK 0A"
+  score.make(["CUT 0A-9", "DROP 0A-9"])
+  expect score.outline() == []
+  expect score.ask("INSERT 0 1") == "OK 0B"
+  expect score.ask("APPEND 1") == "OK 10"
+}
+
+test "letters go on from a dropped bar's, as they do from a cut one's" {
+  (bars, after, labels) = each(
+    ("4A-4C", "4", "4D 4E"),
+    ("4A", "4", "4AA 4AB"),
+    ("4B", "4", "4.A 4.B"),
+    ("4B", "4A", "4BA 4BB"),
+    ("4-4B", "3", "3A 3B"),
+  )
+  var score = eight_bars_after(["INSERT 4 3", "CUT {bars}"])
+  score.make([each("PARTS", "DROP {bars}", "DROP {bars.cut('-').0}", "DROP 4B-5")])
+  expect score.ask("INSERT {after} 2") == "OK {labels}"
+}
+
+test "dropping frees no letters" {
+  var score = eight_bars_after([])
+  for _ in 0..2 {
+    reply = score.ask("INSERT 4 416")
+    labels = reply.words().list()
+    score.make(["CUT {labels[1]}-{labels[416]}", "DROP 4-5"])
+  }
+
+  expect score.outline() == ["1-8 rest 8"]
+  expect score.ask("INSERT 4 1") == "ERR limit of letters after bar 4"
+}
+
 // ## Limits and malformed requests
 
 test "the longest chain of doublings adds up its octaves, and no part in it may pass C-1 or G9" {
@@ -634,6 +708,7 @@ test "a request with a word missing, added or malformed is refused" {
     "INSERT 1 1",
     "CUT 1",
     "RESTORE 1",
+    "DROP 1",
     "KEY 1 D",
     "METER 1 3/4",
     "TEMPO 1 60",

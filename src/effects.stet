@@ -7,10 +7,12 @@ import ./score { Repeat, Score }
 import ./sound { is_silence }
 
 // Each label goes on naming its own bar, which changes only if the command names it, and only as
-// the command asks. No bar appears except by APPEND or INSERT.
+// the command asks. No bar appears except by APPEND or INSERT, and none goes except by DROP.
 pub spec fn is_carried_out(command: Command, before: Score, after: Score) -> Bool {
   every label: Label {
-    if before.bars.row(label) is some(was) {
+    if command is :drop(bars) and bars.has(label) and before.has_cut(label) {
+      after.bars.row(label) is none
+    } else if before.bars.row(label) is some(was) {
       after.bars.row(label) is some(now)
         and if names(command, label) {
           has_effect(command, before, was, now)
@@ -69,7 +71,7 @@ spec fn is_new_bar_for(command: Command, before: Score, label: Label, bar: Bar) 
 
 spec fn names(command: Command, label: Label) -> Bool {
   match command {
-    :add_part(_, _) | :append(_) | :insert(_, _) => false
+    :add_part(_, _) | :append(_) | :insert(_, _) | :drop(_) => false
     :mark(_, _) | :unmark(_) | :repeat(_, _) | :unrepeat(_) => false
     :write(target, _) | :repitch(target, _, _) => label == target.bar
     :cut(bars)
@@ -87,7 +89,7 @@ spec fn names(command: Command, label: Label) -> Bool {
 
 spec fn has_effect(command: Command, score: Score, was: Bar, now: Bar) -> Bool {
   match command {
-    :add_part(_, _) | :append(_) | :insert(_, _) => false
+    :add_part(_, _) | :append(_) | :insert(_, _) | :drop(_) => false
     :mark(_, _) | :unmark(_) | :repeat(_, _) | :unrepeat(_) => false
     :cut(_) => now.is_cut and now.setting == was.setting and keeps_music(was, now)
     :restore(_) => not now.is_cut and now.setting == was.setting and keeps_music(was, now)

@@ -28,6 +28,7 @@ pub type Command =
   | insert(after: Label, count: BarCount)
   | cut(Passage)
   | restore(Passage)
+  | drop(Passage)
   | set_key(Passage, Key)
   | set_meter(Passage, Meter)
   | set_tempo(Passage, Tempo)
@@ -101,6 +102,10 @@ fn parse_command(verb: Str, arguments: [Str]) -> Command {
     "RESTORE" => {
       [bars] = arguments else fail Rejection.bad("RESTORE bars")
       :restore(parse_passage(bars))
+    }
+    "DROP" => {
+      [bars] = arguments else fail Rejection.bad("DROP bars")
+      :drop(parse_passage(bars))
     }
     "KEY" => {
       [bars, word] = arguments else fail Rejection.bad("KEY bars key")

@@ -1,5 +1,5 @@
 // The one score, which is all that the server saves.
-part marks, proofs/score, repeats
+part drops, marks, proofs/score, repeats
 
 import server/saved_state
 import server/store
@@ -24,16 +24,30 @@ pub type Score {
   pub readonly bars: store.Table<Label, Bar> = store.Table(max_rows: max_bars),
   pub readonly marks: store.Table<Label, MarkWords> = store.Table(),
   pub readonly repeats: store.Table<Label, Repeat> = store.Table(),
+  pub readonly dropped: store.Table<Label, ()> = store.Table(),  // so that no label is used again
 }
 
 pub Score is store.Tables
 
 pub Score is saved_state.Stored {
-  // This runs after every change, and nothing is saved if the rule is broken.
+  // This runs after every change, and nothing is saved if a rule is broken.
   fn rules(before: Score, after: Score, edit tx: saved_state.Tx) {
-    labels_stay = after.bars.all_changes(before.bars, (_, _, bar) => bar is not none)
-    kept_labels_stay = tx.keeps_rule("a bar's label never leaves the score", labels_stay)
+    only_cuts_go =
+      after.bars.all_changes(before.bars, (_, was, now) => now is not none or was?.is_cut == true)
+    kept_only_cuts_go = tx.keeps_rule("only a bar that's cut is dropped", only_cuts_go)
+    proved require kept_only_cuts_go
+
+    labels_stay = after.bars.all_changes(before.bars, (label, _, _) => after.has_used(label))
+      and after.dropped.all_changes(before.dropped, (_, _, now) => now is not none)
+    kept_labels_stay = tx.keeps_rule("a bar's label is never forgotten", labels_stay)
     proved require kept_labels_stay
+
+    labels_are_new = after.bars.all_changes(before.bars, (label, was, _) => {
+      was is not none or not before.dropped.has(label)
+    })
+
+    kept_labels_are_new = tx.keeps_rule("no new bar gets a dropped one's label", labels_are_new)
+    proved require kept_labels_are_new
   }
 }
 
@@ -250,6 +264,9 @@ fn Score.comes_first_from(self, start: Label, label: Label) -> Bool {
 
 pub type BarCount = Int where it >= 1
 
+// Whether a bar has this label, or had it until it was dropped.
+pub fn Score.has_used(self, label: Label) -> Bool { @bars.has(label) or @dropped.has(label) }
+
 // Whether this score is `before` with silent bars under these labels, which rise, and which no bar
 // had.
 pub spec fn Score.adds(self, before: Score, labels: [Label]) -> Bool {
@@ -257,7 +274,7 @@ pub spec fn Score.adds(self, before: Score, labels: [Label]) -> Bool {
     and (every at in 1..labels.size { labels[at - 1] < labels[at] })
     and every label: Label {
       if labels.has(label) {
-        before.bars.row(label) is none and @bars.row(label) is some(bar) and bar.is_blank()
+        not before.has_used(label) and @bars.row(label) is some(bar) and bar.is_blank()
       } else {
         identical(@bars.row(label), before.bars.row(label))
       }
@@ -265,19 +282,18 @@ pub spec fn Score.adds(self, before: Score, labels: [Label]) -> Bool {
 }
 
 pub spec fn Score.ends_before(self, label: Label) -> Bool {
-  every other: Label { @bars.row(other) is none or other.number < label.number }
+  every other: Label { not @has_used(other) or other.number < label.number }
 }
 
-// Whether these are plain numbers, which count on from the highest in the score.
+// Whether these are plain numbers, which count on from the highest that any bar has had.
 pub spec fn Score.goes_on_with(self, labels: [Label]) -> Bool {
   first = labels.first() else return false
   (every at, label in labels {
     label.letters.is_empty() and label.number == first.number + at
   })
     and @ends_before(first)
-    and (first.number == 1 or any other: Label {
-      @bars.row(other) is not none and other.number + 1 == first.number
-    })
+    and (first.number == 1
+      or any other: Label { @has_used(other) and other.number + 1 == first.number })
 }
 
 // Whether this label is `after`'s number with letters, and only cut bars come between the two.
@@ -303,10 +319,14 @@ pub fn Score.append(edit self, count: BarCount) -> List<Label> {
   claim if succeeds { @marks_changes_since(old self) }
 
   @check_room_for(count)
-  last_number = @bars.all().reversed().limit(1).keys().first()?.number else 0
+  last_number = max(highest_number(@bars), highest_number(@dropped))
   labels = List.filled_by(count, at => Label { number: last_number + u16(at + 1) })
   @add_bars(labels)
   labels
+}
+
+fn highest_number<V: Copy + Owned>(rows: store.Table<Label, V>) -> u16 {
+  rows.all().reversed().limit(1).keys().first()?.number else 0
 }
 
 // Adds lettered bars after a bar, or after 0 for the very start, and returns their labels.
@@ -321,7 +341,8 @@ pub fn Score.insert(edit self, after: Label, count: BarCount) -> List<Label> {
   @check_room_for(count)
   if after != (Label { number: 0 }) and @bar(after).is_cut { fail Rejection.bar_is_cut(after) }
 
-  (start, next) = @gap_after(after)
+  (last_cut, next) = @gap_after(after)
+  start = @last_dropped_in_gap(last_cut, next)
   var labels = List<Label>()
   for done in 0..count {
     invariant labels.size == done
@@ -373,8 +394,19 @@ fn Score.gap_after(self, after: Label) -> (Label, Label?) {
   (previous, none)
 }
 
+// Letters go on from those of dropped bars too. Returns `start` if the gap has none of its number.
+fn Score.last_dropped_in_gap(self, start: Label, next: Label?) -> Label {
+  var last = start
+  for row in @dropped.all().after(start).before(next) {
+    if row.key().number != start.number { break }
+    last = row.key()
+  }
+
+  last
+}
+
 fn Score.add_bars(edit self, labels: [Label]) {
-  proved require every label in labels { @bars.row(label) is none }
+  proved require every label in labels { not @has_used(label) }
   proved require every at in 1..labels.size { labels[at - 1] < labels[at] }
   claim @adds(old self, labels)
   claim if (old self).ends_before(labels[0]) {
