@@ -74,7 +74,7 @@ A request is one line. A line that's empty or only white space is ignored, and g
 
 **A repeat** holds every bar whose label sorts from its first to its last, cut or not, including those inserted later. REPEAT or VAMP with the same first and last bars replaces it. Sharing a bar in any other way gets `ERR overlap`, which names the earliest such repeat.
 
-**A dropped bar** has no line in a part or in SCORE. A request that names it, alone or as an end of a range, gets `ERR missing`, and a range that passes over it skips it. No other bar is ever given its label.
+**A dropped bar** has no line in a part or in SCORE. A request that names it, alone or as an end of a range, gets `ERR missing`, and a range that passes over it skips it. No other bar is ever given its label. A mark that was put on it passes to the first bar that's left in its section, cut or not, and a repeat shrinks to the first and last bars that it has left. A mark or a repeat with no bars left goes.
 
 **Bar labels** sort in playing order, by number and then by the ASCII order of the rest. Between 12A and 12B comes 12AA, between 12 and 12A comes 12.A, and after 12Z comes 12ZA.
 

@@ -666,6 +666,40 @@ test "dropping frees no letters" {
   expect score.ask("INSERT 4 1") == "ERR limit of letters after bar 4"
 }
 
+test "a dropped bar's mark passes to the first bar that's left in its section, or else goes" {
+  var score = eight_bars_after(["MARK 3 Verse", "MARK 6 Chorus", "CUT 3-4", "DROP 3"])
+  expect score.outline()
+    == ["1-2 rest 2", "4 cut", "5 mark Verse", "5 rest 1", "6 mark Chorus", "6-8 rest 3"]
+  score.make(["RESTORE 4"])
+  expect score.shown_marks() == ["4 mark Verse", "6 mark Chorus"]
+  score.make(["CUT 4-5", "DROP 4-5"])
+  expect score.outline() == ["1-2 rest 2", "6 mark Chorus", "6-8 rest 3"]
+  score.make(["UNMARK 6"])
+  expect score.shown_marks() == []
+}
+
+test "a mark that has been passed on acts as if it had been put there" {
+  var score = eight_bars_after(["MARK 3 Verse", "MARK 4 Chorus", "MARK 8 Button", "CUT 3-4"])
+  score.make(["CUT 8", "DROP 1-8", "INSERT 2 1", "INSERT 7 1", "APPEND 1"])
+  expect score.shown_marks() == ["5 mark Chorus"]
+  score.make(["MARK 5 Tag", "UNMARK 5"])
+  expect score.shown_marks() == []
+}
+
+test "a repeat shrinks to the bars that it has left, and goes with the last of them" {
+  var score = eight_bars_after(["REPEAT 3-6 2", "CUT 3", "CUT 6", "DROP 1-8"])
+  expect score.outline()
+    == ["1-2 rest 2", "4 begin repeat 2", "4-5 rest 2", "5 then back to 4", "7-8 rest 2"]
+  expect score.ask("VAMP 5-7") == "ERR overlap with repeat 4-5"
+  score.make(["VAMP 4-5", "CUT 4-5", "DROP 4-5", "REPEAT 2-7 3"])
+}
+
+test "a repeat shrinks to a bar that's cut, and doesn't hold bars that are inserted past its end" {
+  var score = eight_bars_after(["VAMP 3-6", "CUT 3-4", "CUT 6", "DROP 3", "DROP 6", "INSERT 5 1"])
+  expect score.ask("VAMP 2-4") == "ERR overlap with repeat 4-5"
+  expect score.outline()[2..6] == ["5 begin vamp", "5 rest 1", "5 then back to 5", "5A rest 1"]
+}
+
 // ## Limits and malformed requests
 
 test "the longest chain of doublings adds up its octaves, and no part in it may pass C-1 or G9" {

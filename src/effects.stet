@@ -37,18 +37,19 @@ pub spec fn adds_as_asked(command: Command, before: Score, after: Score) -> Bool
   }
 }
 
-// Only MARK and UNMARK change the marks, so a cut keeps them for RESTORE.
+// Only MARK, UNMARK and DROP change the marks, so a cut keeps them for RESTORE.
 pub spec fn has_marks_as_asked(command: Command, before: Score, after: Score) -> Bool {
   every put: Label {
     match command {
       :mark(label, words) if label == put => after.marks.row(put) == words
       :unmark(bars) if before.has_mark_in(put, bars) => after.marks.row(put) is none
+      :drop(_) => after.has_mark_left_by(before, put)
       else => after.marks.row(put) == before.marks.row(put)
     }
   }
 }
 
-// The same goes for repeats, and REPEAT, VAMP and UNREPEAT.
+// The same goes for repeats, and REPEAT, VAMP, UNREPEAT and DROP.
 pub spec fn has_repeats_as_asked(command: Command, before: Score, after: Score) -> Bool {
   every first: Label {
     match command {
@@ -56,6 +57,7 @@ pub spec fn has_repeats_as_asked(command: Command, before: Score, after: Score) 
           == (Repeat { last: bars.last, passes })
         and (before.repeats.row(first)?.last else bars.last) == bars.last
       :unrepeat(bars) if before.holds_any_of(first, bars) => after.repeats.row(first) is none
+      :drop(_) => after.has_repeat_left_by(before, first)
       else => after.repeats.row(first) == before.repeats.row(first)
     }
   }
