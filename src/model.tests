@@ -177,6 +177,24 @@ fn signs_before(bars: [ModelBar], at: Int) -> List<Text> {
   lines
 }
 
+// ## Dropped bars
+
+// The score without the bars at these places.
+pub fn without_bars(bars: [ModelBar], places: [Int]) -> List<ModelBar> {
+  var left = List<ModelBar>(), unplaced_mark: Text? = none
+  for at, bar in bars {
+    if bar.mark is not none { unplaced_mark = bar.mark }
+    if not places.has(at) { left.push(ModelBar { ..bar, mark: unplaced_mark.take() }) }
+  }
+
+  left.map(bar => {
+    repeat = bar.repeat else return bar
+    held = left.filter(other => other.repeat == repeat).map(other => copy other.label)
+    name = if held.size == 1 { held[0] } else { "{held[0]}-{held[held.size - 1]}" }
+    ModelBar { ..bar, repeat: ModelRepeat { ..repeat, bars: name } }
+  })
+}
+
 // ## What a player is shown
 
 fn ModelBar.is_silent(self, player: Int) -> Bool {
@@ -286,12 +304,17 @@ fn tie_warning(bars: [ModelBar], shows: [List<Int>], place: Int, player: Int) ->
   "{bars[place].label} warn tie at note {positions.keys().sorted().map(at => "{at}").join(" ")}"
 }
 
+const digits = ascii_set("0123456789")
+
+pub fn number_of(label: Str) -> Int {
+  label[..label.skip(0, digits)].to_int() else panic("no number")
+}
+
 // Sorts by first bar, and then by text.
 pub fn sorted_lines(lines: [Text]) -> List<Text> {
   lines.sorted_by(line => {
     label = line.cut(' ').0.cut('-').0
-    end = label.skip(0, ascii_set("0123456789"))
-    (label[..end].to_int() else panic("no number"), label[end..], line[..])
+    (number_of(label), label[label.skip(0, digits)..], line[..])
   })
 }
 

@@ -3,9 +3,10 @@
 import random
 import ./commands
 import ./instrument { Instrument }
+import ./label { Passage }
 import ./model {
-  Kit, ModelBar, ModelRepeat, Refusal, conducted, label_after, mark_place, part_lines, players,
-  score_lines, sorted_lines, tempos,
+  Kit, ModelBar, ModelRepeat, Refusal, conducted, label_after, mark_place, number_of, part_lines,
+  players, score_lines, sorted_lines, tempos, without_bars,
 }
 import ./notation { Event, Signature, Tone, events_text, semibreve, shifted, tones_text }
 import ./protocol
@@ -24,6 +25,7 @@ type Trial {
   score: Score = Score.new(),
   main_kits: List<Kit> = [],
   model: List<ModelBar> = [],
+  used_labels: Set<Text> = Set(),
   rng: random.Rng,
 }
 
@@ -134,13 +136,13 @@ fn Trial.add_to_model(edit self, place: Int, labels: [Str]) {
   var repeat = copy @model.get(place - 1)?.repeat
   if repeat != @model.get(place)?.repeat { repeat = none }
   for offset, label in labels {
-    expect not @model.any(other => other.label == label)
+    expect @used_labels.add(label)
     @model.insert(place + offset, ModelBar { ..blank, label, lines, mark: none, repeat })
   }
 }
 
 fn Trial.append(edit self, count: Int) {
-  highest = @model.count(bar => bar.label.to_int() is not none)
+  highest = @used_labels.count(label => label.to_int() is not none)
   labels = List.filled_by(count, at => "{highest + at + 1}").join(" ")
   expect @ask("APPEND {count}") == "OK {labels}"
   @add_to_model(@model.size, labels.words().list())
@@ -157,7 +159,9 @@ fn Trial.insert(edit self, after: Int, count: Int) {
 
   // New bars go after any lettered ones that were cut from the same place.
   var place = after
-  while @model.get(place) is some(next) and next.is_cut and next.label.to_int() is none {
+  while @model.get(place) is some(next)
+      and next.is_cut
+      and number_of(next.label) == number_of(label) {
     place += 1
   }
 
@@ -166,9 +170,27 @@ fn Trial.insert(edit self, after: Int, count: Int) {
   @add_to_model(place, labels)
 }
 
+// The lines of a part that aren't rests or cuts: its notes, signs and warnings.
+fn Trial.sights(edit self, part: Str) -> List<Text> {
+  reply = @ask("SHOW {part}")
+  lines = reply.lines()[1..].map(line => copy line)
+  lines.filter(line => not line.contains(" rest ") and not line.ends_with(" cut"))
+}
+
+fn Trial.drop(edit self, span: Span) {
+  seen = @sights("a")
+  expect @ask("DROP {@passage(span)}") == "OK"
+  expect @sights("a") == seen
+
+  places =
+    List.filled_by(span.end - span.start, at => span.start + at).filter(at => @model[at].is_cut)
+  for at in places { expect @ask("RESTORE {@model[at].label}") == "ERR missing" }
+  @model = without_bars(@model, places)
+}
+
 fn Trial.edit_bars(edit self, span: Span) {
   bars = @passage(span)
-  match @rng.below(9) {
+  match @rng.below(10) {
     0 => @append(1 + @rng.below(2))
     1 => @insert(@rng.below(@model.size + 1), 1 + @rng.below(2))
     2 => @edit_both("CUT {bars}", span, bar => { bar.is_cut = true })
@@ -184,6 +206,10 @@ fn Trial.edit_bars(edit self, span: Span) {
     7 => {
       (beats, unit) = @pick([(2, 4), (3, 4), (6, 8), (7, 8), (4, 4), (2, 2), (5, 4), (3, 32)])
       @edit_both("METER {bars} {beats}/{unit}", span, bar => bar.set_meter(beats, unit))
+    }
+    8 => {
+      @drop(span)
+      if @model.is_empty() { @append(2) }
     }
     else => {
       semitones = if @one_in(4) { @rng.below(97) - 48 } else { @rng.below(13) - 6 }
@@ -287,6 +313,16 @@ fn Trial.kept_signs(self) -> (List<Text>, List<ModelRepeat>) {
   (@model.filter_map(bar => bar.mark.map(words => "{bar.label} {words}")), repeats)
 }
 
+// The cut bars that no line names, since the bars on both sides are cut too.
+fn Trial.inner_cuts(self) -> List<Text> {
+  var labels = List<Text>()
+  for at in 2..@model.size {
+    if @model[at - 2..=at].all(bar => bar.is_cut) { labels.push(@model[at - 1].label) }
+  }
+
+  labels
+}
+
 // Applies a change as README.md tells a client to.
 fn applied(lines: [Text], changes: Changes) -> List<Text> {
   sorted_lines(lines.filter(line => not changes.removed.has(line)) + changes.added)
@@ -305,7 +341,7 @@ fn compare_with_model(seed: u64, view: View, has_signs: Bool) {
   for _ in 0..150 {
     start = trial.rng.below(trial.model.size)
     span = Span { start, end: min(start + trial.pick([1, 1, 2, 4]), trial.model.size) }
-    signs = trial.kept_signs()
+    (signs, inner_cuts) = (trial.kept_signs(), trial.inner_cuts())
     match trial.rng.below(if has_signs { 4 } else { 3 }) {
       0 => trial.edit_bars(span)
       1 => trial.edit_part(span, trial.rng.below(3))
@@ -320,8 +356,9 @@ fn compare_with_model(seed: u64, view: View, has_signs: Bool) {
         expect applied(seen[player].lines, latest.changes_since(seen[player])) == latest.lines
 
         // A new concert key can leave the written part as it was, as C sharp and D flat do. So can
-        // a change to a sign that isn't shown.
-        if view is :concert and trial.kept_signs() == signs {
+        // a change to a sign that isn't shown, and so can a drop from the middle of a cut.
+        is_inner_drop = inner_cuts.any(label => not trial.model.any(bar => bar.label == label))
+        if view is :concert and trial.kept_signs() == signs and not is_inner_drop {
           expect latest.lines != seen[player].lines
         }
 
@@ -331,10 +368,13 @@ fn compare_with_model(seed: u64, view: View, has_signs: Bool) {
       expect seen[player].lines == part_lines(trial.model, player, view is :written)
     }
 
+    // A drop may have taken the span's last places away.
+    end = min(span.end, trial.model.size)
+    shown = Span { start: min(start, end - 1), end }
     lines = List
-      .filled_by(span.end - start, at => start + at)
+      .filled_by(end - shown.start, at => shown.start + at)
       .flat_map(at => score_lines(trial.model, at))
-    expect trial.ask("SCORE {trial.passage(span)}") == "OK {lines.size}\n{lines.join("\n")}"
+    expect trial.ask("SCORE {trial.passage(shown)}") == "OK {lines.size}\n{lines.join("\n")}"
   }
 }
 
@@ -420,10 +460,48 @@ test "among many repeats, a player stays with the conductor and is warned of wha
       else => trial.write_figure(start)
     }
 
-    lines = Sheet(trial.score, "a", :written).lines
-    expect lines == part_lines(trial.model, 0, true)
-    passes = 1 + trial.rng.below(3)
-    expect read_aloud(lines, passes)
-      == conducted(trial.model, passes).map(at => copy trial.model[at].label)
+    trial.compare_playing()
+  }
+}
+
+fn Trial.compare_playing(edit self) {
+  lines = Sheet(@score, "a", :written).lines
+  expect lines == part_lines(@model, 0, true)
+  passes = 1 + @rng.below(3)
+  expect read_aloud(lines, passes) == conducted(@model, passes).map(at => copy @model[at].label)
+}
+
+test "among many signs and cuts, a drop changes nothing that a player plays or sees" {
+  set_time_limit(120s)
+  var trial = Trial { rng: random.new(u64(each(0..100))), main_kits: [:flute, :flute, :flute] }
+  expect trial.ask("PART a flute") == "OK"
+  trial.append(7)
+  for _ in 0..120 {
+    if trial.model.is_empty() { trial.append(2) }
+    start = trial.rng.below(trial.model.size)
+    span = Span { start, end: min(start + trial.pick([1, 1, 2, 3, 4]), trial.model.size) }
+    match trial.rng.below(20) {
+      0 | 1 => trial.insert(start, 2)
+      2 => trial.append(2)
+      3..=5 => trial.edit_both("CUT {trial.passage(span)}", span, bar => { bar.is_cut = true })
+      6 | 7 => trial.edit_both("RESTORE {trial.passage(span)}", span, bar => { bar.is_cut = false })
+      8..=10 => trial.edit_marks(span)
+      11..=13 => trial.edit_repeats(span)
+      14..=16 => trial.write_figure(start)
+      else => {
+        played = read_aloud(Sheet(trial.score, "a", :written).lines, 2)
+        trial.drop(span)
+        expect read_aloud(Sheet(trial.score, "a", :written).lines, 2) == played
+      }
+    }
+
+    trial.compare_playing()
+
+    // Hidden signs have to be where the model keeps them, too.
+    (marks, repeats) = trial.kept_signs()
+    expect trial.score.marks.all().map(row => "{row.key()} {row.value()}") == marks
+    expect trial.score.repeats.all()
+        .map(row => "{Passage { first: row.key(), last: row.value().last }}")
+      == repeats.map(repeat => copy repeat.bars)
   }
 }
