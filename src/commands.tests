@@ -641,6 +641,19 @@ test "a dropped bar's number isn't used again, even if no bar is left" {
   expect score.ask("APPEND 1") == "OK 10"
 }
 
+test "dropped bars don't use up the numbers" {
+  var score = score_after(["PART a flute"])
+  for first in 1..65_501 by 500 {
+    bars = "{first}-{first + 499}"
+    score.make(["APPEND 500", "CUT {bars}", "DROP {bars}"])
+  }
+
+  score.make(["APPEND 35"])
+  expect score.ask("APPEND 2") == "OK 65536 65537"
+  expect score.ask("INSERT 65537 1") == "OK 65537A"
+  expect score.outline() == ["65501-65537 rest 37", "65537A rest 1"]
+}
+
 test "letters go on from a dropped bar's, as they do from a cut one's" {
   (bars, after, labels) = each(
     ("4A-4C", "4", "4D 4E"),

@@ -5,7 +5,7 @@ const max_letters = 32
 
 // Labels sort in playing order. A point sorts before every letter, which leaves room for a bar
 // between any two others: 12, 12.A, 12A, 12AA, 12B.
-pub data Label { number: u16, letters: Text = "" }
+pub data Label { number: u32, letters: Text = "" }
 
 pub Label is Ordered, Bytes
 
@@ -31,7 +31,7 @@ pub fn Label.parse(word: Str) -> Label? {
   letters = word[end..]
   if not letters.bytes.all(byte => byte is 'A'..='Z' | '.') { return none }
   if letters.size > max_letters or letters.ends_with(".") { return none }
-  Label { number: try u16.of(try word[..end].parse_digits(10)), letters }
+  Label { number: try u32.of(try word[..end].parse_digits(10)), letters }
 }
 
 pub fn Passage.parse(word: Str) -> Passage? {

@@ -15,7 +15,7 @@ expect between("12", "12.A") == "12..A"
 expect between("12{"Z".repeat(32)}", "13") is none
 
 test "malformed labels and passages are refused" {
-  expect Label.parse(each("", "A", "12a", "12.", "-1", "12A3", "65536", "1é")) is none
+  expect Label.parse(each("", "A", "12a", "12.", "-1", "12A3", "4294967296", "1é")) is none
   expect Passage.parse(each("13-12", "12A-12", "12-", "-12", "1-2-3")) is none
 }
 

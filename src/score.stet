@@ -320,12 +320,12 @@ pub fn Score.append(edit self, count: BarCount) -> List<Label> {
 
   @check_room_for(count)
   last_number = max(highest_number(@bars), highest_number(@dropped))
-  labels = List.filled_by(count, at => Label { number: last_number + u16(at + 1) })
+  labels = List.filled_by(count, at => Label { number: last_number + u32(at + 1) })
   @add_bars(labels)
   labels
 }
 
-fn highest_number<V: Copy + Owned>(rows: store.Table<Label, V>) -> u16 {
+fn highest_number<V: Copy + Owned>(rows: store.Table<Label, V>) -> u32 {
   rows.all().reversed().limit(1).keys().first()?.number else 0
 }
 
