@@ -223,6 +223,35 @@ test "a subscriber sees signs come, move and go, and is sent nothing if their li
   })
 }
 
+test "a subscriber is sent the rest that a drop joins up, and nothing if no line changes" {
+  with_server(() => {
+    make(["PART a flute", "PART b clarinet", "APPEND 8", "INSERT 4 2", "CUT 4A-4B"])
+    lines: List<Text> = ["1-4 rest 4 flute C 4/4 120", "4A-4B cut", "5-8 rest 4 flute C 4/4 120"]
+    expect reply_lines("player", "SUBSCRIBE a") == ["OK 3"] + lines
+    expect send("orchestrator", "DROP 4A-4B") == "OK"
+    expect receive("player")
+      == ["CHANGE a 4"] + lines.map(line => "- {line}") + ["+ 1-8 rest 8 flute C 4/4 120"]
+    expect send("player", "DROP 1-8") == "OK"
+
+    make(["CUT 3-5"])
+    expect receive("player").has("+ 3-5 cut")
+    expect send("player", "DROP 4") == "OK"
+  })
+}
+
+test "a drop leaves a subscriber's warnings as they were" {
+  with_server(() => {
+    make(["PART a flute", "PART b clarinet", "APPEND 8"])
+    make(["WRITE b 2 concert C5:1/1~", "WRITE b 3 concert C5:1/1", "SWAP b 5-8 flute"])
+    make(["WRITE b 5 concert E5:1/1", "CUT 3"])
+    lines = reply_lines("player", "SUBSCRIBE b")
+    expect lines.filter(line => line.contains(" warn ") or line.ends_with(" cut"))
+      == ["2 warn tie at note 1", "3 cut", "5 warn swap clarinet to flute has 2000ms needs 4000ms"]
+    make(["DROP 3"])
+    expect receive("player") == ["CHANGE b 1", "- 3 cut"]
+  })
+}
+
 // ## Races and failures
 
 // Replays all that a subscriber was sent, and returns the lines that it ends up with.
@@ -416,5 +445,57 @@ test "of two overlapping repeats that are sent at once, one is made, and a subsc
       }
 
     expect mirror(replies[3] + receive("client-3")) == mirror(shown)
+  })
+}
+
+fn outline(part: Str) -> Text {
+  reply_lines("reader", "SHOW {part}")[1..].join(", ").replace(" flute C 4/4 120", "")
+}
+
+test "a drop survives a power failure, and its labels still aren't given out" {
+  with_server(() => {
+    make(["PART a flute", "PART b clarinet", "APPEND 8", "CUT 3-5", "DROP 4"])
+    make(["INSERT 8 1", "APPEND 1", "CUT 8A-9", "DROP 8A-9"])
+
+    power_loss()
+    start([])
+    expect send("after", "PART c flute") == "OK"
+    for part in ["a", "c"] { expect outline(part) == "1-2 rest 2, 3-5 cut, 6-8 rest 3" }
+    expect send("after", "RESTORE 3-5") == "OK"
+    for part in ["a", "c"] { expect outline(part) == "1-3 rest 3, 5-8 rest 4" }
+    expect send("after", "INSERT 8 1") == "OK 8B"
+    expect send("after", "APPEND 1") == "OK 10"
+  })
+}
+
+test "a bar that's restored during a drop is either kept with its notes or reported missing" {
+  with_server(() => {
+    make(["PART a flute", "APPEND 3", "WRITE a 2 flute C5:1/1", "CUT 2"])
+    requests = ["DROP 1-3", "RESTORE 2", "SUBSCRIBE a"]
+    replies =
+      simulate(only: [], () => tasks.map_index(3, i => reply_lines("client-{i}", requests[i])))
+    expect replies[0] == ["OK"]
+    expect "{replies[1].join("")}: {outline("a")}"
+      == if replies[1] == ["OK"] {
+        "OK: 1 rest 1, 2 play C5:1/1, 3 rest 1"
+      } else {
+        "ERR missing bar 2: 1 rest 1, 3 rest 1"
+      }
+
+    expect mirror(replies[2] + receive("client-2")) == mirror(reply_lines("reader", "SHOW a"))
+  })
+}
+
+test "whatever fails, a drop is made whole or not at all, and a confirmed one is kept" {
+  with_server(() => {
+    make(["PART a flute", "APPEND 3", "MARK 1 Verse", "VAMP 1-3", "CUT 1", "CUT 3"])
+    reply = simulate(() => send("orchestrator", "DROP 1-3"))
+
+    played = "2 begin vamp, 2 mark Verse, 2 rest 1, 2 then back to 2"
+    outcome = "{outline("a")}: {send("reader", "VAMP 2")}"
+    was_saved = outcome == "{played}: OK"
+    was_lost = outcome == "1 cut, {played}, 3 cut: ERR overlap with repeat 1-3"
+    expect was_saved or (was_lost and reply != "OK")
+    if reply.starts_with("ERR unsaved") { expect was_lost }
   })
 }

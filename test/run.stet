@@ -74,9 +74,30 @@ fn add_signs(port: net.Port) {
   }
 }
 
+// Drops the fullest passage, which is a whole repeat, and then 500 bars with a mark and a vamp
+// each.
+fn drop_bars(port: net.Port) {
+  var orchestrator = Client(port), player = Client(port)
+  _ = orchestrator.ask("CUT 1-{full_bars}")
+  _ = orchestrator.ask("CUT 501-1000")
+  heading = player.ask("SUBSCRIBE p63")
+  _ = player.lines_after(heading)
+  for (bars, expected) in [
+    ("1-500", "- 1-1000 cut, + 501-1000 cut"),
+    ("501-1000", "- 501-1000 cut"),
+  ] {
+    _ = orchestrator.ask("DROP {bars}")
+    change = player.next_line()
+    if player.lines_after(change).join(", ") != expected { panic("a drop's change is wrong") }
+  }
+
+  if not orchestrator.ask("APPEND 1000").ends_with(" 6000") { panic("a number is used again") }
+}
+
 fn main() {
   with_server([], port => {
     rehearse(port)
     add_signs(port)
+    drop_bars(port)
   })
 }
