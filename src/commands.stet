@@ -15,6 +15,10 @@ pub fn run(edit score: Score, command: Command) -> Text {
     effects.has_repeats_as_asked(command, old score, score) and score.has_repeats_apart()
   }
 
+  claim if succeeds and (old score).has_repeats_apart() and (old score).has_signs_on_bars() {
+    score.has_signs_on_bars()
+  }
+
   claim if succeeds { score.adds_no_extremes_to(old score) }
   claim if succeeds { score.marks_changes_since(old score) }
 

@@ -5,6 +5,16 @@ pub spec fn Score.has_cut(self, label: Label) -> Bool {
   @bars.row(label) is some(bar) and bar.is_cut
 }
 
+// Every mark is kept on a bar of the score, and every repeat begins and ends on one.
+pub spec fn Score.has_signs_on_bars(self) -> Bool {
+  every label: Label {
+    (@marks.row(label) is none or @bars.row(label) is not none)
+      and if @repeats.row(label) is some(repeat) {
+        @bars.row(label) is not none and @bars.row(repeat.last) is not none
+      }
+  }
+}
+
 // Whether this is the first bar that's left in the section of the mark that `before` had on `put`.
 pub spec fn Score.inherits_mark(self, before: Score, put: Label, label: Label) -> Bool {
   before.marks.row(put) is not none
@@ -33,53 +43,223 @@ pub spec fn Score.inherits_repeat(self, before: Score, first: Label, label: Labe
   }
 }
 
-// The same for a repeat, which is played as often as it was, and ends at its last bar that's left.
+// Whether just the repeat that's due begins at this label, once bars have been dropped from
+// `before`.
 pub spec fn Score.has_repeat_left_by(self, before: Score, label: Label) -> Bool {
   repeat = @repeats.row(label)
     else return every first: Label { not @inherits_repeat(before, first, label) }
   any first: Label {
-    @inherits_repeat(before, first, label)
-      and before.repeats.row(first)?.passes == repeat.passes
-      and before.holds(first, repeat.last)
-      and @bars.row(repeat.last) is not none
-      and every other: Label {
-        if repeat.last < other and before.holds(first, other) { @bars.row(other) is none }
-      }
+    @inherits_repeat(before, first, label) and @is_shrunk(before, first, repeat)
   }
 }
 
+// Whether it's played as often as the one under `first` was, and ends at its last bar that's left.
+pub spec fn Score.is_shrunk(self, before: Score, first: Label, repeat: Repeat) -> Bool {
+  before.repeats.row(first)?.passes == repeat.passes
+    and before.holds(first, repeat.last)
+    and @bars.row(repeat.last) is not none
+    and every other: Label {
+      if repeat.last < other and before.holds(first, other) { @bars.row(other) is none }
+    }
+}
+
 pub fn Score.drop(edit self, passage: Passage) {
+  claim if succeeds {
+    every label: Label {
+      if passage.has(label) and (old self).has_cut(label) {
+        @bars.row(label) is none and @dropped.row(label) is not none
+      } else {
+        identical(@bars.row(label), (old @bars).row(label))
+          and @dropped.row(label) == (old @dropped).row(label)
+      }
+    }
+  }
+
+  claim if succeeds and (old self).has_signs_on_bars() {
+    every label: Label { @has_mark_left_by(old self, label) }
+  }
+
+  claim if succeeds and (old self).has_signs_on_bars() and (old self).has_repeats_apart() {
+    every label: Label { @has_repeat_left_by(old self, label) }
+  }
+
+  claim if succeeds and (old self).has_repeats_apart() { @has_repeats_apart() }
+  claim if succeeds and (old self).has_repeats_apart() and (old self).has_signs_on_bars() {
+    @has_signs_on_bars()
+  }
+
+  claim if succeeds { @marks_changes_since(old self) }
+
   cut = @labels_in(passage, max_passage_bars).filter(label => not @is_played(label))
   if cut.is_empty() { return }
   repeats = @repeats_in(passage)
-  for label in cut {
-    @bars.remove(label)
-    @dropped.put(label, ())
-  }
-
+  @remove_bars(cut)
   @pass_marks_on(cut)
   @shrink_repeats(repeats)
   mark_changed(edit @parts, @parts.all().keys())
 }
 
+fn Score.remove_bars(edit self, labels: [Label]) {
+  claim every label: Label {
+    if labels.has(label) {
+      @bars.row(label) is none and @dropped.row(label) is not none
+    } else {
+      identical(@bars.row(label), (old @bars).row(label))
+        and @dropped.row(label) == (old @dropped).row(label)
+    }
+  }
+
+  for done, label in labels {
+    invariant every other: Label {
+      if labels[..done].has(other) {
+        @bars.row(other) is none and @dropped.row(other) is not none
+      } else {
+        identical(@bars.row(other), (old @bars).row(other))
+          and @dropped.row(other) == (old @dropped).row(other)
+      }
+    }
+
+    @bars.remove(label)
+    @dropped.put(label, ())
+  }
+}
+
 // The labels rise, so a mark's section is worked out before the next mark has moved.
 fn Score.pass_marks_on(edit self, dropped: [Label]) {
-  for label in dropped {
+  proved require are_rising(dropped), every label in dropped { @bars.row(label) is none }
+  spec are_all_others_on_bars = every put: Label {
+    (old @marks).row(put) is none or dropped.has(put) or (old @bars).row(put) is not none
+  }
+
+  claim if are_all_others_on_bars {
+    every label: Label { @has_mark_left_by(old self, label) }
+  }
+
+  for done, label in dropped {
+    invariant every other: Label {
+      if @bars.row(other) is none {
+        @marks.row(other) == if dropped[..done].has(other) { none } else { (old @marks).row(other) }
+      } else if (old @marks).row(other) is not none {
+        @marks.row(other) == (old @marks).row(other)
+      } else if @marks.row(other) is some(words) {
+        any put: Label {
+          dropped[..done].has(put)
+            and @inherits_mark(old self, put, other)
+            and (old @marks).row(put) == words
+        }
+      } else {
+        every put: Label {
+          not (dropped[..done].has(put) and @inherits_mark(old self, put, other))
+        }
+      }
+    }
+
     words = @marks.get(label) else continue
-    section_end = @marks.all().after(label).limit(1).keys().first()
+    prove not dropped[..done].has(label) and (old @marks).row(label) == words
+    prove every other: Label {
+      if label < other { @marks.row(other) == (old @marks).row(other) }
+    }
+
+    heir = @first_bar_in_section(label)
+    prove every other: Label { @inherits_mark(old self, label, other) == (heir == other) }
+    prove every put: Label {
+      dropped[..done + 1].has(put) == (dropped[..done].has(put) or put == label)
+    }
+
     @marks.remove(label)
-    if @bars.all().after(label).before(section_end).limit(1).keys().first() is some(heir) {
-      @marks.put(heir, words)
+    if heir is some(bar) { @marks.put(bar, words) }
+  }
+}
+
+fn Score.first_bar_in_section(self, put: Label) -> Label? {
+  claim if @marks.row(put) is not none {
+    every label: Label { @inherits_mark(self, put, label) == (result == label) }
+  }
+
+  section_end = @marks.all().after(put).limit(1).keys().first()
+  label = try @bars.all().from(put).limit(1).keys().first()
+  prove every other: Label {
+    if put <= other < label { @bars.row(other) is none }
+  }
+
+  prove put <= label and @bars.row(label) is not none
+  if section_end is some(end) and end <= label { none } else { label }
+}
+
+fn Score.shrink_repeats(edit self, firsts: [Label]) {
+  proved require firsts.all_distinct(first => first),
+    every first in firsts { @repeats.row(first) is not none }
+  spec are_all_others_on_bars = every first: Label {
+    if (old @repeats).row(first) is some(repeat) and not firsts.has(first) {
+      (old @bars).row(first) is not none and (old @bars).row(repeat.last) is not none
+    }
+  }
+
+  claim if (old self).has_repeats_apart() { @has_repeats_apart() }
+  claim if (old self).has_repeats_apart() and are_all_others_on_bars {
+    every label: Label { @has_repeat_left_by(old self, label) }
+  }
+
+  for done, first in firsts {
+    invariant if (old self).has_repeats_apart() {
+      every label: Label {
+        if (old @repeats).row(label) is not none and not firsts[..done].has(label) {
+          @repeats.row(label) == (old @repeats).row(label)
+        } else if @repeats.row(label) is some(shrunk) {
+          any other: Label {
+            firsts[..done].has(other)
+              and @inherits_repeat(old self, other, label)
+              and @is_shrunk(old self, other, shrunk)
+          }
+        } else {
+          every other: Label {
+            not (firsts[..done].has(other) and @inherits_repeat(old self, other, label))
+          }
+        }
+      }
+    }
+
+    repeat = @repeat_under(first)
+    prove not firsts[..done].has(first)
+    prove every other: Label {
+      firsts[..done + 1].has(other) == (firsts[..done].has(other) or other == first)
+    }
+
+    left = @ends_left(first, repeat.last)
+    prove if (old self).has_repeats_apart() {
+      (old @repeats).row(first) == repeat and every label: Label {
+        @inherits_repeat(old self, first, label) == (left?.first == label)
+      }
+    }
+
+    prove if (old self).has_repeats_apart() and left is some(bars) {
+      @is_shrunk(old self, first, Repeat { ..repeat, last: bars.last })
+        and (bars.first == first or (old @repeats).row(bars.first) is none)
+    }
+
+    @repeats.remove(first)
+    if left is some(bars) {
+      @repeats.put(bars.first, Repeat { ..repeat, last: bars.last })
     }
   }
 }
 
-fn Score.shrink_repeats(edit self, firsts: [Label]) {
-  for first in firsts {
-    repeat = @repeat_under(first)
-    @repeats.remove(first)
-    left = @bars.all().from(first).through(repeat.last).keys()
-    if left.is_empty() { continue }
-    @repeats.put(left[0], Repeat { ..repeat, last: left[left.size - 1] })
+// The first and last bars that the score still has between these labels.
+fn Score.ends_left(self, first: Label, last: Label) -> Passage? {
+  claim if result is some(left) {
+    first <= left.first <= left.last <= last
+      and @bars.row(left.first) is not none
+      and @bars.row(left.last) is not none
+  }
+
+  claim every label: Label {
+    if first <= label <= last and @bars.row(label) is not none {
+      result is some(left) and left.has(label)
+    }
+  }
+
+  Passage {
+    first: try @bars.all().from(first).through(last).limit(1).keys().first(),
+    last: try @bars.all().from(first).through(last).reversed().limit(1).keys().first(),
   }
 }

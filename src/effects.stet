@@ -43,7 +43,7 @@ pub spec fn has_marks_as_asked(command: Command, before: Score, after: Score) ->
     match command {
       :mark(label, words) if label == put => after.marks.row(put) == words
       :unmark(bars) if before.has_mark_in(put, bars) => after.marks.row(put) is none
-      :drop(_) => after.has_mark_left_by(before, put)
+      :drop(_) => if before.has_signs_on_bars() { after.has_mark_left_by(before, put) }
       else => after.marks.row(put) == before.marks.row(put)
     }
   }
@@ -57,7 +57,7 @@ pub spec fn has_repeats_as_asked(command: Command, before: Score, after: Score) 
           == (Repeat { last: bars.last, passes })
         and (before.repeats.row(first)?.last else bars.last) == bars.last
       :unrepeat(bars) if before.holds_any_of(first, bars) => after.repeats.row(first) is none
-      :drop(_) => after.has_repeat_left_by(before, first)
+      :drop(_) => if before.has_signs_on_bars() { after.has_repeat_left_by(before, first) }
       else => after.repeats.row(first) == before.repeats.row(first)
     }
   }

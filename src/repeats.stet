@@ -57,6 +57,10 @@ fn Score.repeats_in(self, passage: Passage) -> List<Label> {
     every at in 1..result.size { result[at - 1] < result[at] }
   }
 
+  claim if succeeds {
+    @bars.row(passage.first) is not none and @bars.row(passage.last) is not none
+  }
+
   claim if succeeds and @has_repeats_apart() {
     every first: Label { result.has(first) == @holds_any_of(first, passage) }
   }
@@ -69,6 +73,7 @@ fn Score.repeats_in(self, passage: Passage) -> List<Label> {
 pub fn Score.repeat(edit self, passage: Passage, passes: Passes) {
   require passage.first <= passage.last
   claim if succeeds and (old self).has_repeats_apart() { @has_repeats_apart() }
+  claim if succeeds and (old self).has_signs_on_bars() { @has_signs_on_bars() }
   claim if succeeds { @marks_changes_since(old self) }
 
   if @repeats_in(passage).first() is some(first) {

@@ -54,7 +54,7 @@ pub Score is saved_state.Stored {
 pub const database = saved_state.Database<Score>.new()
 
 pub fn Score.new() -> Score {
-  claim result.has_repeats_apart()
+  claim result.has_repeats_apart() and result.has_signs_on_bars()
 
   Score {}
 }
@@ -396,8 +396,24 @@ fn Score.gap_after(self, after: Label) -> (Label, Label?) {
 
 // Letters go on from those of dropped bars too. Returns `start` if the gap has none of its number.
 fn Score.last_dropped_in_gap(self, start: Label, next: Label?) -> Label {
+  claim start <= result and result.number == start.number
+  claim every other: Label {
+    if @dropped.row(other) is not none and other.number == start.number and result < other {
+      next is some(limit) and limit <= other
+    }
+  }
+
   var last = start
   for row in @dropped.all().after(start).before(next) {
+    invariant start <= last and last.number == start.number
+    invariant every other: Label {
+      if @dropped.row(other) is not none
+          and start < other
+          and not (next is some(limit) and limit <= other) {
+        _rest.rows_left().has(other) == (last < other)
+      }
+    }
+
     if row.key().number != start.number { break }
     last = row.key()
   }
@@ -458,6 +474,12 @@ fn Score.check_room_for(self, count: BarCount) {
 
 pub fn Score.bar(self, label: Label) -> Bar { @bars.get(label) else fail Rejection.no_bar(label) }
 
+spec fn are_rising(labels: [Label]) -> Bool {
+  every at, label in labels {
+    every earlier in 0..at { labels[earlier] < label }
+  }
+}
+
 pub fn Score.labels_in(self, passage: Passage, limit: Size) -> List<Label> {
   claim if succeeds {
     every label: Label {
@@ -466,6 +488,7 @@ pub fn Score.labels_in(self, passage: Passage, limit: Size) -> List<Label> {
   }
 
   claim if succeeds { result.all_distinct(label => label) }
+  claim if succeeds { are_rising(result) }
   claim if succeeds {
     @bars.row(passage.first) is not none and @bars.row(passage.last) is not none
   }
