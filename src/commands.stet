@@ -16,7 +16,7 @@ pub fn run(edit score: Score, command: Command) -> Text {
   }
 
   claim if succeeds and (old score).has_repeats_apart() and (old score).has_signs_on_bars() {
-    score.has_signs_on_bars()
+    score.has_signs_on_bars() and if command is :drop(_) { score.is_left_by(old score) }
   }
 
   claim if succeeds { score.adds_no_extremes_to(old score) }

@@ -263,3 +263,32 @@ fn Score.ends_left(self, first: Label, last: Label) -> Passage? {
     last: try @bars.all().from(first).through(last).reversed().limit(1).keys().first(),
   }
 }
+
+// ## What a player sees
+
+// Whether this is `before` less some of its cut bars, with the marks and repeats that are then due.
+pub spec fn Score.is_left_by(self, before: Score) -> Bool {
+  every label: Label {
+    (identical(@bars.row(label), before.bars.row(label))
+        or (@bars.row(label) is none and before.has_cut(label)))
+      and @has_mark_left_by(before, label)
+      and @has_repeat_left_by(before, label)
+  }
+}
+
+// A part has the same bars to play after a drop, with the same labels, music and signs.
+pub proof fn a_drop_changes_nothing_that_is_played(before: Score, after: Score, name: PartName) {
+  require before.has_repeats_apart(), after.has_repeats_apart()
+  require after.is_left_by(before), after.marks_changes_since(before)
+  claim if before.bars_of(name) returns seen and after.bars_of(name) returns latest {
+    uncut(latest) == uncut(seen)
+  }
+
+  if before.bars_of(name) returns seen and after.bars_of(name) returns latest {
+    spec instrument = before.part(name).instrument
+    prove after.part(name).instrument == instrument
+    prove before.has_all_played(name, instrument, seen)
+    prove after.has_all_played(name, instrument, latest)
+    a_drop_keeps_the_played_bars(before, after, name, instrument, seen, latest)
+  }
+}

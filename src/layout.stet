@@ -6,6 +6,8 @@ import ./signs { Signs }
 // A bar that's cut has no measure.
 pub data PartBar { label: Label, measure: Measure?, signs: Signs }
 
+pub spec fn uncut(bars: [PartBar]) -> [PartBar] { bars.filter(bar => bar.measure is not none) }
+
 // One line of a part, which stands for `count` bars that are all alike. It's a bar to play, a
 // counted rest or a cut. `signs.back_to` is its last bar's, and its other signs are its first's.
 pub data Entry { bars: Passage, count: Size, measure: Measure?, signs: Signs }

@@ -1,12 +1,12 @@
 // The one score, which is all that the server saves.
-part drops, marks, proofs/score, repeats
+part drops, marks, proofs/drops, proofs/score, repeats
 
 import server/saved_state
 import server/store
 import ./bar { Bar }
 import ./instrument { Instrument }
 import ./label { Label, Passage }
-import ./layout { PartBar, conducted_ticks, gather, played_ticks }
+import ./layout { PartBar, conducted_ticks, gather, played_ticks, uncut }
 import ./part { Part, PartName }
 import ./performance {
   copies, has_orderly_repeats, labels_played, performed, repeated_bars, times_back,
