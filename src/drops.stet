@@ -292,3 +292,29 @@ pub proof fn a_drop_changes_nothing_that_is_played(before: Score, after: Score, 
     a_drop_keeps_the_played_bars(before, after, name, instrument, seen, latest)
   }
 }
+
+// It has the same warnings too. Those of range and chords go by nothing but the bar's own music.
+pub proof fn a_drop_changes_no_warning(before: Score, after: Score, name: PartName) {
+  require before.has_repeats_apart(), after.has_repeats_apart()
+  require after.is_left_by(before), after.marks_changes_since(before)
+  claim if before.bars_of(name) returns seen
+      and after.bars_of(name) returns latest
+      and rushed_swaps(seen) returns was
+      and rushed_swaps(latest) returns now {
+    are_same_swaps(was, now)
+  }
+
+  claim if before.bars_of(name) returns seen
+      and after.bars_of(name) returns latest
+      and broken_ties(seen) returns was
+      and broken_ties(latest) returns now {
+    every bar in uncut(seen) { are_same_ties(was.get(bar.label), now.get(bar.label)) }
+  }
+
+  if before.bars_of(name) returns seen and after.bars_of(name) returns latest {
+    a_drop_changes_nothing_that_is_played(before, after, name)
+    shown_repeats_avoid_cuts(before, seen)
+    shown_repeats_avoid_cuts(after, latest)
+    warnings.cut_bars_change_no_warning(seen, latest)
+  }
+}

@@ -1,5 +1,5 @@
 // The order in which a player who follows the signs plays their bars.
-import ./layout { PartBar }
+import ./layout { PartBar, uncut }
 import ./signs { Passes }
 import ./label
 
@@ -89,4 +89,73 @@ proof fn goes_straight_through(bars: [PartBar], vamps: [Size], start: Int, end: 
   decreases end
 
   if start < end { goes_straight_through(bars, vamps, start, end - 1) }
+}
+
+// ## Leaving out the cut bars
+
+// Every `then` sign is on a bar that's played, and leads back to one.
+pub spec fn repeats_avoid_cuts(bars: [PartBar]) -> Bool {
+  every bar in bars {
+    if bar.signs.back_to is some(target) {
+      bar.measure is not none
+        and every start in bars { start.label != target or start.measure is not none }
+    }
+  }
+}
+
+pub proof fn repeats_ignore_cuts(bars: [PartBar], end: Int) {
+  require repeats_avoid_cuts(bars), 0 <= end < bars.size, bars[end].measure is not none
+
+  spec repeat = repeated_bars(bars[..end + 1])
+  claim repeated_bars(uncut(bars[..end + 1])) == uncut(repeat)
+  claim uncut(repeat).first() == repeat.first()
+
+  prove uncut(bars[..end + 1]) == uncut(bars[..end]) + [bars[end]]
+  if not repeat.is_empty() {
+    spec start = end + 1 - repeat.size
+    prove bars[..end + 1] == bars[..start] + [bars[start]] + bars[start + 1..end + 1]
+    prove repeat == [bars[start]] + bars[start + 1..end + 1]
+    prove uncut(repeat) == [bars[start]] + uncut(bars[start + 1..end + 1])
+    prove uncut(bars[..end + 1]) == uncut(bars[..start]) + uncut(repeat)
+    prove every bar in uncut(bars[start + 1..end + 1]) { bar.label != bars[start].label }
+    prove uncut(bars[..end + 1]).find_last_where(bar => bar.label == bars[start].label)
+      == uncut(bars[..start]).size
+  }
+}
+
+// `others` has the same choices as `vamps`, by each bar's place among those that aren't cut.
+pub proof fn performances_ignore_cuts(bars: [PartBar], vamps: [Size], others: [Size], count: Int) {
+  require repeats_avoid_cuts(bars), 0 <= count <= bars.size
+  require every at, bar in bars {
+    bar.measure is none or vamps.get(at) == others.get(uncut(bars[..at]).size)
+  }
+
+  claim performed(uncut(bars[..count]), others) == uncut(performed(bars[..count], vamps))
+  decreases count
+
+  if count > 0 {
+    spec bar = bars[count - 1]
+    spec earlier = performed(bars[..count - 1], vamps)
+    performances_ignore_cuts(bars, vamps, others, count - 1)
+    if bar.measure is none {
+      prove uncut(bars[..count]) == uncut(bars[..count - 1])
+      prove performed(bars[..count], vamps) == earlier + [bar]
+    } else {
+      spec repeat = repeated_bars(bars[..count])
+      spec times = times_back(repeat.first()?.signs.begin, vamps, count - 1)
+      repeats_ignore_cuts(bars, count - 1)
+      copies_ignore_cuts(times, repeat)
+      prove uncut(bars[..count]) == uncut(bars[..count - 1]) + [bar]
+      prove performed(bars[..count], vamps) == earlier + [bar] + copies(times, repeat)
+      prove performed(uncut(bars[..count]), others)
+        == performed(uncut(bars[..count - 1]), others) + [bar] + copies(times, uncut(repeat))
+    }
+  }
+}
+
+proof fn copies_ignore_cuts(count: Int, bars: [PartBar]) {
+  claim uncut(copies(count, bars)) == copies(count, uncut(bars))
+  decreases count
+
+  if count > 0 { copies_ignore_cuts(count - 1, bars) }
 }

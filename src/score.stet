@@ -9,11 +9,13 @@ import ./label { Label, Passage }
 import ./layout { PartBar, conducted_ticks, gather, played_ticks, uncut }
 import ./part { Part, PartName }
 import ./performance {
-  copies, has_orderly_repeats, labels_played, performed, repeated_bars, times_back,
+  copies, has_orderly_repeats, labels_played, performed, repeated_bars, repeats_avoid_cuts,
+  times_back,
 }
 import ./rejection { BarFault, Rejection }
 import ./signs { MarkWords, Passes, Signs }
 import ./sound { is_silence }
+import ./warnings { are_same_swaps, are_same_ties, broken_ties, rushed_swaps }
 
 const max_parts = 64
 const max_bars = 5_000

@@ -160,3 +160,10 @@ proof fn a_drop_keeps_the_played_bars(
 
   same_members_sorted(uncut(latest), uncut(seen), (a, b) => a.label < b.label)
 }
+
+proof fn shown_repeats_avoid_cuts(score: Score, bars: [PartBar]) {
+  require score.has_signed(bars)
+  claim repeats_avoid_cuts(bars)
+
+  prove every bar in bars { score.is_then_due(bar.label, bar.signs.back_to) }
+}

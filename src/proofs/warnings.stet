@@ -291,3 +291,92 @@ proof fn ties_in_one_more_bar(bars: [PartBar], vamps: [Size], label: Label, at: 
     ties_within_a_pass(bars, start, end, label, at)
   }
 }
+
+// ## Cut bars
+
+proof fn pauses_ignore_cuts(played: [PartBar]) {
+  claim Pause {}.after(uncut(played)) == Pause {}.after(played)
+  claim every swap: RushedSwap {
+    Pause {}.meets(uncut(played), swap) == Pause {}.meets(played, swap)
+  }
+
+  decreases played.size
+
+  if played.last() is some(last) {
+    spec earlier = played[..played.size - 1]
+    pauses_ignore_cuts(earlier)
+    prove uncut(played)
+      == if last.measure is none { uncut(earlier) } else { uncut(earlier) + [last] }
+  }
+}
+
+proof fn uncut_splits_at(bars: [PartBar], at: Int) {
+  require 0 <= at < bars.size, bars[at].measure is not none
+
+  spec place = uncut(bars[..at]).size
+  claim place < uncut(bars).size and uncut(bars)[place] == bars[at]
+  claim uncut(bars)[..place + 1] == uncut(bars[..at + 1])
+  claim uncut(bars)[place + 1..] == uncut(bars[at + 1..])
+
+  prove bars == bars[..at + 1] + bars[at + 1..]
+  prove uncut(bars) == uncut(bars[..at + 1]) + uncut(bars[at + 1..])
+  prove uncut(bars[..at + 1]) == uncut(bars[..at]) + [bars[at]]
+}
+
+proof fn swaps_ignore_cuts(bars: [PartBar]) {
+  require repeats_avoid_cuts(bars)
+  claim every swap: RushedSwap {
+    Pause {}.meets(performed(uncut(bars), hardest_vamps(uncut(bars))), swap)
+      == Pause {}.meets(performed(bars, hardest_vamps(bars)), swap)
+  }
+
+  prove every at in 0..bars.size {
+    if bars[at].measure is not none {
+      hardest_vamps(bars).get(at) == hardest_vamps(uncut(bars)).get(uncut(bars[..at]).size)
+    }
+  } by {
+    uncut_splits_at(bars, at)
+    performance.repeats_ignore_cuts(bars, at)
+    prove has_any_note(uncut(repeated_bars(bars[..at + 1])))
+      == has_any_note(repeated_bars(bars[..at + 1]))
+  }
+
+  performance.performances_ignore_cuts(
+    bars,
+    hardest_vamps(bars),
+    hardest_vamps(uncut(bars)),
+    bars.size,
+  )
+  pauses_ignore_cuts(performed(bars, hardest_vamps(bars)))
+}
+
+proof fn the_next_bar_ignores_cuts(notes: [Note], at: Int, later: [PartBar]) {
+  claim is_broken_tie(notes, at, uncut(later)) == is_broken_tie(notes, at, later)
+
+  if later.find_where(bar => bar.measure is not none) is some(next) {
+    uncut_splits_at(later, next)
+    prove uncut(later[..next]).is_empty()
+  }
+}
+
+proof fn ties_ignore_cuts(bars: [PartBar], label: Label, at: Int, count: Int) {
+  require repeats_avoid_cuts(bars), 0 <= count <= bars.size
+  claim can_break_before(uncut(bars), uncut(bars[..count]).size, label, at)
+    == can_break_before(bars, count, label, at)
+  decreases count
+
+  if count > 0 {
+    ties_ignore_cuts(bars, label, at, count - 1)
+    if bars[count - 1].measure is some(measure) {
+      spec place = uncut(bars[..count - 1]).size
+      uncut_splits_at(bars, count - 1)
+      performance.repeats_ignore_cuts(bars, count - 1)
+      the_next_bar_ignores_cuts(measure.notes, at, bars[count..])
+      the_next_bar_ignores_cuts(measure.notes, at, repeated_bars(bars[..count]))
+      prove uncut(bars[..count]).size == place + 1
+      prove can_break(uncut(bars), place, at) == can_break(bars, count - 1, at)
+    } else {
+      prove uncut(bars[..count]) == uncut(bars[..count - 1])
+    }
+  }
+}
