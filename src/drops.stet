@@ -109,22 +109,13 @@ fn Score.remove_bars(edit self, labels: [Label]) {
     }
   }
 
-  for done, label in labels {
-    invariant every other: Label {
-      if labels[..done].has(other) {
-        @bars.row(other) is none and @dropped.row(other) is not none
-      } else {
-        identical(@bars.row(other), (old @bars).row(other))
-          and @dropped.row(other) == (old @dropped).row(other)
-      }
-    }
-
+  for label in labels {
     @bars.remove(label)
     @dropped.put(label, ())
   }
 }
 
-// The labels rise, so a mark's section is worked out before the next mark has moved.
+// The `dropped` bars have already been removed.
 fn Score.pass_marks_on(edit self, dropped: [Label]) {
   proved require are_rising(dropped), every label in dropped { @bars.row(label) is none }
   spec are_all_others_on_bars = every put: Label {
@@ -155,16 +146,10 @@ fn Score.pass_marks_on(edit self, dropped: [Label]) {
     }
 
     words = @marks.get(label) else continue
-    prove not dropped[..done].has(label) and (old @marks).row(label) == words
-    prove every other: Label {
-      if label < other { @marks.row(other) == (old @marks).row(other) }
-    }
-
     heir = @first_bar_in_section(label)
+
+    // The later marks haven't moved yet, so this section ends where it did.
     prove every other: Label { @inherits_mark(old self, label, other) == (heir == other) }
-    prove every put: Label {
-      dropped[..done + 1].has(put) == (dropped[..done].has(put) or put == label)
-    }
 
     @marks.remove(label)
     if heir is some(bar) { @marks.put(bar, words) }
@@ -221,9 +206,6 @@ fn Score.shrink_repeats(edit self, firsts: [Label]) {
 
     repeat = @repeat_under(first)
     prove not firsts[..done].has(first)
-    prove every other: Label {
-      firsts[..done + 1].has(other) == (firsts[..done].has(other) or other == first)
-    }
 
     left = @ends_left(first, repeat.last)
     prove if (old self).has_repeats_apart() {
@@ -287,8 +269,6 @@ pub proof fn a_drop_changes_nothing_that_is_played(before: Score, after: Score, 
   if before.bars_of(name) returns seen and after.bars_of(name) returns latest {
     spec instrument = before.part(name).instrument
     prove after.part(name).instrument == instrument
-    prove before.has_all_played(name, instrument, seen)
-    prove after.has_all_played(name, instrument, latest)
     a_drop_keeps_the_played_bars(before, after, name, instrument, seen, latest)
   }
 }

@@ -115,11 +115,7 @@ pub proof fn repeats_ignore_cuts(bars: [PartBar], end: Int) {
     spec start = end + 1 - repeat.size
     prove bars[..end + 1] == bars[..start] + [bars[start]] + bars[start + 1..end + 1]
     prove repeat == [bars[start]] + bars[start + 1..end + 1]
-    prove uncut(repeat) == [bars[start]] + uncut(bars[start + 1..end + 1])
-    prove uncut(bars[..end + 1]) == uncut(bars[..start]) + uncut(repeat)
     prove every bar in uncut(bars[start + 1..end + 1]) { bar.label != bars[start].label }
-    prove uncut(bars[..end + 1]).find_last_where(bar => bar.label == bars[start].label)
-      == uncut(bars[..start]).size
   }
 }
 
@@ -135,20 +131,12 @@ pub proof fn performances_ignore_cuts(bars: [PartBar], vamps: [Size], others: [S
 
   if count > 0 {
     spec bar = bars[count - 1]
-    spec earlier = performed(bars[..count - 1], vamps)
     performances_ignore_cuts(bars, vamps, others, count - 1)
-    if bar.measure is none {
-      prove uncut(bars[..count]) == uncut(bars[..count - 1])
-      prove performed(bars[..count], vamps) == earlier + [bar]
-    } else {
+    if bar.measure is not none {
       spec repeat = repeated_bars(bars[..count])
       spec times = times_back(repeat.first()?.signs.begin, vamps, count - 1)
       repeats_ignore_cuts(bars, count - 1)
       copies_ignore_cuts(times, repeat)
-      prove uncut(bars[..count]) == uncut(bars[..count - 1]) + [bar]
-      prove performed(bars[..count], vamps) == earlier + [bar] + copies(times, repeat)
-      prove performed(uncut(bars[..count]), others)
-        == performed(uncut(bars[..count - 1]), others) + [bar] + copies(times, uncut(repeat))
     }
   }
 }

@@ -422,7 +422,6 @@ pub proof fn cut_bars_change_no_warning(bars: [PartBar], others: [PartBar]) {
     swaps_ignore_cuts(bars)
     swaps_ignore_cuts(others)
     prove every swap in was { warns_of(now, swap) }
-    prove every swap in now { warns_of(was, swap) }
   }
 
   if broken_ties(bars) returns was and broken_ties(others) returns now {
@@ -434,8 +433,6 @@ pub proof fn cut_bars_change_no_warning(bars: [PartBar], others: [PartBar]) {
       prove bars.has(bar) and others.has(bar)
       ties_ignore_cuts(bars, bar.label, at, bars.size)
       ties_ignore_cuts(others, bar.label, at, others.size)
-      prove flags(was.get(bar.label), at) == can_break_before(bars, bars.size, bar.label, at)
-      prove flags(now.get(bar.label), at) == can_break_before(others, others.size, bar.label, at)
     }
   }
 }

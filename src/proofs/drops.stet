@@ -16,22 +16,15 @@ proof fn a_drop_moves_no_mark(
     if before.shows_mark(put, label) { now == before.marks.row(put) }
   } by {
     spec heir = first_bar_from(after, put, label)
-    prove after.inherits_mark(before, put, heir)
     prove after.has_mark_left_by(before, heir)
-    prove after.marks.row(heir) == before.marks.row(put)
     prove every other: Label {
       if heir < other <= label { after.marks.row(other) is none }
-    } by {
-      prove after.has_mark_left_by(before, other)
     }
-
-    prove after.shows_mark(heir, label)
   }
 
   prove every heir: Label {
     if after.shows_mark(heir, label) { was is not none }
   } by {
-    prove after.has_mark_left_by(before, heir)
     prove every put: Label {
       if after.inherits_mark(before, put, heir) { before.shows_mark(put, label) }
     } by {
@@ -42,7 +35,6 @@ proof fn a_drop_moves_no_mark(
           spec last = last_mark_through(before, other, label)
           spec next = first_bar_from(after, last, label)
           prove after.inherits_mark(before, last, next)
-          prove after.has_mark_left_by(before, next)
         }
       }
     }
@@ -109,8 +101,6 @@ proof fn a_drop_moves_no_repeat_sign(
     if after.holds(heir, label) {
       any first: Label { before.holds(first, label) }
     }
-  } by {
-    prove after.has_repeat_left_by(before, heir)
   }
 }
 
@@ -145,7 +135,6 @@ proof fn a_drop_keeps_the_played_bars(
     after.has_all_played(name, instrument, latest)
   claim uncut(latest) == uncut(seen)
 
-  prove every label: Label { after.plays(label) == before.plays(label) }
   prove every was in seen {
     every now in latest {
       if was.label == now.label { was == now }
@@ -164,6 +153,4 @@ proof fn a_drop_keeps_the_played_bars(
 proof fn shown_repeats_avoid_cuts(score: Score, bars: [PartBar]) {
   require score.has_signed(bars)
   claim repeats_avoid_cuts(bars)
-
-  prove every bar in bars { score.is_then_due(bar.label, bar.signs.back_to) }
 }

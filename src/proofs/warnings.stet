@@ -305,8 +305,6 @@ proof fn pauses_ignore_cuts(played: [PartBar]) {
   if played.last() is some(last) {
     spec earlier = played[..played.size - 1]
     pauses_ignore_cuts(earlier)
-    prove uncut(played)
-      == if last.measure is none { uncut(earlier) } else { uncut(earlier) + [last] }
   }
 }
 
@@ -317,10 +315,6 @@ proof fn uncut_splits_at(bars: [PartBar], at: Int) {
   claim place < uncut(bars).size and uncut(bars)[place] == bars[at]
   claim uncut(bars)[..place + 1] == uncut(bars[..at + 1])
   claim uncut(bars)[place + 1..] == uncut(bars[at + 1..])
-
-  prove bars == bars[..at + 1] + bars[at + 1..]
-  prove uncut(bars) == uncut(bars[..at + 1]) + uncut(bars[at + 1..])
-  prove uncut(bars[..at + 1]) == uncut(bars[..at]) + [bars[at]]
 }
 
 proof fn swaps_ignore_cuts(bars: [PartBar]) {
@@ -368,15 +362,9 @@ proof fn ties_ignore_cuts(bars: [PartBar], label: Label, at: Int, count: Int) {
   if count > 0 {
     ties_ignore_cuts(bars, label, at, count - 1)
     if bars[count - 1].measure is some(measure) {
-      spec place = uncut(bars[..count - 1]).size
       uncut_splits_at(bars, count - 1)
       performance.repeats_ignore_cuts(bars, count - 1)
       the_next_bar_ignores_cuts(measure.notes, at, bars[count..])
-      the_next_bar_ignores_cuts(measure.notes, at, repeated_bars(bars[..count]))
-      prove uncut(bars[..count]).size == place + 1
-      prove can_break(uncut(bars), place, at) == can_break(bars, count - 1, at)
-    } else {
-      prove uncut(bars[..count]) == uncut(bars[..count - 1])
     }
   }
 }
