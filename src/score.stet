@@ -34,22 +34,21 @@ pub Score is store.Tables
 pub Score is saved_state.Stored {
   // This runs after every change, and nothing is saved if a rule is broken.
   fn rules(before: Score, after: Score, edit tx: saved_state.Tx) {
-    only_cuts_go =
-      after.bars.all_changes(before.bars, (_, was, now) => now is not none or was?.is_cut == true)
-    kept_only_cuts_go = tx.keeps_rule("only a bar that's cut is dropped", only_cuts_go)
-    proved require kept_only_cuts_go
-
-    labels_stay = after.bars.all_changes(before.bars, (label, _, _) => after.has_used(label))
-      and after.dropped.all_changes(before.dropped, (_, _, now) => now is not none)
-    kept_labels_stay = tx.keeps_rule("a bar's label is never forgotten", labels_stay)
-    proved require kept_labels_stay
-
-    labels_are_new = after.bars.all_changes(before.bars, (label, was, _) => {
-      was is not none or not before.dropped.has(label)
+    // These share one pass over the bars, since each pass adds a third to the largest edit's time.
+    bars_come_and_go = after.bars.all_changes(before.bars, (label, was, now) => {
+      bar = was else return not before.dropped.has(label)
+      now is not none or (bar.is_cut and after.dropped.has(label))
     })
 
-    kept_labels_are_new = tx.keeps_rule("no new bar gets a dropped one's label", labels_are_new)
-    proved require kept_labels_are_new
+    kept_bars_come_and_go = tx.keeps_rule(
+      "only a cut bar is dropped, its label is kept, and no new bar gets it",
+      bars_come_and_go,
+    )
+    proved require kept_bars_come_and_go
+
+    labels_stay = after.dropped.all_changes(before.dropped, (_, _, now) => now is not none)
+    kept_labels_stay = tx.keeps_rule("a dropped bar's label is never forgotten", labels_stay)
+    proved require kept_labels_stay
   }
 }
 
@@ -267,7 +266,9 @@ fn Score.comes_first_from(self, start: Label, label: Label) -> Bool {
 pub type BarCount = Int where it >= 1
 
 // Whether a bar has this label, or had it until it was dropped.
-pub fn Score.has_used(self, label: Label) -> Bool { @bars.has(label) or @dropped.has(label) }
+pub spec fn Score.has_used(self, label: Label) -> Bool {
+  @bars.row(label) is not none or @dropped.row(label) is not none
+}
 
 // Whether this score is `before` with silent bars under these labels, which rise, and which no bar
 // had.
