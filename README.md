@@ -109,15 +109,15 @@ An error's word is `bad`, `missing`, `exists`, `cut`, `length`, `pitch`, `instru
 
 **Limits:** 64 parts, 5,000 bars including cut ones but not dropped ones, 32 letters in a label, 128 noteheads and rests in a part's bar, 80 bytes in a mark, and 4,096 bytes in a request. One request edits up to 500 bars, and SCORE shows up to 50. Each insert straight after the same bar needs a longer label (12A, 12.A, 12..A), so the 33rd is refused.
 
-**Memory** is limited by `STET_MEMORY`, or else by the machine. SUBSCRIBE gets `ERR busy` if it would take the server past 60% of that. When memory is short, long replies and changes wait their turn, and a client that has waited 30 to 60 s is sent `ERR busy` and disconnected. The fullest part takes about 115 MB to work out, and 6 MB for each subscriber, or 15 MB if all of its notes are flagged.
+**Memory** is limited by `STET_MEMORY`, or else by the machine. SUBSCRIBE gets `ERR busy` if it would take the server past 60% of that. When memory is short, long replies and changes wait their turn, and a client that has waited 30 to 60 s is sent `ERR busy` and disconnected. The fullest part takes about 115 MB to work out, and 6 MB for each subscriber, or 15 MB if all of its notes are flagged. A dropped bar's label is kept, in about 20 bytes.
 
 ## What's proved
 The proofs begin at a request that has been read, and end just before a part's lines are put into words. They're about calls that return, and take the store's word for its tables. [src/effects.stet](src/effects.stet) says what each accepted command does. The claims share a few small definitions with the code, such as how high a pitch is and what a rest is, so those are only tested.
 
 **Bar numbers**
-- No change takes a label out of the score. This is also checked before every save.
+- Only a bar that's cut ever leaves the score, and no later bar is given its label. This is also checked before every save.
 - A label goes on naming its own bar. A command changes only the bars that it names, and each only as it asks.
-- APPEND and INSERT add as many bars as were asked for. A new bar is silent, and has a label that no bar had. Appended bars count on from the highest number. An inserted bar has the number of the bar that it follows, with letters, and sorts after that bar and before the next one that's played. Which letters it gets, and its key, meter, tempo and instruments, are only tested.
+- APPEND and INSERT add as many bars as were asked for. A new bar is silent, and has a label that no bar had, not even a dropped one. Appended bars count on from the highest number that any bar has had. An inserted bar has the number of the bar that it follows, with letters, and sorts after that bar and before the next one that's played. Which letters it gets, and its key, meter, tempo and instruments, are only tested.
 - Adding bars changes no note and no doubling in any other bar. An appended bar doubles nothing. A bar that's made between two others has exactly the doublings that they agree on. Finding those two, and that a bar that's inserted at either end doubles nothing, are only tested.
 
 **Counted rests**
@@ -126,10 +126,15 @@ The proofs begin at a request that has been read, and end just before a part's l
 - Rests and cuts are gathered as far as they can be, so no two neighboring lines could have been one at concert pitch. A written part breaks its rests in the same places, even where two concert keys are written alike, as C# and Db are for a clarinet.
 
 **Marks and repeats**
-- Marks and repeats change only by their own commands, and only as those ask, so cuts and inserts keep them. No two repeats come to share a bar. Which one `ERR overlap` names is only tested.
+- Marks and repeats change only by their own commands and DROP, and only as those ask, so cuts and inserts keep them. No two repeats come to share a bar. Which one `ERR overlap` names is only tested.
 - A bar has exactly the signs that "Cuts move the signs" gives it, above.
 - No counted rest hides a mark or a repeat sign, and each sign gets a line in the part.
-- A player who counts their rests and follows their signs plays the same bars in the same order as a conductor who goes by the repeats as they're kept, whatever has been cut or inserted, and however long each vamp runs. Reading the signs back from their words is only tested.
+- A player who counts their rests and follows their signs plays the same bars in the same order as a conductor who goes by the repeats as they're kept, whatever has been cut, dropped or inserted, and however long each vamp runs. Reading the signs back from their words is only tested.
+
+**Dropped bars**
+- DROP removes exactly the cut bars in its range, and leaves every other bar as it was.
+- Marks pass on and repeats shrink exactly as "A dropped bar" says, above, and none is left on a bar that has gone.
+- After a drop, each part has the same bars to play, in the same order, with the same labels, music and signs. The same ties are flagged, and the same swaps, by bar, old instrument and the time that the player has. Range and chord warnings go by the bar's music alone. That those lines read just as they did is only tested.
 
 **Pitch**
 - A bar gives a part the instrument that was swapped in there, or else the one that PART named.
@@ -141,7 +146,7 @@ The proofs begin at a request that has been read, and end just before a part's l
 - How notes and keys are spelled, which pitch a name stands for, the tie on a note that NOTE changes, and the table of instruments are only tested.
 
 **Subscribers**
-- A command marks a part as changed exactly when it adds a bar, changes what one gives that part, or changes a mark or a repeat, shown or not. A part that isn't marked has every bar and sign as it was.
+- A command marks a part as changed exactly when it adds or drops a bar, changes what one gives that part, or changes a mark or a repeat, shown or not. A part that isn't marked has every bar and sign as it was.
 - A change holds just the lines that differ between two versions of a part, and applying it gives the new version's lines.
 - Memory is reserved before a part or a page of the score is worked out. The proof asks for just one reservation in each round of changes, of any size. That there's enough, and turning a subscriber away, are only tested ([test/crowd.stet](test/crowd.stet)).
 - Waking a marked part's subscribers, sending them the change, and the order of its lines are only tested.
@@ -155,4 +160,4 @@ The proofs begin at a request that has been read, and end just before a part's l
 ## What's only tested
 Besides what's named above: reading requests and writing replies, passing the right command, part and view to the proved code, PARTS and SCORE, the limits, that a valid request is accepted and a refused one changes nothing, races between clients, and that confirmed changes survive a crash. So is the refusal of a loop of doublings, and the server also checks for one whenever it follows a doubling.
 
-Most of the music is compared with a plain model, which shares no code with the server ([src/model.tests](src/model.tests)). Random edits use every command, every instrument, ranges of bars, chords, ties and tuplets. The model writes out every pass, and plays vamps once, twice and three times. After each edit, every line of every part has to be the model's, with its key signature, spelling and warnings, and so does the word of each refusal. Every spelling is also transposed by letter names, in every key, by up to two octaves.
+Most of the music is compared with a plain model, which shares no code with the server ([src/model.tests](src/model.tests)). Random edits use every command, every instrument, ranges of bars, chords, ties and tuplets. The model writes out every pass, and plays vamps once, twice and three times. After each edit, every line of every part has to be the model's, with its key signature, spelling and warnings, and so does the word of each refusal. No label may be given out twice. Every spelling is also transposed by letter names, in every key, by up to two octaves.
