@@ -112,13 +112,17 @@ An error's word is `bad`, `missing`, `exists`, `cut`, `length`, `pitch`, `instru
 **Memory** is limited by `STET_MEMORY`, or else by the machine. SUBSCRIBE gets `ERR busy` if it would take the server past 60% of that. When memory is short, long replies and changes wait their turn, and a client that has waited 30 to 60 s is sent `ERR busy` and disconnected. The fullest part takes about 115 MB to work out, and 6 MB for each subscriber, or 15 MB if all of its notes are flagged. A dropped bar's label is kept, in about 20 bytes.
 
 ## What's proved
-The proofs begin at a request that has been read, and end just before a part's lines are put into words. They're about calls that return, and take the store's word for its tables. [src/effects.stet](src/effects.stet) says what each accepted command does. The claims share a few small definitions with the code, such as how high a pitch is and what a rest is, so those are only tested.
+The proofs begin at a request that has been read, and end just before a part's lines are put into words. [src/effects.stet](src/effects.stet) says what each accepted command does. The rules below share these gaps:
+- That a line prints the bars, count, key, notes, sign or warning that was worked out for it is only tested. So is the order of a part's lines, and that it has no extra ones.
+- The proofs rely on the table of instruments, and on a few small definitions, such as how high a pitch is and what a rest is. Those are only tested.
+- They don't rule out a crash, and they trust the library that stores the score.
 
 **Bar numbers**
 - Only a bar that's cut ever leaves the score, and no later bar is given its label. This is also checked before every save.
-- A label goes on naming its own bar. A command changes only the bars that it names, and each only as it asks.
+- A label goes on naming its own bar. A command changes only the bars that it names, and each only as it asks. Two parts of that are only tested: that CLEAR ends a doubling of a silent bar, and that SWAP keeps every doubling.
 - APPEND and INSERT add as many bars as were asked for. A new bar is silent, and has a label that no bar had, not even a dropped one. Appended bars count on from the highest number that any bar has had. An inserted bar has the number of the bar that it follows, with letters, and sorts after that bar and before the next one that's played. Which letters it gets, and its key, meter, tempo and instruments, are only tested.
-- Adding bars changes no note and no doubling in any other bar. An appended bar doubles nothing. A bar that's made between two others has exactly the doublings that they agree on. Finding those two, and that a bar that's inserted at either end doubles nothing, are only tested.
+- Adding bars changes no note and no doubling in any other bar. An appended bar doubles nothing.
+- An inserted bar has just the doublings that its two neighbors agree on. Working out what two bars agree on is proved. That INSERT uses this, with the right neighbors, and doubles nothing at either end of the score, is only tested.
 
 **Counted rests**
 - A part has every bar of the score, in order, and with its rests counted out lasts exactly as long as the bars that aren't cut.
@@ -129,12 +133,12 @@ The proofs begin at a request that has been read, and end just before a part's l
 - Marks and repeats change only by their own commands and DROP, and only as those ask, so cuts and inserts keep them. No two repeats come to share a bar. Which one `ERR overlap` names is only tested.
 - A bar has exactly the signs that "Cuts move the signs" gives it, above.
 - No counted rest hides a mark or a repeat sign, and each sign gets a line in the part.
-- A player who counts their rests and follows their signs plays the same bars in the same order as a conductor who goes by the repeats as they're kept, whatever has been cut, dropped or inserted, and however long each vamp runs. Reading the signs back from their words is only tested.
+- A player who counts their rests and follows their signs plays the same bars in the same order as a conductor who goes by the score's repeats, whatever has been cut, dropped or inserted, and however long each vamp runs.
 
 **Dropped bars**
 - DROP removes exactly the cut bars in its range, and leaves every other bar as it was.
 - Marks pass on and repeats shrink exactly as "A dropped bar" says, above, and none is left on a bar that has gone.
-- After a drop, each part has the same bars to play, in the same order, with the same labels, music and signs. The same ties are flagged, and the same swaps, by bar, old instrument and the time that the player has. Range and chord warnings go by the bar's music alone. That those lines read just as they did is only tested.
+- After a drop, each part has the same bars to play, in the same order, with the same labels, music and signs. The same notes and ties are flagged. So are the same swaps, each from the same instrument and with the same time to make it.
 
 **Pitch**
 - A bar gives a part the instrument that was swapped in there, or else the one that PART named.
@@ -142,20 +146,19 @@ The proofs begin at a request that has been read, and end just before a part's l
 - A concert view shows each note at its sound. A written view moves the notes and the signature by exactly the instrument's transposition, so notes that were written for it read back at the same pitch.
 - A doubling sounds its source's notes at its octave, through any chain of doublings. UNDOUBLE keeps that sound, and CLEAR silences the part.
 - CUT, RESTORE, KEY, TEMPO and SWAP leave every part's notes sounding as they did, and METER changes only the silence at the end of a bar. TRANSPOSE moves the signature and every part's notes alike, doubled ones too.
-- No accepted command has a part sound a pitch outside C-1 to G9 more often in a bar than it did, through any chain of doublings, and in cut bars too. So a score that has none never gets one. This is checked on every bar that's edited, and the check is proved to name a part only if the edit gave it such a pitch.
-- How notes and keys are spelled, which pitch a name stands for, the tie on a note that NOTE changes, and the table of instruments are only tested.
+- No accepted command gives a part a new note outside C-1 to G9, even through a chain of doublings or in a cut bar. An older score may keep those that it has. This is checked on every bar that's edited, and the check is proved to name a part only if the edit gave it such a note.
+- How notes and keys are spelled, which pitch a name stands for, and the tie on a note that NOTE changes are only tested.
 
 **Subscribers**
-- A command marks a part as changed exactly when it adds or drops a bar, changes what one gives that part, or changes a mark or a repeat, shown or not. A part that isn't marked has every bar and sign as it was.
+- A part counts as changed exactly when a bar is added or dropped, one of its own bars changes, or a mark or a repeat changes, shown or not. Any other part has every bar and sign as it was. That a changed part's subscribers are then sent the change is only tested.
 - A change holds just the lines that differ between two versions of a part, and applying it gives the new version's lines.
-- Memory is reserved before a part or a page of the score is worked out. The proof asks for just one reservation in each round of changes, of any size. That there's enough, and turning a subscriber away, are only tested ([test/crowd.stet](test/crowd.stet)).
-- Waking a marked part's subscribers, sending them the change, and the order of its lines are only tested.
+- The server reserves some memory before it works out a listing, or a client's changes. That it reserves enough, for every part, and turns a subscriber away when there's too little, is only tested ([test/crowd.stet](test/crowd.stet)).
 
 **Warnings**
 - The notes that are flagged are exactly those outside the instrument's range, or with more pitches than it can sound.
-- A swap is rushed when the silence between the last note on one instrument and the first on the next is too short. With every pass written out, and however long each vamp runs, each rushed swap has a warning on its bar, from its instrument, with its time or a shorter one. Each warning is a swap that some performance has, with just those instruments and times, and a bar has only one from each instrument. Each rest is rounded up to a nanosecond, so a swap that's short by less than that for each rest played may pass.
+- A swap is rushed when the silence between the last note on one instrument and the first on the next is too short. Every swap that's rushed on any pass gets a warning, however long each vamp runs, and no other swap does. A bar has one warning for each instrument that it's rushed from, with the shortest such time. Each rest is rounded up to a nanosecond, so a swap that's short by no more than that rounding may pass.
 - The ties that are flagged are exactly those whose pitches aren't all sounded by the next note played, on some pass of some performance.
-- Every warning that's found, and every bar, rest and cut, gets a line in the part. The lines' wording, and that there are no others, are only tested.
+- Every warning that's found, and every bar, rest and cut, gets a line in the part.
 
 ## What's only tested
 Besides what's named above: reading requests and writing replies, passing the right command, part and view to the proved code, PARTS and SCORE, the limits, that a valid request is accepted and a refused one changes nothing, races between clients, and that confirmed changes survive a crash. So is the refusal of a loop of doublings, and the server also checks for one whenever it follows a doubling.
