@@ -29,3 +29,30 @@ All of it was on the built server, over sockets.
 - **Races:** eight clients adding, marking, cutting and dropping bars through 12 kills and stops. None of 67,234 labels was given twice, and no confirmed drop came back. One cut reached 500 subscribers of a 5,000-bar part in 1.4 s.
 - **Size:** with 500 of the fullest bars in each of 64 parts, an edit of them all took up to 1.4 s, and a restart 2.6 s. With 5,000 such bars, doubled by 63 parts, one mark took 10 s to reach a connection that followed them all. All 64 parts with 5,000 such bars of their own wasn't tried.
 - **Saved data:** a second server on the folder, a link to it, replacing it while in use, a write that fails, a file that's emptied, removed, cut short or has a bit flipped, and a score that the first version saved.
+
+## 2027-01-08, a second look, at 6333a20
+No new bug. The code is as it was for the review above, so its bug and its questions still stand, and weren't tried again.
+
+### For the owner to decide
+Each of these was seen. The first two are the server library's way, and the others may be what you want.
+1. **When memory is short, a few stalled subscribers can get a prompt one disconnected.** With `STET_MEMORY=128M`, 33 clients followed a part of 1,000 bars with 128 notes each, and five stopped reading. After `TEMPO 1-500 90`, up to four of the other 28 got `ERR busy` in place of the change, within 2 to 7 s. README.md says that changes wait their turn for 30 to 60 s. When all 33 read, all had the change in about 2 s.
+2. **Long edits with no pause can take gigabytes of disk, and no page says so.** A score of 30 parts and 3,000 bars, with eight notes in each, is 10 MB. After 600 TEMPO edits of 500 bars, sent in 32 s, its folder was 2 GB, and a restart took 16 s. With 64 parts and the fullest bars, a score of about 150 MB took 6 GB, and still did after 18 idle minutes. A restart gave that room back, in 44 s.
+3. **A new bar can fall into a repeat that nobody can see.** With eight bars, send `INSERT 4 1`, `REPEAT 4A-6 4` and `CUT 4A-6`, and no sign is shown. `INSERT 4 1` then makes 4B, which is played four times. That follows the rule for repeats, but the orchestrator had cut the whole passage.
+4. **A bar that replaces a repeat's cut first bar lands outside the repeat.** After `MARK 3 Verse`, `REPEAT 3-6 2` and `CUT 3`, `INSERT 3 1` gets `ERR cut`, and `INSERT 2 1` makes a bar that's before the mark and outside the repeat. Sending the INSERT first, and then the CUT, avoids this.
+5. **A cut bar's notes can stop an edit, or be lost to one, while no view shows them.** With a whole note for b in a cut bar 3, `METER 1-8 3/4` gets `ERR length … in bar 3`, and `SCORE 3` gives only `3 cut`. `DOUBLE b 1-8 a 0` erases that note, so RESTORE doesn't bring it back. NOTES.md does say that a range includes its cut bars.
+6. **A spelling doesn't always come back.** The sound is always right.
+   - In concert B, `WRITE b 1 clarinet A#4:1/1` reads back as `Bb4` in the clarinet's own part. Other sharps do the same in the sharpest keys.
+   - In F#, `TRANSPOSE 3-6 -1` and then `TRANSPOSE 3-6 1` leave those bars in Gb. So trying a key and going back adds two changes of key, and breaks the rests there.
+7. **A pit's drums, keyboard and singers have no instrument.** `drums`, `percussion`, `keyboard`, `synth` and `voice` get `ERR bad`. Giving them another instrument means taking its range and chord warnings.
+8. **A file of requests that begins with a byte order mark,** as some editors save it, gets `ERR unknown command`, and none of it runs.
+
+The other gaps that README.md and NOTES.md name were as they say, where tried: CLEAR, SWAP and INSERT beside doublings, the tie on a changed note, which repeat `ERR overlap` names, UNMARK showing an earlier mark, and the 33rd and 833rd inserts at one place.
+
+### What was tried
+All of it was on the built server, over sockets.
+- **Spelling:** all 35 spellings in all 30 keys, shown for each of the 33 instruments and transposed by up to four octaves each way, beside the rule in NOTES.md. Each was also written for each instrument and read back.
+- **The largest score:** all 64 parts with 5,000 of the fullest bars of their own. It took 2.8 GB of memory, an edit of 500 bars up to 1.6 s, and a restart up to 30 s. The part that was compared was the same after a kill and after a stop.
+- **Subscribers in a race:** six editors sent 72,000 requests while eight clients subscribed, changed views, unsubscribed and fell behind, and the server was paused for a second. Every change applied cleanly, and every copy ended as SHOW gave it.
+- **Older scores:** 18 random scores, saved by builds from before tie warnings, before DROP and before bar numbers passed 65,535, and then killed or stopped. All opened unchanged, and took more edits and restarts. A doubling that was already above G9 behaved as NOTES.md says. The two older builds refuse a newer score, and leave it whole.
+- **Saving:** writes that fail and then work again, with no restart, and 60 copies of a folder in use, which all opened.
+- **Connections:** 120,000 garbled requests, with no panic. Lines of 4,096 and 4,097 bytes, a request split around changes, 200,000 requests sent before any reply was read, and more clients than there's room for. On the real clock, an idle connection closed at 30 minutes, and a subscriber and one that had sent a blank line stayed.
