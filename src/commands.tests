@@ -294,6 +294,37 @@ test "no part can end up doubling itself, or a part that isn't there" {
     == "ERR missing part d"
 }
 
+test "a DOUBLE with its names the wrong way round is refused, and erases nothing" {
+  var score = eight_bars_after(["WRITE a 3 concert C5:1/1"])
+  before = score.lines("SCORE 1-8")
+  expect score.ask("DOUBLE a 1-8 b 0") == "ERR exists notes in bar 3"
+  expect score.lines("SCORE 1-8") == before
+
+  score.make(["DOUBLE b 1-8 a 0", "DOUBLE b 1-8 a -1"])
+  expect score.lines("SHOW b").has("3 play clarinet D 4/4 120 D4:1/1")
+  expect score.ask("DOUBLE a 3 b 0") == "ERR loop of doublings in bar 3"
+  score.make(["UNDOUBLE b 1-8"])
+  expect score.ask("DOUBLE b 1-8 a {each(0, 10)}") == "ERR exists notes in bar 3"
+}
+
+test "a note in a cut bar stops a DOUBLE until it's cleared, and rests don't" {
+  var score = eight_bars_after(["WRITE b 2 concert r:1/2 r:1/2", "WRITE b 5 concert C5:1/1"])
+  score.make(["CUT 5"])
+  expect score.ask("DOUBLE b 1-8 a 0") == "ERR exists notes in bar 5"
+  score.make(["DOUBLE b 1-4 a 0", "RESTORE 5"])
+  expect score.lines("SHOW b").has("5 play clarinet D 4/4 120 D5:1/1")
+  score.make(["CUT 5", "CLEAR b 1-8", "DOUBLE b 1-8 a 0"])
+}
+
+test "the first bar that's at fault decides why a DOUBLE is refused" {
+  var score = duet_after(["WRITE a 1 concert C5:1/1", "WRITE b 2 concert r:3/4 C5:1/4"])
+  score.make(["DOUBLE a 3 b 0", "WRITE b 4 concert C5:1/1"])
+  expect score.ask("DOUBLE b 1-4 a 10")
+    == "ERR pitch would sound outside C-1 to G9 in bar 1 for part b"
+  expect score.ask("DOUBLE b 2-4 a 10") == "ERR exists notes in bar 2"
+  expect score.ask("DOUBLE b 3-4 a 10") == "ERR loop of doublings in bar 3"
+}
+
 test "a doubling can't be taken past G9, by DOUBLE or by an edit to its source" {
   refusal = "ERR pitch would sound outside C-1 to G9 in bar 1 for part b"
   var score = duet_after(["WRITE a 1 concert C5:1/1"])
