@@ -185,6 +185,14 @@ pub spec fn leaves_others_alone(before: Bar, after: Bar, part: PartName) -> Bool
     }
 }
 
+// Whether each part that had a note of its own still has just what it did.
+pub spec fn Bar.keeps_own_notes_of(self, before: Bar) -> Bool {
+  opaque
+  every part: PartName {
+    is_silence(before.own_sounds(part)) or @notes.get(part) == before.notes.get(part)
+  }
+}
+
 // Whether the part is heard to play these notes, this many semitones lower.
 pub spec fn Bar.plays(self, part: PartName, notes: [Note], transposition: Int) -> Bool {
   sounds(notes) == raised(@heard(part), transposition)
@@ -314,6 +322,7 @@ pub fn Bar.doubling(self, part: PartName) -> Doubling? { @doublings.get(part) }
 // The doubling takes the place of the part's own notes.
 pub fn Bar.double(edit self, part: PartName, doubling: Doubling) {
   claim if succeeds { @doubling(part) == doubling }
+  claim if succeeds { @keeps_own_notes_of(old self) }
   claim leaves_others_alone(old self, self, part)
 
   if doubling.source == part or @chain_from(doubling.source).any(link => link.source == part) {

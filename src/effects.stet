@@ -117,8 +117,9 @@ spec fn has_effect(command: Command, score: Score, was: Bar, now: Bar) -> Bool {
         transposition(target),
       )
     :clear(part, _) => leaves_others_alone(was, now, part) and is_silence(now.heard(part))
-    :double(part, _, doubling) =>
-      leaves_others_alone(was, now, part) and now.doubling(part) == doubling
+    :double(part, _, doubling) => leaves_others_alone(was, now, part)
+      and now.doubling(part) == doubling
+      and now.keeps_own_notes_of(was)
     :undouble(part, _) => leaves_others_alone(was, now, part)
       and now.doubling(part) is none
       and now.heard(part) == was.heard(part)

@@ -98,6 +98,7 @@ pub fn ModelBar.double(edit self, player: Int, source: Int, octaves: Int) {
   var leader = source
   while leader != player and @lines[leader] is :follows(other, _) { leader = other }
   if leader == player { fail Refusal { word: "loop" } }
+  if @lines[player] is :own(_) and not @is_silent(player) { fail Refusal { word: "exists" } }
   @lines[player] = :follows(source, octaves)
 }
 
