@@ -18,6 +18,7 @@ None.
 12. No counted rest hides a mark or a repeat sign.
 13. Only a bar that's cut is ever dropped.
 14. Dropping bars changes nothing that I play, and no sign or warning that I see.
+15. DOUBLE never erases a note of a part's own, even in a cut bar.
 
 ## Other rules
 - New bars go after any lettered bars that were cut from the same place. So once 12A is cut, inserting after 12 makes 12B, and a restored 12A is played before it.
@@ -27,7 +28,8 @@ None.
 - A new bar takes a part's doubling if the nearest bars on both sides that aren't cut give that part the same source and octaves. Otherwise, and so at either end of the score, the part doubles nothing there.
 - An edit to a range applies to its cut bars too, so they fit if they're restored. WRITE, NOTE, INSERT and MARK refuse a cut bar.
 - METER adds or drops silence at the end of a bar, and is refused if a note wouldn't fit, or the added rest would be one too many for the bar.
-- DOUBLE discards the part's own notes in those bars. A part may double one that doubles a third, but never in a loop.
+- DOUBLE replaces the part's rests or its doubling in those bars. A part may double one that doubles a third, but never in a loop.
+- The first bar that's at fault decides why a DOUBLE is refused. Within a bar, `loop` comes first, then `exists`, and then `pitch`.
 - An edit to a doubled bar stays in the edited part, and ends its doubling in that bar. It never changes the part that was being doubled.
 - SWAP leaves the notes sounding as they did.
 - A transposed key has at most six sharps or flats, unless it moves by whole octaves. Of six sharps and six flats, it takes whichever is nearer the old signature, and sharps if neither is. Its notes are respelled with it, and so is a note that would need a triple sharp or flat.

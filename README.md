@@ -72,6 +72,8 @@ A request is one line. A line that's empty or only white space is ignored, and g
 
 **Notes** are a pitch and a fraction of a whole note: `F#4:1/4`, a rest `r:3/8`, a chord `C4+E4:1/2`, a triplet eighth `Bb3:1/12`, or tied to the next, `G4:1/1~`. Middle C is C4. `for` is `concert`, or the instrument whose written pitch you're giving. If the player doesn't have that one in this bar, the edit is refused, so a swap that you haven't seen can't change how your notes sound. A request that would make any part sound outside C-1 to G9 gets `ERR pitch`, which names the bar, and the part too if only a doubling would.
 
+**A doubling** never replaces a part's own notes. If the part has one in any of the bars, cut or not, DOUBLE gets `ERR exists notes in bar BAR`, so CLEAR them first. Rests don't count, nor do notes that come through a doubling, but those that UNDOUBLE copied do.
+
 **A repeat** holds every bar whose label sorts from its first to its last, cut or not, including those inserted later. REPEAT or VAMP with the same first and last bars replaces it. Sharing a bar in any other way gets `ERR overlap`, which names the earliest such repeat.
 
 **A dropped bar** has no line in a part or in SCORE. A request that names it, alone or as an end of a range, gets `ERR missing`, and a range that passes over it skips it. No other bar is ever given its label. A mark that was put on it passes to the first bar that's left in its section, cut or not, and a repeat shrinks to the first and last bars that it has left. A mark or a repeat with no bars left goes.
@@ -145,6 +147,7 @@ The proofs begin at a request that has been read, and end just before a part's l
 - After WRITE or NOTE, the notes sound as given, less the transposition of the instrument that the request named, which has to be the player's in that bar. NOTE leaves the bar's other notes sounding as they did. Neither changes another part's own notes or doubling.
 - A concert view shows each note at its sound. A written view moves the notes and the signature by exactly the instrument's transposition, so notes that were written for it read back at the same pitch.
 - A doubling sounds its source's notes at its octave, through any chain of doublings. UNDOUBLE keeps that sound, and CLEAR silences the part.
+- DOUBLE never erases a note of any part's own, even in a cut bar. Which bar its refusal names is only tested.
 - CUT, RESTORE, KEY, TEMPO and SWAP leave every part's notes sounding as they did, and METER changes only the silence at the end of a bar. TRANSPOSE moves the signature and every part's notes alike, doubled ones too.
 - No accepted command gives a part a new note outside C-1 to G9, even through a chain of doublings or in a cut bar. An older score may keep those that it has. This is checked on every bar that's edited, and the check is proved to name a part only if the edit gave it such a note.
 - How notes and keys are spelled, which pitch a name stands for, and the tie on a note that NOTE changes are only tested.

@@ -319,7 +319,7 @@ pub fn Bar.swap_to(edit self, part: PartName, instrument: Instrument) {
 
 pub fn Bar.doubling(self, part: PartName) -> Doubling? { @doublings.get(part) }
 
-// The doubling takes the place of the part's own notes.
+// The doubling takes the place of the part's rests, or of another doubling.
 pub fn Bar.double(edit self, part: PartName, doubling: Doubling) {
   claim if succeeds { @doubling(part) == doubling }
   claim if succeeds { @keeps_own_notes_of(old self) }
@@ -327,6 +327,10 @@ pub fn Bar.double(edit self, part: PartName, doubling: Doubling) {
 
   if doubling.source == part or @chain_from(doubling.source).any(link => link.source == part) {
     fail BarFault.doubles_itself
+  }
+
+  if @notes.get(part) is some(notes) and not notes.all(note => note.is_rest()) {
+    fail BarFault.has_own_notes
   }
 
   @notes.swap_remove(part)

@@ -23,6 +23,7 @@ pub table BarFault | message: Str {
   too_many_notes   | "limit of notes"
   extreme_pitch    | "pitch would sound outside C-1 to G9"
   doubles_itself   | "loop of doublings"
+  has_own_notes    | "exists notes"
   no_note          | "missing note"
   other_instrument | "instrument isn't the one that the part has"
 }

@@ -70,7 +70,7 @@ test "it can be mended all at once" {
   var score = older_score()
   request = each(
     "DOUBLE b 1 a 1",
-    "DOUBLE a 1 c 0",
+    "DOUBLE b 1 c 0",
     "CLEAR a 1",
     "CLEAR b 1",
     "WRITE a 1 concert C-1:1/1",
