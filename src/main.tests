@@ -499,3 +499,27 @@ test "whatever fails, a drop is made whole or not at all, and a confirmed one is
     if reply.starts_with("ERR unsaved") { expect was_lost }
   })
 }
+
+// ## Batches
+
+test "a subscriber's batch of edits comes back as one change, before the reply to UNSUBSCRIBE" {
+  with_server(() => {
+    make(["PART a flute", "PART b clarinet", "APPEND 8"])
+    _ = send("editor", "SUBSCRIBE a")
+    expect send("editor", "CUT 3\nCUT 9\nCUT 4\nUNSUBSCRIBE a").lines() == [
+      "OK",
+      "ERR missing bar 9",
+      "OK",
+      "CHANGE a 4",
+      "- 1-8 rest 8 flute C 4/4 120",
+      "+ 1-2 rest 2 flute C 4/4 120",
+      "+ 3-4 cut",
+      "+ 5-8 rest 4 flute C 4/4 120",
+      "OK",
+    ]
+
+    _ = send("editor", "SUBSCRIBE a")
+    reply = write_bytes("editor", "CUT 5\nPAR", 1s).bytes().utf8_lossy()
+    expect reply.starts_with("OK\nCHANGE a 4\n") and reply.lines().has("+ 3-5 cut")
+  })
+}

@@ -15,6 +15,11 @@ pub fn Client.new(port: net.Port) -> Client {
 
 pub fn Client.send(edit self, request: Str) { @connection.send("{request}\n") }
 
+// Sends these in one write, and keeps what arrives in the meantime for `next_line`.
+pub fn Client.send_batch(edit self, requests: [Text]) {
+  @connection.send_while_reading("{requests.join("\n")}\n", 1 << 28)
+}
+
 pub fn Client.next_line(edit self) -> Text { @connection.read_line(1 << 16).utf8_lossy() }
 
 pub fn Client.ask(edit self, request: Str) -> Text {
