@@ -2,6 +2,7 @@
 import tasks
 import server/scenarios {
   checkpoint, close, power_loss, send_sigterm, set_disk_fault, start, wait, write_bytes,
+  write_bytes_until,
 }
 
 with scenarios
@@ -521,5 +522,114 @@ test "a subscriber's batch of edits comes back as one change, before the reply t
     _ = send("editor", "SUBSCRIBE a")
     reply = write_bytes("editor", "CUT 5\nPAR", 1s).bytes().utf8_lossy()
     expect reply.starts_with("OK\nCHANGE a 4\n") and reply.lines().has("+ 3-5 cut")
+  })
+}
+
+table Step  | request: Str               | reply: Str?                | is_lookup: Bool {
+  cut       | "CUT 2"                    | "OK"                       | false
+  restore   | "RESTORE 2"                | "OK"                       | false
+  mark      | "MARK 3 Verse"             | "OK"                       | false
+  unmark    | "UNMARK 3"                 | "OK"                       | false
+  write     | "WRITE a 1 concert C5:1/1" | "OK"                       | false
+  clear     | "CLEAR a 1"                | "OK"                       | false
+  refused   | "CUT 9"                    | "ERR missing bar 9"        | false
+  malformed | "CUT"                      | "ERR bad request"          | false
+  blank     | " "                        | none                       | false
+  parts     | " PARTS"                   | "OK 2"                     | true
+  score     | "SCORE 4"                  | "OK 1"                     | true
+  show      | "SHOW c"                   | "ERR missing part c"       | true
+  bad_show  | "SHOW"                     | "ERR bad request"          | true
+  subscribe | "SUBSCRIBE d"              | "ERR missing part d"       | true
+  leave     | "UNSUBSCRIBE b"            | "ERR missing subscription" | true
+}
+
+// A reply's first line, up to any comma, and the changes that had come before it.
+data Answer { reply: Text, changes: List<Text> }
+
+fn is_change(line: Str) -> Bool { line.words().first() is some("CHANGE" | "+" | "-") }
+
+fn answers(received: [Text]) -> List<Answer> {
+  var found = List<Answer>()
+  for at, line in received {
+    if line.starts_with("OK") or line.starts_with("ERR") {
+      found.push(Answer { reply: line.cut(',').0, changes: received[..at].filter(is_change) })
+    }
+  }
+
+  found
+}
+
+// What follows a batch's last whole request.
+type Ending = silence | half_a_line | unknown_command | overlong_line
+
+fn check_batch(steps: [Step], ending: Ending) {
+  make(["PART a flute", "PART b clarinet", "APPEND 4"])
+
+  // The steps are first taken one at a time, to see what part each should leave.
+  parts = steps.map(step => {
+    _ = send("orchestrator", step.request)
+    mirror(reply_lines("reader", "SHOW a"))
+  })
+
+  make(["RESTORE 2", "UNMARK 3", "CLEAR a 1"])
+  first = reply_lines("editor", "SUBSCRIBE a")
+  (tail, goodbye): (Text, List<Text>) = match ending {
+    :silence => ("", [])
+    :half_a_line => ("CUT 4", [])
+    :unknown_command => ("HELLO\nCUT 4\n", ["ERR unknown command"])
+    :overlong_line => ("{"x".repeat(5_000)}\n", ["ERR limit of 4096 bytes in a line"])
+  }
+
+  batch = steps.map(step => "{step.request}\n").join("") + tail
+  text = write_bytes("editor", batch, 1s).bytes().utf8_lossy()
+  received = text.lines().map(line => copy line)
+  var left = answers(received)
+  for at, step in steps {
+    expected = step.reply else continue
+    answer = left.remove(0)
+    expect answer.reply == expected
+    if step.is_lookup { expect mirror(first + answer.changes) == parts[at] }
+  }
+
+  expect left.map(answer => copy answer.reply) == goodbye
+  expect mirror(first + received.filter(is_change)) == (parts.last() else mirror(first))
+
+  // Working out a part is what takes the time, so only a lookup or the batch's end may cause it.
+  expect received.count(line => line.starts_with("CHANGE"))
+    <= steps.count(step => step.is_lookup) + 1
+}
+
+type Batch = List<Step> where it.size <= 16
+
+test "however a batch goes on and ends, its changes all come in time, and as few as can be" (
+  steps: Batch,
+  ending: Ending,
+) {
+  set_time_limit(120s)
+  with_server(() => check_batch(steps, ending))
+}
+
+test "a batch's changes arrive even if its last line closes the connection" {
+  ending = each(Ending.all)
+  with_server(() => check_batch([:cut, :blank, :malformed, :write], ending))
+}
+
+test "a subscriber who never stops sending is still sent changes" {
+  with_server(() => {
+    make(["PART a flute", "APPEND 1"])
+    first = reply_lines("editor", "SUBSCRIBE a")
+
+    // The batch takes at least five seconds.
+    set_disk_fault(:slow(50ms))
+    batch = List.filled_by(100, at => "MARK 1 M{at}\n").join("")
+    reply = write_bytes_until("editor", batch, 1m, so_far => so_far.bytes().contains("M99"))
+    text = reply.bytes().utf8_lossy()
+    received = text.lines().map(line => copy line)
+    expect mirror(first + received) == mirror(reply_lines("reader", "SHOW a"))
+
+    runs = received.split_where(line => line.starts_with("CHANGE"))
+    counts = runs.map(run => run.count(line => line == "OK"))
+    expect counts.sum() == 100 and counts.size <= 30
+    expect counts.all(count => count <= 20)
   })
 }

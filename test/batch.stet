@@ -100,6 +100,16 @@ fn notes(pitch: Str) -> List<Text> {
   })
 }
 
+fn close_after_batch(edit editor: Client) {
+  editor.send_batch(["MARK 2 First", "MARK 3 Last"])
+  Net.shutdown(editor.socket)
+
+  // This fails if the server closes the connection first.
+  for _ in 0..part_count {
+    while editor.next_line() != "+ 3 mark Last" {}
+  }
+}
+
 fn main() {
   with_server([], port => {
     var orchestrator = Client(port)
@@ -107,5 +117,6 @@ fn main() {
     var follower = Follower(port)
     compare(edit orchestrator, marks(5), edit follower, marks(1))
     compare(edit orchestrator, notes("D5"), edit follower, notes("E5"))
+    close_after_batch(edit follower.client)
   })
 }

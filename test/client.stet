@@ -5,7 +5,7 @@ import settings
 import unix
 import server/listener
 
-pub type Client { socket: net.Conn, connection: listener.Connection }
+pub type Client { pub socket: net.Conn, connection: listener.Connection }
 
 pub fn Client.new(port: net.Port) -> Client {
   socket = net.connect("127.0.0.1", port)
