@@ -19,6 +19,7 @@ None.
 13. Only a bar that's cut is ever dropped.
 14. Dropping bars changes nothing that I play, and no sign or warning that I see.
 15. DOUBLE never erases a note of a part's own, even in a cut bar.
+16. However I send my edits, I'm sent every change to the parts that I follow.
 
 ## Other rules
 - New bars go after any lettered bars that were cut from the same place. So once 12A is cut, inserting after 12 makes 12B, and a restored 12A is played before it.
@@ -47,6 +48,7 @@ None.
 - If two people edit the same bar, the later edit stands.
 - A part can't be removed or renamed.
 - Everyone who can connect is trusted, so there's no quota. One client can take all the room for subscribers, and if its parts then grow, others can be disconnected with `ERR busy`.
+- While a subscriber keeps sending edits, its changes wait, including those from other people's edits. They're sent once it pauses, for which 20 ms is enough, or else after the edit that takes the batch past 250 ms, or past three times as long as its last changes took to work out, if that's longer.
 - A connection with no subscription is closed after 30 idle minutes. A blank line gets no reply, but starts those minutes again.
 - A client that reads none of a reply or a change for 60 s is disconnected, or for 2 s if memory is short.
-- A client that closes its sending side is sent its replies, and its subscriptions then end.
+- A client that closes its sending side is sent its replies and the changes from its edits, and its subscriptions then end. Those changes also come before the error for an unknown command or an overlong line.

@@ -105,7 +105,7 @@ Cuts move the signs. `begin` is shown on a repeat's first bar that isn't cut, an
 
 `swap` flags a change of instrument that's rushed on any pass, including on the way back. A bar gets one line for each instrument that it's rushed from, with the shortest such time. A repeat in which the player is silent gives them the time of all its passes, but a vamp gives only one.
 
-Between replies, a subscriber is sent `CHANGE part n` and n lines. Remove those marked `-`, add those marked `+`, and sort by first bar and then by text to have what SHOW would give. A client that falls behind gets several edits as one change.
+Between replies, a subscriber is sent `CHANGE part n` and n lines. Remove those marked `-`, add those marked `+`, and sort by first bar and then by text to have what SHOW would give. A client that falls behind gets several edits as one change. So does one that sends a batch of edits, which takes about as long as it would on another connection. The changes from your own edits come before the reply to your next SHOW, SCORE, PARTS, SUBSCRIBE or UNSUBSCRIBE, even a refusal. They also arrive if you send nothing more, stop in the middle of a line, or never stop sending.
 
 An error's word is `bad`, `missing`, `exists`, `cut`, `length`, `pitch`, `instrument`, `loop`, `overlap`, `limit`, `busy`, `unsaved`, `unsure` or `unknown`. After `unsure`, or no reply, look before you send a change again. After any other, nothing has changed. An unknown command or an overlong line also closes the connection.
 

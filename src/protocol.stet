@@ -51,6 +51,12 @@ pub fn listing(heading: Str, lines: [Text]) -> Text {
   text
 }
 
+// Whether a line's reply has to follow the changes from its client's earlier edits. This goes by
+// the first word alone, so a client can rely on it even if the request is refused.
+pub fn is_lookup(line: [u8]) -> Bool {
+  line.words().first() is some("PARTS" | "SCORE" | "SHOW" | "SUBSCRIBE" | "UNSUBSCRIBE")
+}
+
 pub fn parse(line: [u8]) -> Request {
   text = line.utf8() else fail Rejection.unknown_command
   words = text.words().list()

@@ -4,6 +4,7 @@ import cores
 import error
 import net
 import runtime
+import tasks
 import server/listener
 import server/rules
 import ./commands
@@ -27,46 +28,102 @@ pub const options: listener.Options = listener.Options {
   memory_per_connection: 1 << 20,  // A subscriber's connection holds a copy of its part.
 }
 
-// The parts that a client subscribes to, each as the client last saw it.
-type Subscriptions = Map<PartName, Sheet>
+type Subscriptions {
+  sheets: Map<PartName, Sheet> = Map(),  // each as the client last saw it
+  cost: Duration = 0s,                   // how long the last changes took to work out
+}
+
+// How long a batch may keep changes waiting. Working them out then takes a quarter of its time.
+fn Subscriptions.longest_batch(self) -> Duration { max(@cost * 3, 250ms) }
+
+// A batch may arrive in pieces, but waiting for the next one mustn't slow a single edit by much.
+fn Subscriptions.longest_pause(self) -> Duration { min(@cost / 10, 20ms).round_down(1ms) }
 
 pub fn handle_connection(edit connection: listener.Connection) {
-  var subscriptions: Subscriptions = Map()
+  var subscriptions = Subscriptions {}
   loop {
     send_changes(edit connection, edit subscriptions)
-    line = wait_for_request(edit connection, subscriptions) else continue
-    if line.utf8() is some(text) and text.is_blank() { continue }
-    reply = respond(edit connection, line, edit subscriptions) catch Rejection(reason) {
-      // The client may be speaking another protocol, so its later lines mustn't run as commands.
-      if reason is :unknown_command { return connection.send("{reason.reply()}\n") }
-      reason.reply()
+    var line = wait_for_request(edit connection, subscriptions) else continue
+
+    // Working out a part takes far longer than an edit, so a batch of edits shares one change.
+    batch_end = Clock.monotonic() + subscriptions.longest_batch()
+    loop {
+      if not answer(edit connection, line, edit subscriptions) { return }
+      if subscriptions.sheets.is_empty() or Clock.monotonic() >= batch_end { break }
+      line = request_within(edit connection, subscriptions.longest_pause()) else break
+    }
+  }
+}
+
+// Returns false if the connection has to close.
+fn answer(
+  edit connection: listener.Connection,
+  line: [u8],
+  edit subscriptions: Subscriptions,
+) -> Bool {
+  if line.utf8() is some(text) and text.is_blank() { return true }
+  if protocol.is_lookup(line) { send_changes(edit connection, edit subscriptions) }
+  reply = respond(edit connection, line, edit subscriptions) catch Rejection(reason) {
+    // The client may be speaking another protocol, so its later lines mustn't run as commands.
+    if reason is :unknown_command {
+      send_changes(edit connection, edit subscriptions)
+      connection.send("{reason.reply()}\n")
+      return false
     }
 
-    connection.send("{reply}\n")
+    reason.reply()
   }
+
+  connection.send("{reply}\n")
+  true
 }
 
 // Nothing is queued for a slow client. It skips ahead to the part as it is now.
 fn send_changes(edit connection: listener.Connection, edit subscriptions: Subscriptions) {
   claim before Sheet.new(_, _, _) { listener.Connection.reserve_memory returned _ }
 
-  for name in subscriptions.keys() {
-    edit seen = subscriptions.get(name) else panic("it's one of the keys")
+  var cost = 0s
+  for name in subscriptions.sheets.keys() {
+    edit seen = subscriptions.sheets.get(name) else panic("it's one of the keys")
     if not database.state().has_changed(name, seen.revision) { continue }
     view = seen.view
-    latest = {
+    (start, latest) = {
       connection.reserve_memory(memory_for(:show(name, view)))
-      read_score(score => Sheet(score, name, view))
+      (Clock.monotonic(), read_score(score => Sheet(score, name, view)))
     } catch Rejection(_) {
       panic("parts are never removed")
     }
 
     lines = latest.changes_since(seen).lines()
     seen = latest
+    cost += Clock.monotonic() - start
     if not lines.is_empty() {
       connection.send("{protocol.listing("CHANGE {name}", lines)}\n")
+      connection.flush()  // `send` holds its output back while the client has requests waiting.
     }
   }
+
+  if cost > 0s { subscriptions.cost = cost }
+}
+
+const no_news = tasks.Notify.new()
+
+// Returns none unless a whole request arrives in time. An overlong line or the end of the input is
+// left for `wait_for_request` to meet, so that the batch's changes are sent first.
+fn request_within(edit connection: listener.Connection, pause: Duration) -> List<u8>? {
+  deadline = Clock.monotonic() + pause
+  while not connection.buffered().first_items(max_line_size + 1).has('\n') {
+    if connection.buffered_size() > max_line_size { return none }
+    left = max(deadline - Clock.monotonic(), 0s)
+    waited = connection.wait_for_more_input_or(no_news, left, () => false) catch :closed
+        | :draining {
+      return none
+    }
+
+    if waited is not :input { return none }
+  }
+
+  connection.read_line(max_line_size)
 }
 
 // Returns none if one of the client's parts changes first.
@@ -74,7 +131,7 @@ fn wait_for_request(
   edit connection: listener.Connection,
   subscriptions: Subscriptions,
 ) -> List<u8>? {
-  revisions = subscriptions.map((name, seen) => (name, seen.revision))
+  revisions = subscriptions.sheets.map((name, seen) => (name, seen.revision))
   news = database.watch(
     score => revisions.any(((name, revision)) => score.has_changed(name, revision))
   ) catch _ {
@@ -82,7 +139,7 @@ fn wait_for_request(
   }
 
   // A subscriber may only listen. TCP keepalive drops a dead one.
-  connection.idle_timeout = if subscriptions.is_empty() { idle_timeout } else { forever }
+  connection.idle_timeout = if subscriptions.sheets.is_empty() { idle_timeout } else { forever }
   connection.mark_idle()
   connection.read_line_or(max_line_size, news.key, () => news.is_due())
 }
@@ -107,11 +164,11 @@ fn respond(
       connection.reserve_memory(needed)
       latest = read_score(score => Sheet(score, name, view))
       reply = protocol.listing("OK", latest.lines)
-      subscriptions[name] = latest
+      subscriptions.sheets[name] = latest
       reply
     }
     :unsubscribe(name) => {
-      if subscriptions.swap_remove(name) is none { fail Rejection.not_subscribed }
+      if subscriptions.sheets.swap_remove(name) is none { fail Rejection.not_subscribed }
       "OK"
     }
   }
