@@ -556,6 +556,33 @@ test "a repeat holds the bars that are inserted inside it, and any of its bars r
   }
 }
 
+test "a bar can't be inserted into a repeat that's wholly cut" {
+  var score = eight_bars_after(["INSERT 4 1", "REPEAT 4A-6 4", "CUT 4A-6"])
+  expect score.ask("INSERT 4 1") == "ERR overlap with repeat 4A-6"
+  score.make(["RESTORE 6"])
+  expect score.ask("INSERT 4 1") == "OK 4B"
+  expect score.outline().has("4B begin repeat 4") and score.outline().has("6 then back to 4B")
+
+  score.make(["CUT 4A-6", "UNREPEAT 5"])
+  expect score.ask("INSERT 4 1") == "OK 4C"
+  expect score.outline() == ["1-4 rest 4", "4A-4B cut", "4C rest 1", "5-6 cut", "7-8 rest 2"]
+  score.make(["VAMP 2-3", "CUT 2-3"])
+  expect score.ask("INSERT 1 1") == "OK 1A"
+}
+
+test "that goes for the very start too, but not once the new bars would be outside the repeat" {
+  var score = eight_bars_after(["INSERT 0 2", "VAMP 0A-1", "CUT 0A-1"])
+  expect score.ask("INSERT 0 30") == "ERR overlap with repeat 0A-1"
+  if each(false, true) {
+    score.make(["DROP 0A-0B"])
+  } else {
+    score.make(["UNREPEAT 1", "VAMP 0A-0B"])
+  }
+
+  expect score.ask("INSERT 0 2") == "OK 0C 0D"
+  expect not score.ask("SHOW a").contains("vamp")
+}
+
 test "a repeat that shares a bar with others is refused, by naming the earliest" {
   var score = eight_bars_after(["VAMP 6", "REPEAT 2-4 99"])
   bars = each("1-2", "1-8", "2", "2-3", "2-5", "3", "3-4", "4-6")
