@@ -19,6 +19,10 @@ pub fn run(edit score: Score, command: Command) -> Text {
     score.has_signs_on_bars() and if command is :drop(_) { score.is_left_by(old score) }
   }
 
+  claim if succeeds and (old score).has_repeats_apart() and (old score).has_signs_on_bars() {
+    if command is :append(_) | :insert(_, _) { score.brings_back_no_repeat_of(old score) }
+  }
+
   claim if succeeds { score.adds_no_extremes_to(old score) }
   claim if succeeds { score.marks_changes_since(old score) }
 

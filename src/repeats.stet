@@ -35,6 +35,18 @@ pub spec fn Score.is_in_repeat(self, first: Label, label: Label) -> Bool {
   }
 }
 
+pub spec fn Score.is_wholly_cut(self, first: Label) -> Bool {
+  every label: Label { not (@holds(first, label) and @plays(label)) }
+}
+
+// Each repeat that nobody could see still has no bar to play.
+pub spec fn Score.brings_back_no_repeat_of(self, before: Score) -> Bool {
+  opaque
+  every first: Label {
+    if before.is_wholly_cut(first) { @is_wholly_cut(first) }
+  }
+}
+
 fn Score.repeat_under(self, first: Label) -> Repeat {
   @repeats.get(first) else panic("that's one of the table's keys")
 }

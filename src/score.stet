@@ -319,6 +319,7 @@ pub fn Score.append(edit self, count: BarCount) -> List<Label> {
     every label in result { @bars.row(label) is some(bar) and bar.doubles_nothing() }
   }
 
+  claim if succeeds and (old self).has_signs_on_bars() { @brings_back_no_repeat_of(old self) }
   claim if succeeds { @marks_changes_since(old self) }
 
   @check_room_for(count)
@@ -337,6 +338,10 @@ pub fn Score.insert(edit self, after: Label, count: BarCount) -> List<Label> {
   claim if succeeds { result.size == count and @adds(old self, result) }
   claim if succeeds {
     every label in result { (old self).is_played_next(after, label) }
+  }
+
+  claim if succeeds and (old self).has_repeats_apart() and (old self).has_signs_on_bars() {
+    @brings_back_no_repeat_of(old self)
   }
 
   claim if succeeds { @marks_changes_since(old self) }

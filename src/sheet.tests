@@ -118,6 +118,12 @@ fn Trial.edit_both(edit self, request: Str, span: Span, change: fn(edit ModelBar
   @model = draft
 }
 
+// The repeat that a new bar would fall in.
+fn Trial.repeat_around(self, place: Int) -> ModelRepeat? {
+  repeat = copy @model.get(place - 1)?.repeat
+  if repeat == @model.get(place)?.repeat { repeat } else { none }
+}
+
 fn Trial.add_to_model(edit self, place: Int, labels: [Str]) {
   previous = copy @model[..place].last_where(bar => not bar.is_cut)
   next = copy @model[place..].first_where(bar => not bar.is_cut)
@@ -133,8 +139,7 @@ fn Trial.add_to_model(edit self, place: Int, labels: [Str]) {
     blank.silence()
   })
 
-  var repeat = copy @model.get(place - 1)?.repeat
-  if repeat != @model.get(place)?.repeat { repeat = none }
+  repeat = @repeat_around(place)
   for offset, label in labels {
     expect @used_labels.add(label)
     @model.insert(place + offset, ModelBar { ..blank, label, lines, mark: none, repeat })
@@ -163,6 +168,12 @@ fn Trial.insert(edit self, after: Int, count: Int) {
       and next.is_cut
       and number_of(next.label) == number_of(label) {
     place += 1
+  }
+
+  if @repeat_around(place) is some(repeat)
+      and @model.all(bar => bar.repeat != repeat or bar.is_cut) {
+    expect reply == "ERR overlap"
+    return
   }
 
   labels = reply.words().list()[1..]
