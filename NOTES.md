@@ -20,6 +20,7 @@ None.
 14. Dropping bars changes nothing that I play, and no sign or warning that I see.
 15. DOUBLE never erases a note of a part's own, even in a cut bar.
 16. However I send my edits, I'm sent every change to the parts that I follow.
+17. Inserting bars never brings back a repeat that was wholly cut.
 
 ## Other rules
 - New bars go after any lettered bars that were cut from the same place. So once 12A is cut, inserting after 12 makes 12B, and a restored 12A is played before it.
@@ -45,6 +46,7 @@ None.
 - A mark or a repeat that DROP has moved stays where it went. A bar that's inserted later where the dropped bars were comes before that mark, and is outside that repeat.
 - A repeat may begin or end on a cut bar. The 500 bars of a request limit the range that it names, and not a repeat that inserts have made longer, so UNREPEAT of any one bar still removes that.
 - `ERR overlap` ends with the other repeat's bars, as in `ERR overlap with repeat 3-6`, or `ERR overlap with repeat 3` if it has just one.
+- An INSERT that's over a limit gets `ERR limit`, even at a place that's inside a wholly cut repeat.
 - If two people edit the same bar, the later edit stands.
 - A part can't be removed or renamed.
 - Everyone who can connect is trusted, so there's no quota. One client can take all the room for subscribers, and if its parts then grow, others can be disconnected with `ERR busy`.

@@ -74,7 +74,7 @@ A request is one line. A line that's empty or only white space is ignored, and g
 
 **A doubling** never replaces a part's own notes. If the part has one in any of the bars, cut or not, DOUBLE gets `ERR exists notes in bar BAR`, so CLEAR them first. Rests don't count, nor do notes that come through a doubling, but those that UNDOUBLE copied do.
 
-**A repeat** holds every bar whose label sorts from its first to its last, cut or not, including those inserted later. REPEAT or VAMP with the same first and last bars replaces it. Sharing a bar in any other way gets `ERR overlap`, which names the earliest such repeat.
+**A repeat** holds every bar whose label sorts from its first to its last, cut or not, including those inserted later. REPEAT or VAMP with the same first and last bars replaces it. Sharing a bar in any other way gets `ERR overlap`, which names the earliest such repeat. An INSERT whose bars would fall in a repeat that's wholly cut gets `ERR overlap` too, so UNREPEAT, DROP or RESTORE that repeat first.
 
 **A dropped bar** has no line in a part or in SCORE. A request that names it, alone or as an end of a range, gets `ERR missing`, and a range that passes over it skips it. No other bar is ever given its label. A mark that was put on it passes to the first bar that's left in its section, cut or not, and a repeat shrinks to the first and last bars that it has left. A mark or a repeat with no bars left goes.
 
@@ -133,6 +133,7 @@ The proofs begin at a request that has been read, and end just before a part's l
 
 **Marks and repeats**
 - Marks and repeats change only by their own commands and DROP, and only as those ask, so cuts and inserts keep them. No two repeats come to share a bar. Which one `ERR overlap` names is only tested.
+- Neither INSERT nor APPEND brings back a repeat that was wholly cut.
 - A bar has exactly the signs that "Cuts move the signs" gives it, above.
 - No counted rest hides a mark or a repeat sign, and each sign gets a line in the part.
 - A player who counts their rests and follows their signs plays the same bars in the same order as a conductor who goes by the score's repeats, whatever has been cut, dropped or inserted, and however long each vamp runs.

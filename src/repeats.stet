@@ -59,6 +59,21 @@ fn Score.repeat_holding(self, label: Label) -> Label? {
   if label <= @repeat_under(first).last { first } else { none }
 }
 
+// A new bar in a repeat that's wholly cut would bring it back, though nobody could see it there.
+fn Score.check_outside_cut_repeats(self, label: Label) {
+  claim fails == any first: Label { @is_in_repeat(first, label) and @is_wholly_cut(first) }
+
+  first = @repeat_holding(label) else return
+  last = @repeat_under(first).last
+  for row in @bars.all().from(first).through(last) {
+    prove @holds(first, row.key()) and @plays(row.key()) != row.read(bar => bar.is_cut)
+    if not row.read(bar => bar.is_cut) { return }
+  }
+
+  prove @is_wholly_cut(first)
+  fail Rejection.overlap(Passage { first, last })
+}
+
 // Returns the first bar of each repeat that holds one of these, in order.
 fn Score.repeats_in(self, passage: Passage) -> List<Label> {
   claim if succeeds {

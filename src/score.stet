@@ -365,6 +365,16 @@ pub fn Score.insert(edit self, after: Label, count: BarCount) -> List<Label> {
     labels.push(previous.inserted_before(next) else fail Rejection.no_letters_left(after))
   }
 
+  // No bar comes between the new ones, so a repeat holds all of them or none.
+  prove if @has_signs_on_bars() {
+    every label in labels {
+      every first: Label {
+        if @holds(first, label) { @holds(first, labels[0]) }
+      }
+    }
+  }
+
+  @check_outside_cut_repeats(labels[0])
   @add_bars(labels)
   labels
 }
