@@ -633,3 +633,28 @@ test "a subscriber who never stops sending is still sent changes" {
     expect counts.all(count => count <= 20)
   })
 }
+
+// ## Rhythms
+
+test "runs of 11 and 13 notes to the beat are kept exactly, even through a restart" {
+  with_server(() => {
+    make(["PART a flute", "PART b clarinet", "APPEND 8"])
+    rest_of_bar = "{" C5:1/52".repeat(13)} r:1/2"
+    expect send("client", "WRITE a 1 concert{" C5:1/44".repeat(11)}{rest_of_bar}") == "OK"
+    expect send("client", "WRITE a 1 concert{" C5:1/44".repeat(10)}{rest_of_bar}")
+      .starts_with("ERR length ")
+    expect send("client", "WRITE a 2 concert C5:1/68 r:67/68").starts_with("ERR bad ")
+    make(["DOUBLE b 1 a 0", "WRITE a 2 concert C5:1/44 C5:1/52 r:137/143", "METER 2 3/4"])
+    make(["SWAP a 3 piccolo", "WRITE a 3 concert C6:1/1"])
+
+    for reader in ["before", "after"] {
+      expect reply_lines(reader, "SHOW b")[1]
+        == "1 play clarinet D 4/4 120{" D5:1/44".repeat(11)}{" D5:1/52".repeat(13)} r:1/2"
+      lines = reply_lines(reader, "SHOW a")
+      expect lines.has("2 play flute C 3/4 120 C5:1/44 C5:1/52 r:405/572")
+      expect lines.has("3 warn swap flute to piccolo has 1416ms needs 4000ms")
+      power_loss()
+      start([])
+    }
+  })
+}
