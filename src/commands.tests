@@ -422,6 +422,12 @@ test "a swap with just enough time becomes rushed by a cut or a faster tempo" {
   expect score.warnings("a") == ["3 warn swap clarinet to flute has 3970ms needs 4000ms"]
 }
 
+test "the longest rests give time for a swap, at any tempo" {
+  var score = duet_after(["METER 2-3 32/1", "TEMPO 1-4 {each(10, 599, 600)}", "REPEAT 2 99"])
+  score.make(["SWAP a 3 oboe", "WRITE a 1 concert C5:1/1", "WRITE a 3 concert r:31/1 C5:1/1"])
+  expect score.warnings("a") == []
+}
+
 test "an instrument that's never played needn't be picked up" {
   var score = score_after(["PART a clarinet", "APPEND 3", "SWAP a 2 flute"])
   score.make(["WRITE a 1 clarinet C5:1/1", "WRITE a 3 clarinet C5:1/1"])

@@ -2,14 +2,14 @@
 import tasks
 import server/scenarios {
   checkpoint, close, power_loss, send_sigterm, set_disk_fault, start, wait, write_bytes,
-  write_bytes_until,
+  write_bytes_until, write_file,
 }
 
 with scenarios
 
-fn with_server(scenario: fn()) {
-  scenarios.run(main, settings: ["--listen", "127.0.0.1:8090"], scenario)
-}
+const flags: List<Text> = ["--listen", "127.0.0.1:8090"]
+
+fn with_server(scenario: fn()) { scenarios.run(main, settings: flags, scenario) }
 
 // Sends a request on the named connection, which stays open, and returns the lines that arrive.
 fn send(connection: Str, request: Str) -> Text {
@@ -656,5 +656,25 @@ test "runs of 11 and 13 notes to the beat are kept exactly, even through a resta
       power_loss()
       start([])
     }
+  })
+}
+
+// The data folder of a version that counted 40,320 ticks in a whole note, less its spare room.
+const older_score = embed "../test/older_score/"
+
+test "an older score opens with its rhythms unchanged, whether its server was stopped or killed" {
+  was_killed = each(false, true)
+  scenarios.run(main, autostart: false, settings: flags, () => {
+    for (name, contents) in older_score {
+      if not (was_killed and name == "state.end") { write_file("data/{name}", contents) }
+    }
+
+    start([])
+    notes = "C5:1/12 D5:1/6 E5:1/20 r:7/10"
+    expect send("before", "SHOW a") == "OK 1\n1 play flute C 4/4 120 {notes}"
+    expect send("before", "TEMPO 1 90") == "OK"
+    if was_killed { power_loss() } else { send_sigterm() }
+    start([])
+    expect send("after", "SHOW a") == "OK 1\n1 play flute C 4/4 90 {notes}"
   })
 }

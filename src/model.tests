@@ -253,7 +253,7 @@ fn gap_before(bars: [ModelBar], earlier: [Int], bar: ModelBar, player: Int) -> (
     other = bars[place]
     for event in reverse other.sound(player) {
       if not event.tones.is_empty() {
-        return (other.kits[player], gap * 4 * 60_000 / (semibreve * common_tempo))
+        return (other.kits[player], Int(i128(gap) * 4 * 60_000 / (semibreve * common_tempo)))
       }
 
       gap += event.length * (common_tempo / other.tempo)

@@ -74,7 +74,7 @@ pub fn Signature.raised(self, semitones: Int) -> (Signature, Shift) {
 
 // ## Notes
 
-pub const semibreve = 32 * 9 * 5 * 7
+pub const semibreve = 5_765_760
 
 // A note, a chord or a rest.
 pub data Event { tones: List<Tone> = [], length: Int, is_tied: Bool = false }

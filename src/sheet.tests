@@ -78,6 +78,8 @@ fn Trial.some_events(edit self, length: Int, lead_in: [Event]) -> List<Event> {
       (1, 5),
       (1, 7),
       (1, 9),
+      (2, 11),
+      (3, 13),
     ])
     var tones = @some_tones()
     if (events.last() else lead_in.last()) is some(previous) and previous.is_tied and @one_in(2) {
