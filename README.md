@@ -5,7 +5,7 @@ A TCP server that keeps a musical's changing score, and mirrors it into each pla
     stet build
     tmp/main --listen 127.0.0.1:9000 --data data
 
-The score is saved in the `--data` folder. There's no sign-in, so listen only where you trust everyone who can connect.
+The score is saved in the `--data` folder. Scores from older versions open as they were, but keep a copy if you may go back, since an older version refuses a folder that this one has used. There's no sign-in, so listen only where you trust everyone who can connect.
 
 ## A session
 Connect with a line client, such as `nc 127.0.0.1 9000`. Here `>` marks what you type.
@@ -71,6 +71,8 @@ A request is one line. A line that's empty or only white space is ignored, and g
 | `UNSUBSCRIBE part` | Stops them |
 
 **Notes** are a pitch and a fraction of a whole note: `F#4:1/4`, a rest `r:3/8`, a chord `C4+E4:1/2`, a triplet eighth `Bb3:1/12`, or tied to the next, `G4:1/1~`. Middle C is C4. `for` is `concert`, or the instrument whose written pitch you're giving. If the player doesn't have that one in this bar, the edit is refused, so a swap that you haven't seen can't change how your notes sound. A request that would make any part sound outside C-1 to G9 gets `ERR pitch`, which names the bar, and the part too if only a doubling would.
+
+**Lengths and meters.** A length's denominator, as written, has to divide 5,765,760 (128 × 9 × 5 × 7 × 11 × 13), and the length is then kept exactly. That allows 128th notes, and runs of 3, 5, 7, 9, 11 or 13, such as `C5:1/44` and `C5:1/52`, but not `1/68` or `2/256`. A length is more than 0, and at most 32 whole notes. A meter has 1 to 32 beats, over 1, 2, 4, 8, 16 or 32. Any other length or meter gets `ERR bad`.
 
 **A doubling** never replaces a part's own notes. If the part has one in any of the bars, cut or not, DOUBLE gets `ERR exists notes in bar BAR`, so CLEAR them first. Rests don't count, nor do notes that come through a doubling, but those that UNDOUBLE copied do.
 
@@ -152,6 +154,9 @@ The proofs begin at a request that has been read, and end just before a part's l
 - CUT, RESTORE, KEY, TEMPO and SWAP leave every part's notes sounding as they did, and METER changes only the silence at the end of a bar. TRANSPOSE moves the signature and every part's notes alike, doubled ones too.
 - No accepted command gives a part a new note outside C-1 to G9, even through a chain of doublings or in a cut bar. An older score may keep those that it has. This is checked on every bar that's edited, and the check is proved to name a part only if the edit gave it such a note.
 - How notes and keys are spelled, which pitch a name stands for, and the tie on a note that NOTE changes are only tested.
+
+**Older scores**
+- A note that an older version saved is converted to the same fraction of a whole note. That a whole score opens unchanged is only tested.
 
 **Subscribers**
 - A part counts as changed exactly when a bar is added or dropped, one of its own bars changes, or a mark or a repeat changes, shown or not. Any other part has every bar and sign as it was. That a changed part's subscribers are then sent the change is only tested.

@@ -3,8 +3,9 @@ import bytes { Bytes }
 import ./pitch { Interval, Pitch }
 import ./sound { raised, sounds, without_final_rests }
 
-// This divides into 128th notes, and into tuplets of three, five, seven and nine.
-pub const whole_note = 128 * 9 * 5 * 7
+// This divides into 128th notes, and into tuplets of three, five, seven, nine, eleven and thirteen.
+// Notes are saved in ticks, so changing it takes a new version of Note.
+pub const whole_note = 128 * 9 * 5 * 7 * 11 * 13
 
 const max_beats = 32
 
@@ -58,7 +59,20 @@ pub fn Meter.ticks(self) -> Ticks {
 // A rest has no pitches, and a chord has several. A tie joins a note to the next.
 pub data Note { pitches: List<Pitch> = [], ticks: Ticks, is_tied: Bool = false }
 
-pub Note is Bytes
+pub Note is Bytes {
+  version = 2
+
+  fn upgrade(take saved: NoteV1) -> Note {
+    // It's the same fraction of a whole note.
+    claim result.ticks * whole_note_v1 == saved.ticks * whole_note
+
+    Note {
+      pitches: saved.pitches,
+      ticks: saved.ticks * (whole_note / whole_note_v1),
+      is_tied: saved.is_tied,
+    }
+  }
+}
 
 pub Note is Shown {
   fn text(self) -> Text {
@@ -145,3 +159,13 @@ pub fn transposed(notes: [Note], interval: Interval) -> List<Note> {
 
   notes.map(note => note.transposed(interval))
 }
+
+// ## Notes in older scores
+
+const whole_note_v1 = 128 * 9 * 5 * 7
+
+type TicksV1 = Int where 1 <= it <= max_beats * whole_note_v1
+
+data NoteV1 { pitches: List<Pitch> = [], ticks: TicksV1, is_tied: Bool = false }
+
+pub NoteV1 is Bytes

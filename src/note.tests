@@ -19,7 +19,7 @@ test "a length is accepted just if its denominator divides 5,765,760, and is the
 
 test "malformed notes and meters are refused" {
   expect Note.parse(each("", "C4", ":1/4", "C4+:1/4", "C4+r:1/4", "r:1/4~", "C4:1/4~~")) is none
-  expect parse_length(each("4", "0/4", "1/0", "1/11", "-1/4", "33/1", "99999999999/1")) is none
+  expect parse_length(each("4", "0/4", "1/0", "1/17", "-1/4", "33/1", "99999999999/1")) is none
   expect Meter.parse(each("4", "0/4", "4/0", "4/3", "33/4", "4/64")) is none
 }
 

@@ -398,7 +398,9 @@ fn nanos(ticks: Ticks, tempo: Tempo) -> Int {
   claim result == rest_nanos(ticks, tempo)
 
   ticks_per_minute = tempo * (whole_note / 4)
-  (ticks * 60_000_000_000).ceil_div(ticks_per_minute)
+
+  // Both sides are divided by 32, which is exact, so that the longest rest doesn't overflow.
+  (ticks * (60_000_000_000 / 32)).ceil_div(ticks_per_minute / 32)
 }
 
 // ## Cut bars
