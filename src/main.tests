@@ -174,6 +174,23 @@ test "a stray Enter leaves a player subscribed" {
   })
 }
 
+fn latin_1(text: Str) -> List<u8> { text.char_list().map(char => u8(Int(char))) }
+
+test "a mark in Latin-1 is refused, and leaves a player subscribed" {
+  with_server(() => {
+    make(["PART a flute", "PART b clarinet", "APPEND 8"])
+    _ = send("player", "SUBSCRIBE a")
+    refusal = write_bytes("player", latin_1("MARK 3 Entrée\n"), 1s)
+    expect refusal.bytes().utf8_lossy() == "ERR bad request, expected text in UTF-8\n"
+    lines = reply_lines("player", "MARK 3 Entrée")
+    expect lines[0] == "OK" and lines.has("+ 3 mark Entrée")
+
+    goodbye = write_bytes("player", latin_1("MARQUE 3 Entrée\n"), 1s)
+    expect goodbye.bytes() == "ERR unknown command\n"
+    expect goodbye.is_closed()
+  })
+}
+
 test "a client can follow several parts, in either view, until it unsubscribes" {
   with_server(() => {
     make(["PART a horn", "PART b horn"])
