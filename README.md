@@ -40,7 +40,7 @@ Connect with a line client, such as `nc 127.0.0.1 9000`. Here `>` marks what you
     + 2A rest 1 clarinet D 4/4 120
 
 ## Requests
-A request is one line. A line that's empty or only white space is ignored, and gets no reply. `bars` is one bar or a range, as in `12` or `12A-16`.
+A request is one line of UTF-8. One that isn't UTF-8 gets `ERR bad` if its first word is a command. A line that's empty or only white space is ignored, and gets no reply. `bars` is one bar or a range, as in `12` or `12A-16`.
 
 | Request | What it does |
 |-|-|
@@ -170,6 +170,6 @@ The proofs begin at a request that has been read, and end just before a part's l
 - Every warning that's found, and every bar, rest and cut, gets a line in the part.
 
 ## What's only tested
-Besides what's named above: reading requests and writing replies, passing the right command, part and view to the proved code, PARTS and SCORE, the limits, that a valid request is accepted and a refused one changes nothing, races between clients, and that confirmed changes survive a crash. So is the refusal of a loop of doublings, and the server also checks for one whenever it follows a doubling.
+Besides what's named above: reading requests and writing replies, passing the right command, part and view to the proved code, PARTS and SCORE, the limits, that a valid request is accepted and a refused one changes nothing, races between clients, when a batch's changes are sent and how long it takes ([test/batch.stet](test/batch.stet)), and that confirmed changes survive a crash. So is the refusal of a loop of doublings, and the server also checks for one whenever it follows a doubling.
 
 Most of the music is compared with a plain model, which shares no code with the server ([src/model.tests](src/model.tests)). Random edits use every command, every instrument, ranges of bars, chords, ties and tuplets. The model writes out every pass, and plays vamps once, twice and three times. After each edit, every line of every part has to be the model's, with its key signature, spelling and warnings, and so does the word of each refusal. No label may be given out twice. Every spelling is also transposed by letter names, in every key, by up to two octaves.

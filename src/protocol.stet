@@ -58,7 +58,17 @@ pub fn is_lookup(line: [u8]) -> Bool {
 }
 
 pub fn parse(line: [u8]) -> Request {
-  text = line.utf8() else fail Rejection.unknown_command
+  if line.utf8() is some(text) { return parse_text(text) }
+
+  // This only finds out whether the first word is a command.
+  _ = parse_text(line.utf8_lossy()) catch reason {
+    if reason is :unknown_command { fail reason }
+  }
+
+  fail Rejection.bad("text in UTF-8")
+}
+
+fn parse_text(text: Str) -> Request {
   words = text.words().list()
   verb = words.first() else fail Rejection.unknown_command
   arguments = words[1..]
