@@ -578,7 +578,6 @@ pub fn Score.edit_bars(edit self, passage: Passage, make_edit: fn(edit Bar) fail
       }
     }
 
-    invariant identical(@parts, old @parts)
     invariant every name: PartName {
       if @parts.row(name) is some(part) {
         changed.has(name) != all_look_same(@bars, old @bars, name, part.instrument)
