@@ -113,7 +113,7 @@ An error's word is `bad`, `missing`, `exists`, `cut`, `length`, `pitch`, `instru
 
 **Limits:** 64 parts, 5,000 bars including cut ones but not dropped ones, 32 letters in a label, 128 noteheads and rests in a part's bar, 80 bytes in a mark, and 4,096 bytes in a request. One request edits up to 500 bars, and SCORE shows up to 50. Each insert straight after the same bar needs a longer label (12A, 12.A, 12..A), so the 33rd is refused.
 
-**Memory** is limited by `STET_MEMORY`, or else by the machine. SUBSCRIBE gets `ERR busy` if it would take the server past 60% of that. When memory is short, long replies and changes wait their turn, and a client that has waited 30 to 60 s is sent `ERR busy` and disconnected. The fullest part takes about 115 MB to work out, and 6 MB for each subscriber, or 15 MB if all of its notes are flagged. A dropped bar's label is kept, in about 20 bytes.
+**Memory** is limited by `STET_MEMORY`, or else by the machine. SUBSCRIBE gets `ERR busy` if it would take the server past 60% of that. When memory is short, long replies and changes wait their turn, and a client that has waited 30 to 60 s is sent `ERR busy` and disconnected. The fullest part takes about 115 MB to work out, and 6 MB for each subscriber, or 15 MB if all of its notes are flagged, and more if their lengths are long fractions. A dropped bar's label is kept, in about 20 bytes.
 
 ## What's proved
 The proofs begin at a request that has been read, and end just before a part's lines are put into words. [src/effects.stet](src/effects.stet) says what each accepted command does. The rules below share these gaps:
