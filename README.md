@@ -58,7 +58,7 @@ A request is one line of UTF-8. One that isn't UTF-8 gets `ERR bad` if its first
 | `CLEAR part bars` | Silences a part |
 | `DOUBLE part bars source octaves` | Has a part play whatever another does, this many octaves higher (`0` for unison) |
 | `UNDOUBLE part bars` | Ends that, and keeps a copy of the notes |
-| `SWAP part bars instrument` | Gives the player another instrument in these bars |
+| `SWAP part bars instrument` | Gives the player another instrument in these bars. The notes sound as they did |
 | `MARK bar words...` | Puts a rehearsal mark on a bar, in place of any that was put there |
 | `UNMARK bars` | Removes the marks that were put on these bars, or are shown on them |
 | `REPEAT bars times` | Has a passage played 2 to 99 times in all |
