@@ -248,6 +248,26 @@ test "a new meter adds or drops silence, and never drops a note" {
   expect score.ask("METER 1-2 3/8") == "ERR length of the notes doesn't match the meter in bar 2"
 }
 
+test "a cut bar's note stops a METER until it's cleared, though no view shows it" {
+  var score = eight_bars_after(["WRITE b 3 concert C5:1/1", "CUT 3"])
+  expect score.ask("METER 1-8 3/4") == "ERR length of the notes doesn't match the meter in bar 3"
+  expect score.lines("SCORE 1-3") == ["1 bar C 4/4 120", "2 bar C 4/4 120", "3 cut"]
+  score.make(["CLEAR b 3", "METER 1-8 3/4", "RESTORE 3"])
+  expect score.lines("SHOW b") == ["1-8 rest 8 clarinet D 3/4 120"]
+}
+
+test "a sound always comes back, but its spelling may not" {
+  var score = eight_bars_after(["KEY 1 B", "WRITE b 1 clarinet A#4:1/1"])
+  expect score.lines("SHOW b")[0] == "1 play clarinet Db 4/4 120 Bb4:1/1"
+  score.make(["KEY 2-8 F#", "TRANSPOSE 3-6 -1", "TRANSPOSE 3-6 1"])
+  expect score.lines("SHOW a") == [
+    "1 rest 1 flute B 4/4 120",
+    "2 rest 1 flute F# 4/4 120",
+    "3-6 rest 4 flute Gb 4/4 120",
+    "7-8 rest 2 flute F# 4/4 120",
+  ]
+}
+
 // ## Doubling
 
 fn doubled_score() -> Score {
@@ -509,6 +529,13 @@ test "MARK keeps a mark that had moved to its bar, and UNMARK brings that back i
   expect score.shown_marks() == ["5 mark Verse"]
 }
 
+test "the mark of a cut ending is shown on the next bar that's appended" {
+  var score = eight_bars_after(["MARK 5 Chorus", "CUT 5-8", "APPEND 1"])
+  expect score.shown_marks() == ["9 mark Chorus"]
+  score.make(["RESTORE 7"])
+  expect score.shown_marks() == ["7 mark Chorus"]
+}
+
 test "a mark has up to 80 bytes once its words are joined, and no control characters" {
   var score = eight_bars_after(["MARK 1 {"é".repeat(39)}  \t x\r"])
   expect score.shown_marks() == ["1 mark {"é".repeat(39)} x"]
@@ -560,6 +587,16 @@ test "a repeat holds the bars that are inserted inside it, and any of its bars r
     expect score.ask("UNREPEAT 4") == "OK"
     expect score.outline()[2..5] == ["3 rest 1", "3A rest 1", "4 cut"]
   }
+}
+
+test "a repeat's first bar is replaced by inserting before cutting" {
+  var score = eight_bars_after(["MARK 3 Verse", "REPEAT 3-6 2", "INSERT 3 1", "CUT 3"])
+  expect score.ask("INSERT 3 1") == "ERR cut bar 3"
+  expect score.ask("INSERT 2 1") == "OK 2A"
+  expect score.outline() == [
+    "1-2 rest 2", "2A rest 1", "3 cut", "3A begin repeat 2", "3A mark Verse", "3A rest 1",
+    "4-6 rest 3", "6 then back to 3A", "7-8 rest 2",
+  ]
 }
 
 test "a bar can't be inserted into a repeat that's wholly cut" {

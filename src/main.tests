@@ -57,6 +57,33 @@ test "a line that's too long closes the connection, even if it's blank" {
   })
 }
 
+test "a line may have 4,096 bytes but no more, and can't begin with a byte order mark" {
+  with_server(() => {
+    make(["PART a flute", "PART b clarinet", "APPEND 8"])
+    unknown = write_bytes("editor", "\u{feff}CUT 1\nCUT 2\n", 1s)
+    expect unknown.bytes() == "ERR unknown command\n"
+    expect unknown.is_closed()
+
+    expect send("client", "CUT 3".pad_end(4_096)) == "OK"
+    overlong = write_bytes("client", "{"CUT 4".pad_end(4_097)}\n", 10s)
+    expect overlong.bytes() == "ERR limit of 4096 bytes in a line\n"
+    expect overlong.is_closed()
+    expect outline("a") == "1-2 rest 2, 3 cut, 4-8 rest 5"
+  })
+}
+
+test "half a line isn't run, and closes even a subscriber's connection after 30 s" {
+  with_server(() => {
+    make(["PART a flute", "PART b clarinet", "APPEND 8"])
+    _ = send("player", "SUBSCRIBE a")
+    waiting = write_bytes("player", "CUT 3", 29s)
+    expect waiting.bytes().is_empty() and not waiting.is_closed()
+    ending = write_bytes("player", "", 2s)
+    expect ending.bytes().is_empty() and ending.is_closed()
+    expect send("reader", "SHOW a") == "OK 1\n1-8 rest 8 flute C 4/4 120"
+  })
+}
+
 test "a blank line gets no reply, and holds up no other" {
   blank = each("", "\r", " \t ", "\u{b}\u{c}", "\u{a0}\u{3000}")
   with_server(() => {
@@ -207,6 +234,17 @@ test "a client can follow several parts, in either view, until it unsubscribes" 
     expect send("copyist", "SUBSCRIBE c") == "ERR missing part c"
     make(["CUT 1"])
     expect receive("copyist") == ["CHANGE b 2", "- 1 rest 1 horn C 4/4 120", "+ 1 cut"]
+  })
+}
+
+test "a second SUBSCRIBE to a part replaces the first" {
+  with_server(() => {
+    make(["PART a flute", "PART b clarinet", "APPEND 8"])
+    for request in ["SUBSCRIBE b", "SUBSCRIBE b concert"] { _ = send("copyist", request) }
+    expect reply_lines("copyist", "TEMPO 1-8 90")
+      == ["OK", "CHANGE b 2", "- 1-8 rest 8 clarinet C 4/4 120", "+ 1-8 rest 8 clarinet C 4/4 90"]
+    expect send("copyist", "UNSUBSCRIBE b") == "OK"
+    expect send("copyist", "UNSUBSCRIBE b") == "ERR missing subscription"
   })
 }
 
