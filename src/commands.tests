@@ -1,35 +1,18 @@
 // These tests give requests to a score, with no server around it.
 import ./instrument { Instrument }
 import ./notation { Tone }
-import ./queries
-
-// Returns the reply. As in the server, a refused command's edits are discarded.
-fn Score.ask(edit self, request: Str) -> Text {
-  var draft = copy self
-  reply = {
-    match protocol.parse(request) {
-      :query(query) => queries.run(draft, query)
-      :command(command) => run(edit draft, command)
-      :subscribe(_, _) | :unsubscribe(_) => panic("that takes a connection")
-    }
-  } catch reason {
-    return reason.reply()
-  }
-
-  self = draft
-  reply
-}
+import ./requests { ask, sample_requests }
 
 // Returns the lines of a listing, without its heading.
 fn Score.lines(edit self, request: Str) -> List<Text> {
-  reply = @ask(request)
+  reply = ask(edit self, request)
   lines = reply.lines()
   expect lines[0] == "OK {lines.size - 1}"
   lines[1..].map(line => copy line)
 }
 
 fn Score.make(edit self, commands: [Str]) {
-  for command in commands { expect @ask(command).starts_with("OK") }
+  for command in commands { expect ask(edit self, command).starts_with("OK") }
 }
 
 fn score_after(commands: [Str]) -> Score {
@@ -45,38 +28,45 @@ fn duet_after(commands: [Str]) -> Score {
   score
 }
 
+// The same with eight bars.
+fn eight_bars_after(commands: [Str]) -> Score {
+  var score = duet_after(["APPEND 4"])
+  score.make(commands)
+  score
+}
+
 // ## Bar numbers
 
 test "inserted bars get letters, and the others keep their numbers" {
   var score = Score.new()
-  expect score.ask("APPEND 3") == "OK 1 2 3"
-  expect score.ask("INSERT 2 2") == "OK 2A 2B"
-  expect score.ask("INSERT 2A 1") == "OK 2AA"
-  expect score.ask("INSERT 2 1") == "OK 2.A"
-  expect score.ask("INSERT 0 1") == "OK 0A"
-  expect score.ask("INSERT 3 1") == "OK 3A"
-  expect score.ask("APPEND 1") == "OK 4"
+  expect ask(edit score, "APPEND 3") == "OK 1 2 3"
+  expect ask(edit score, "INSERT 2 2") == "OK 2A 2B"
+  expect ask(edit score, "INSERT 2A 1") == "OK 2AA"
+  expect ask(edit score, "INSERT 2 1") == "OK 2.A"
+  expect ask(edit score, "INSERT 0 1") == "OK 0A"
+  expect ask(edit score, "INSERT 3 1") == "OK 3A"
+  expect ask(edit score, "APPEND 1") == "OK 4"
 }
 
 test "a cut bar's label isn't used again" {
   var score = score_after(["APPEND 3", "INSERT 1 2", "CUT 1A-3"])
-  expect score.ask("INSERT 1 1") == "OK 1C"
-  expect score.ask("APPEND 1") == "OK 4"
-  expect score.ask("INSERT 2 1") == "ERR cut bar 2"
+  expect ask(edit score, "INSERT 1 1") == "OK 1C"
+  expect ask(edit score, "APPEND 1") == "OK 4"
+  expect ask(edit score, "INSERT 2 1") == "ERR cut bar 2"
   score.make(["RESTORE 2"])
-  expect score.ask("INSERT 2 1") == "OK 2A"
+  expect ask(edit score, "INSERT 2 1") == "OK 2A"
 }
 
 test "bars that don't exist, or are too many, are refused" {
   var score = score_after(["APPEND 4000"])
-  expect score.ask("INSERT 1A 1") == "ERR missing bar 1A"
-  expect score.ask("CUT 0-2") == "ERR missing bar 0"
-  expect score.ask("CUT 4000-4001") == "ERR missing bar 4001"
-  expect score.ask("CUT 1-501") == "ERR limit of 500 bars at once"
-  expect score.ask("APPEND 0") == "ERR bad request, expected a count of 1 or more"
-  expect score.ask("APPEND 1001") == "ERR limit of 5000 bars"
-  expect score.ask("INSERT 1 {Int.max_value()}") == "ERR limit of 5000 bars"
-  expect score.ask("INSERT 1 833") == "ERR limit of letters after bar 1"
+  expect ask(edit score, "INSERT 1A 1") == "ERR missing bar 1A"
+  expect ask(edit score, "CUT 0-2") == "ERR missing bar 0"
+  expect ask(edit score, "CUT 4000-4001") == "ERR missing bar 4001"
+  expect ask(edit score, "CUT 1-501") == "ERR limit of 500 bars at once"
+  expect ask(edit score, "APPEND 0") == "ERR bad request, expected a count of 1 or more"
+  expect ask(edit score, "APPEND 1001") == "ERR limit of 5000 bars"
+  expect ask(edit score, "INSERT 1 {Int.max_value()}") == "ERR limit of 5000 bars"
+  expect ask(edit score, "INSERT 1 833") == "ERR limit of letters after bar 1"
 }
 
 // ## Notes
@@ -128,7 +118,7 @@ test "a copyist can mend a bar that's shown with a note below octave -1" {
   var score = score_after(["PART keys piano", "PART bells glockenspiel", "APPEND 1"])
   score.make(["WRITE keys 1 piano A0:1/2 C6:1/2", "DOUBLE bells 1 keys 0"])
   expect score.lines("SHOW bells")[0] == "1 play glockenspiel C 4/4 120 A-2:1/2 C4:1/2"
-  expect score.ask("WRITE bells 1 glockenspiel A-2:1/2 D4:1/2") == "OK"
+  expect ask(edit score, "WRITE bells 1 glockenspiel A-2:1/2 D4:1/2") == "OK"
   expect score.lines("SHOW bells concert")[0] == "1 play glockenspiel C 4/4 120 A0:1/2 D6:1/2"
 }
 
@@ -145,25 +135,25 @@ test "for every instrument, a note is accepted or refused by its sound, however 
         "ERR pitch would sound outside C-1 to G9 in bar 1"
       }
 
-      expect score.ask("WRITE a 1 {instrument.name} {pitch}:1/1") == reply
-      expect score.ask("NOTE a 1 {instrument.name} 1 {pitch}") == reply
+      expect ask(edit score, "WRITE a 1 {instrument.name} {pitch}:1/1") == reply
+      expect ask(edit score, "NOTE a 1 {instrument.name} 1 {pitch}") == reply
     }
   }
 }
 
 test "notes that don't belong in a bar are refused" {
   var score = score_after(["PART reed clarinet", "APPEND 2", "CUT 2"])
-  expect score.ask("WRITE reed 1 concert C4:{each("3/4", "5/4")}")
+  expect ask(edit score, "WRITE reed 1 concert C4:{each("3/4", "5/4")}")
     == "ERR length of the notes doesn't match the meter in bar 1"
-  expect score.ask("WRITE reed 1 flute C4:1/1")
+  expect ask(edit score, "WRITE reed 1 flute C4:1/1")
     == "ERR instrument isn't the one that the part has in bar 1"
-  expect score.ask("WRITE reed 1 clarinet {each("C-1", "Cbb-128", "B##127")}:1/1")
+  expect ask(edit score, "WRITE reed 1 clarinet {each("C-1", "Cbb-128", "B##127")}:1/1")
     == "ERR pitch would sound outside C-1 to G9 in bar 1"
-  expect score.ask("WRITE reed 1 concert {"C4+".repeat(128)}C4:1/1")
+  expect ask(edit score, "WRITE reed 1 concert {"C4+".repeat(128)}C4:1/1")
     == "ERR limit of notes in bar 1"
-  expect score.ask("WRITE reed 2 concert C4:1/1") == "ERR cut bar 2"
-  expect score.ask("WRITE tuba 1 concert C4:1/1") == "ERR missing part tuba"
-  expect score.ask("NOTE reed 1 concert 2 C4") == "ERR missing note in bar 1"
+  expect ask(edit score, "WRITE reed 2 concert C4:1/1") == "ERR cut bar 2"
+  expect ask(edit score, "WRITE tuba 1 concert C4:1/1") == "ERR missing part tuba"
+  expect ask(edit score, "NOTE reed 1 concert 2 C4") == "ERR missing note in bar 1"
 }
 
 // ## Parts
@@ -245,12 +235,14 @@ test "a new meter adds or drops silence, and never drops a note" {
   expect score.lines("SHOW a")[1] == "2 play flute C 2/4 120 r:1/4 C5:1/4"
   score.make(["METER 1-2 7/8"])
   expect score.lines("SHOW a")[1] == "2 play flute C 7/8 120 r:1/4 C5:1/4 r:3/8"
-  expect score.ask("METER 1-2 3/8") == "ERR length of the notes doesn't match the meter in bar 2"
+  expect ask(edit score, "METER 1-2 3/8")
+    == "ERR length of the notes doesn't match the meter in bar 2"
 }
 
 test "a cut bar's note stops a METER until it's cleared, though no view shows it" {
   var score = eight_bars_after(["WRITE b 3 concert C5:1/1", "CUT 3"])
-  expect score.ask("METER 1-8 3/4") == "ERR length of the notes doesn't match the meter in bar 3"
+  expect ask(edit score, "METER 1-8 3/4")
+    == "ERR length of the notes doesn't match the meter in bar 3"
   expect score.lines("SCORE 1-3") == ["1 bar C 4/4 120", "2 bar C 4/4 120", "3 cut"]
   score.make(["CLEAR b 3", "METER 1-8 3/4", "RESTORE 3"])
   expect score.lines("SHOW b") == ["1-8 rest 8 clarinet D 3/4 120"]
@@ -309,28 +301,28 @@ test "UNDOUBLE keeps the notes, and CLEAR doesn't" {
 
 test "no part can end up doubling itself, or a part that isn't there" {
   var score = doubled_score()
-  expect score.ask("DOUBLE a 1 {each("a", "b", "c")} 0") == "ERR loop of doublings in bar 1"
-  expect score.ask(each("DOUBLE a 1 d 0", "DOUBLE d 1 a 0", "UNDOUBLE d 1", "CLEAR d 1"))
+  expect ask(edit score, "DOUBLE a 1 {each("a", "b", "c")} 0") == "ERR loop of doublings in bar 1"
+  expect ask(edit score, each("DOUBLE a 1 d 0", "DOUBLE d 1 a 0", "UNDOUBLE d 1", "CLEAR d 1"))
     == "ERR missing part d"
 }
 
 test "a DOUBLE with its names the wrong way round is refused, and erases nothing" {
   var score = eight_bars_after(["WRITE a 3 concert C5:1/1"])
   before = score.lines("SCORE 1-8")
-  expect score.ask("DOUBLE a 1-8 b 0") == "ERR exists notes in bar 3"
+  expect ask(edit score, "DOUBLE a 1-8 b 0") == "ERR exists notes in bar 3"
   expect score.lines("SCORE 1-8") == before
 
   score.make(["DOUBLE b 1-8 a 0", "DOUBLE b 1-8 a -1"])
   expect score.lines("SHOW b").has("3 play clarinet D 4/4 120 D4:1/1")
-  expect score.ask("DOUBLE a 3 b 0") == "ERR loop of doublings in bar 3"
+  expect ask(edit score, "DOUBLE a 3 b 0") == "ERR loop of doublings in bar 3"
   score.make(["UNDOUBLE b 1-8"])
-  expect score.ask("DOUBLE b 1-8 a {each(0, 10)}") == "ERR exists notes in bar 3"
+  expect ask(edit score, "DOUBLE b 1-8 a {each(0, 10)}") == "ERR exists notes in bar 3"
 }
 
 test "a note in a cut bar stops a DOUBLE until it's cleared, and rests don't" {
   var score = eight_bars_after(["WRITE b 2 concert r:1/2 r:1/2", "WRITE b 5 concert C5:1/1"])
   score.make(["CUT 5"])
-  expect score.ask("DOUBLE b 1-8 a 0") == "ERR exists notes in bar 5"
+  expect ask(edit score, "DOUBLE b 1-8 a 0") == "ERR exists notes in bar 5"
   score.make(["DOUBLE b 1-4 a 0", "RESTORE 5"])
   expect score.lines("SHOW b").has("5 play clarinet D 4/4 120 D5:1/1")
   score.make(["CUT 5", "CLEAR b 1-8", "DOUBLE b 1-8 a 0"])
@@ -339,38 +331,39 @@ test "a note in a cut bar stops a DOUBLE until it's cleared, and rests don't" {
 test "the first bar that's at fault decides why a DOUBLE is refused" {
   var score = duet_after(["WRITE a 1 concert C5:1/1", "WRITE b 2 concert r:3/4 C5:1/4"])
   score.make(["DOUBLE a 3 b 0", "WRITE b 4 concert C5:1/1"])
-  expect score.ask("DOUBLE b 1-4 a 10")
+  expect ask(edit score, "DOUBLE b 1-4 a 10")
     == "ERR pitch would sound outside C-1 to G9 in bar 1 for part b"
-  expect score.ask("DOUBLE b 2-4 a 10") == "ERR exists notes in bar 2"
-  expect score.ask("DOUBLE b 3-4 a 10") == "ERR loop of doublings in bar 3"
+  expect ask(edit score, "DOUBLE b 2-4 a 10") == "ERR exists notes in bar 2"
+  expect ask(edit score, "DOUBLE b 3-4 a 10") == "ERR loop of doublings in bar 3"
 }
 
 test "a doubling can't be taken past G9, by DOUBLE or by an edit to its source" {
   refusal = "ERR pitch would sound outside C-1 to G9 in bar 1 for part b"
   var score = duet_after(["WRITE a 1 concert C5:1/1"])
-  expect score.ask("DOUBLE b 1 a 10") == refusal
+  expect ask(edit score, "DOUBLE b 1 a 10") == refusal
   expect score.lines("SHOW b") == ["1-4 rest 4 clarinet D 4/4 120"]
   score.make(["DOUBLE b 1 a 4", "NOTE a 1 concert 1 G5"])
   for request in ["NOTE a 1 concert 1 G#5", "WRITE a 1 concert A5:1/1", "TRANSPOSE 1 1"] {
-    expect score.ask(request) == refusal
+    expect ask(edit score, request) == refusal
   }
 
-  expect score.ask("WRITE a 1 concert A9:1/1") == "ERR pitch would sound outside C-1 to G9 in bar 1"
-  expect score.ask("UNDOUBLE b 1") == "OK"
+  expect ask(edit score, "WRITE a 1 concert A9:1/1")
+    == "ERR pitch would sound outside C-1 to G9 in bar 1"
+  expect ask(edit score, "UNDOUBLE b 1") == "OK"
 }
 
 test "a doubling can go down to C-1, and no further" {
   var score = duet_after(["WRITE a 1 concert r:1/2 E5+C5:1/2", "DOUBLE b 1 a -6"])
-  expect score.ask("NOTE a 1 concert 2 E5+Cb5")
+  expect ask(edit score, "NOTE a 1 concert 2 E5+Cb5")
     == "ERR pitch would sound outside C-1 to G9 in bar 1 for part b"
 }
 
 test "a DOUBLE is refused for a part that's further along the chain, even in a cut bar" {
   var score = duet_after(["PART c oboe", "WRITE a 2 concert C5:1/1", "DOUBLE c 1-4 b 3", "CUT 2"])
-  expect score.ask("DOUBLE b 1-4 a 2")
+  expect ask(edit score, "DOUBLE b 1-4 a 2")
     == "ERR pitch would sound outside C-1 to G9 in bar 2 for part c"
   score.make(["RESTORE 2"])
-  expect not score.ask("SCORE 1-4").contains("double b")
+  expect not ask(edit score, "SCORE 1-4").contains("double b")
   score.make(["CUT 2", "DOUBLE b 1-4 a 1"])
 }
 
@@ -419,7 +412,7 @@ test "a swap rewrites the part, and notes for the old instrument are refused" {
     "3 play alto_sax A 4/4 120 A5:1/1",
     "3A rest 1 alto_sax A 4/4 120",
   ]
-  expect score.ask("NOTE a 3 clarinet 1 E5")
+  expect ask(edit score, "NOTE a 3 clarinet 1 E5")
     == "ERR instrument isn't the one that the part has in bar 3"
 }
 
@@ -496,12 +489,6 @@ test "a swap makes no difference to a tie, whose warning comes last in its bar" 
 
 // ## Marks
 
-fn eight_bars_after(commands: [Str]) -> Score {
-  var score = duet_after(["APPEND 4"])
-  score.make(commands)
-  score
-}
-
 // Part a's lines, without the flute's usual setting.
 fn Score.outline(edit self) -> List<Text> {
   @lines("SHOW a").map(line => line.replace(" flute C 4/4 120", ""))
@@ -515,7 +502,7 @@ test "a cut moves a mark within its section, and hides it if none of that is lef
     == ["1-2 rest 2", "3-4 cut", "5 mark Verse", "5 rest 1", "6 mark Chorus", "6-8 rest 3"]
   score.make(["CUT 5-6"])
   expect score.shown_marks() == ["7 mark Chorus"]
-  expect score.ask("MARK 6 Tag") == "ERR cut bar 6"
+  expect ask(edit score, "MARK 6 Tag") == "ERR cut bar 6"
   score.make(["UNMARK {each(7, 6)}", "RESTORE 1-8"])
   expect score.outline() == ["1-2 rest 2", "3 mark Verse", "3-8 rest 6"]
 }
@@ -540,14 +527,14 @@ test "a mark has up to 80 bytes once its words are joined, and no control charac
   var score = eight_bars_after(["MARK 1 {"é".repeat(39)}  \t x\r"])
   expect score.shown_marks() == ["1 mark {"é".repeat(39)} x"]
   for words in ["x".repeat(81), "{"é".repeat(40)}x"] {
-    expect score.ask("MARK 8 {words}") == "ERR limit of 80 bytes in a mark"
+    expect ask(edit score, "MARK 8 {words}") == "ERR limit of 80 bytes in a mark"
   }
 
   for rest in ["", "8", "8  ", "1-2 A", "8 A\u{1b}", "8 \u{0}", "8 A\u{7f}", "8 A\u{85}B"] {
-    expect score.ask("MARK {rest}").starts_with("ERR bad ")
+    expect ask(edit score, "MARK {rest}").starts_with("ERR bad ")
   }
 
-  expect score.ask(each("MARK 9 Tag", "UNMARK 1-9")) == "ERR missing bar 9"
+  expect ask(edit score, each("MARK 9 Tag", "UNMARK 1-9")) == "ERR missing bar 9"
 }
 
 // ## Repeats
@@ -572,7 +559,7 @@ test "cuts move a repeat's signs, and one that's wholly cut is kept" {
   ]
   score.make(["CUT 4-5"])
   expect score.outline() == ["1 rest 1", "2-6 cut", "7-8 rest 2"]
-  expect score.ask("VAMP 6-7") == "ERR overlap with repeat 3-6"
+  expect ask(edit score, "VAMP 6-7") == "ERR overlap with repeat 3-6"
   score.make(["RESTORE 6"])
   expect score.outline()[2..] == ["6 begin repeat 2", "6 rest 1", "6 then back to 6", "7-8 rest 2"]
 }
@@ -584,15 +571,15 @@ test "a repeat holds the bars that are inserted inside it, and any of its bars r
     "4 cut", "4A rest 1", "5-8 rest 4",
   ]
   for _ in 0..2 {
-    expect score.ask("UNREPEAT 4") == "OK"
+    expect ask(edit score, "UNREPEAT 4") == "OK"
     expect score.outline()[2..5] == ["3 rest 1", "3A rest 1", "4 cut"]
   }
 }
 
 test "a repeat's first bar is replaced by inserting before cutting" {
   var score = eight_bars_after(["MARK 3 Verse", "REPEAT 3-6 2", "INSERT 3 1", "CUT 3"])
-  expect score.ask("INSERT 3 1") == "ERR cut bar 3"
-  expect score.ask("INSERT 2 1") == "OK 2A"
+  expect ask(edit score, "INSERT 3 1") == "ERR cut bar 3"
+  expect ask(edit score, "INSERT 2 1") == "OK 2A"
   expect score.outline() == [
     "1-2 rest 2", "2A rest 1", "3 cut", "3A begin repeat 2", "3A mark Verse", "3A rest 1",
     "4-6 rest 3", "6 then back to 3A", "7-8 rest 2",
@@ -601,50 +588,50 @@ test "a repeat's first bar is replaced by inserting before cutting" {
 
 test "a bar can't be inserted into a repeat that's wholly cut" {
   var score = eight_bars_after(["INSERT 4 1", "REPEAT 4A-6 4", "CUT 4A-6"])
-  expect score.ask("INSERT 4 1") == "ERR overlap with repeat 4A-6"
+  expect ask(edit score, "INSERT 4 1") == "ERR overlap with repeat 4A-6"
   score.make(["RESTORE 6"])
-  expect score.ask("INSERT 4 1") == "OK 4B"
+  expect ask(edit score, "INSERT 4 1") == "OK 4B"
   expect score.outline().has("4B begin repeat 4") and score.outline().has("6 then back to 4B")
 
   score.make(["CUT 4A-6", "UNREPEAT 5"])
-  expect score.ask("INSERT 4 1") == "OK 4C"
+  expect ask(edit score, "INSERT 4 1") == "OK 4C"
   expect score.outline() == ["1-4 rest 4", "4A-4B cut", "4C rest 1", "5-6 cut", "7-8 rest 2"]
   score.make(["VAMP 2-3", "CUT 2-3"])
-  expect score.ask("INSERT 1 1") == "OK 1A"
+  expect ask(edit score, "INSERT 1 1") == "OK 1A"
 }
 
 test "that goes for the very start too, but not once the new bars would be outside the repeat" {
   var score = eight_bars_after(["INSERT 0 2", "VAMP 0A-1", "CUT 0A-1"])
-  expect score.ask("INSERT 0 30") == "ERR overlap with repeat 0A-1"
+  expect ask(edit score, "INSERT 0 30") == "ERR overlap with repeat 0A-1"
   if each(false, true) {
     score.make(["DROP 0A-0B"])
   } else {
     score.make(["UNREPEAT 1", "VAMP 0A-0B"])
   }
 
-  expect score.ask("INSERT 0 2") == "OK 0C 0D"
-  expect not score.ask("SHOW a").contains("vamp")
+  expect ask(edit score, "INSERT 0 2") == "OK 0C 0D"
+  expect not ask(edit score, "SHOW a").contains("vamp")
 }
 
 test "a repeat that shares a bar with others is refused, by naming the earliest" {
   var score = eight_bars_after(["VAMP 6", "REPEAT 2-4 99"])
   bars = each("1-2", "1-8", "2", "2-3", "2-5", "3", "3-4", "4-6")
-  expect score.ask(each("VAMP {bars}", "REPEAT {bars} 2")) == "ERR overlap with repeat 2-4"
-  expect score.ask("VAMP 5-6") == "ERR overlap with repeat 6"
+  expect ask(edit score, each("VAMP {bars}", "REPEAT {bars} 2")) == "ERR overlap with repeat 2-4"
+  expect ask(edit score, "VAMP 5-6") == "ERR overlap with repeat 6"
   score.make(["VAMP 2-4", "REPEAT 6 2", "VAMP 1", "VAMP 5"])
 }
 
 test "a repeat's count, bars and length are checked, though inserts can make it longer" {
   var score = eight_bars_after([])
-  expect score.ask("REPEAT 1-2 {each(-2, 0, 1, 100)}")
+  expect ask(edit score, "REPEAT 1-2 {each(-2, 0, 1, 100)}")
     == "ERR bad request, expected a number from 2 to 99"
   for request in ["REPEAT 1-9 2", "VAMP 1-9", "UNREPEAT 9"] {
-    expect score.ask(request) == "ERR missing bar 9"
+    expect ask(edit score, request) == "ERR missing bar 9"
   }
 
   score.make(["APPEND 492", "VAMP 1-500", "INSERT 1 1"])
   for request in ["REPEAT 1-500 2", "VAMP 1-500", "UNREPEAT 1-500", "UNMARK 1-500"] {
-    expect score.ask(request) == "ERR limit of 500 bars at once"
+    expect ask(edit score, request) == "ERR limit of 500 bars at once"
   }
 
   expect score.outline().last() == "500 then back to 1"
@@ -714,32 +701,32 @@ test "a dropped bar has no line, can't be named and isn't restored" {
     "UNREPEAT 2-3",
     "SCORE 3",
   ] {
-    expect score.ask(request) == "ERR missing bar 3"
+    expect ask(edit score, request) == "ERR missing bar 3"
   }
 
-  expect score.ask("TEMPO 4-6 90") == "ERR missing bar 4"
-  expect score.ask("DROP 7-9") == "ERR missing bar 9"
+  expect ask(edit score, "TEMPO 4-6 90") == "ERR missing bar 4"
+  expect ask(edit score, "DROP 7-9") == "ERR missing bar 9"
 }
 
 test "a dropped bar counts toward no limit on bars" {
   var score = eight_bars_after(["APPEND 4992", "CUT 3-4"])
-  expect score.ask("APPEND 1") == "ERR limit of 5000 bars"
-  expect score.ask("DROP 1-501") == "ERR limit of 500 bars at once"
+  expect ask(edit score, "APPEND 1") == "ERR limit of 5000 bars"
+  expect ask(edit score, "DROP 1-501") == "ERR limit of 500 bars at once"
   score.make(["DROP 3-4", "TEMPO 1-502 90"])
   expect score.lines("SCORE 1-52").size == 50
-  expect score.ask("APPEND 2") == "OK 5001 5002"
-  expect score.ask("APPEND 1") == "ERR limit of 5000 bars"
+  expect ask(edit score, "APPEND 2") == "OK 5001 5002"
+  expect ask(edit score, "APPEND 1") == "ERR limit of 5000 bars"
 }
 
 test "a dropped bar's number isn't used again, even if no bar is left" {
   var score = eight_bars_after(["CUT 7-8", "DROP 7-8"])
-  expect score.ask("APPEND 1") == "OK 9"
-  expect score.ask("INSERT 6 1") == "OK 6A"
-  expect score.ask("INSERT 0 1") == "OK 0A"
+  expect ask(edit score, "APPEND 1") == "OK 9"
+  expect ask(edit score, "INSERT 6 1") == "OK 6A"
+  expect ask(edit score, "INSERT 0 1") == "OK 0A"
   score.make(["CUT 0A-9", "DROP 0A-9"])
   expect score.outline() == []
-  expect score.ask("INSERT 0 1") == "OK 0B"
-  expect score.ask("APPEND 1") == "OK 10"
+  expect ask(edit score, "INSERT 0 1") == "OK 0B"
+  expect ask(edit score, "APPEND 1") == "OK 10"
 }
 
 test "dropped bars don't use up the numbers" {
@@ -750,8 +737,8 @@ test "dropped bars don't use up the numbers" {
   }
 
   score.make(["APPEND 35"])
-  expect score.ask("APPEND 2") == "OK 65536 65537"
-  expect score.ask("INSERT 65537 1") == "OK 65537A"
+  expect ask(edit score, "APPEND 2") == "OK 65536 65537"
+  expect ask(edit score, "INSERT 65537 1") == "OK 65537A"
   expect score.outline() == ["65501-65537 rest 37", "65537A rest 1"]
 }
 
@@ -765,19 +752,19 @@ test "letters go on from a dropped bar's, as they do from a cut one's" {
   )
   var score = eight_bars_after(["INSERT 4 3", "CUT {bars}"])
   score.make([each("PARTS", "DROP {bars}", "DROP {bars.cut('-').0}", "DROP 4B-5")])
-  expect score.ask("INSERT {after} 2") == "OK {labels}"
+  expect ask(edit score, "INSERT {after} 2") == "OK {labels}"
 }
 
 test "dropping frees no letters" {
   var score = eight_bars_after([])
   for _ in 0..2 {
-    reply = score.ask("INSERT 4 416")
+    reply = ask(edit score, "INSERT 4 416")
     labels = reply.words().list()
     score.make(["CUT {labels[1]}-{labels[416]}", "DROP 4-5"])
   }
 
   expect score.outline() == ["1-8 rest 8"]
-  expect score.ask("INSERT 4 1") == "ERR limit of letters after bar 4"
+  expect ask(edit score, "INSERT 4 1") == "ERR limit of letters after bar 4"
 }
 
 test "a dropped bar's mark passes to the first bar that's left in its section, or else goes" {
@@ -804,13 +791,13 @@ test "a repeat shrinks to the bars that it has left, and goes with the last of t
   var score = eight_bars_after(["REPEAT 3-6 2", "CUT 3", "CUT 6", "DROP 1-8"])
   expect score.outline()
     == ["1-2 rest 2", "4 begin repeat 2", "4-5 rest 2", "5 then back to 4", "7-8 rest 2"]
-  expect score.ask("VAMP 5-7") == "ERR overlap with repeat 4-5"
+  expect ask(edit score, "VAMP 5-7") == "ERR overlap with repeat 4-5"
   score.make(["VAMP 4-5", "CUT 4-5", "DROP 4-5", "REPEAT 2-7 3"])
 }
 
 test "a repeat shrinks to a bar that's cut, and doesn't hold bars that are inserted past its end" {
   var score = eight_bars_after(["VAMP 3-6", "CUT 3-4", "CUT 6", "DROP 3", "DROP 6", "INSERT 5 1"])
-  expect score.ask("VAMP 2-4") == "ERR overlap with repeat 4-5"
+  expect ask(edit score, "VAMP 2-4") == "ERR overlap with repeat 4-5"
   expect score.outline()[2..6] == ["5 begin vamp", "5 rest 1", "5 then back to 5", "5A rest 1"]
 }
 
@@ -827,58 +814,34 @@ test "the longest chain of doublings adds up its octaves, and no part in it may 
 
   expect score.lines("SHOW p63")
     == ["1 play piano C 4/4 120 {end}:1/1", "1 warn range at note 1", "2 rest 1 piano C 4/4 120"]
-  expect score.ask("WRITE p0 2 piano C4:1/1")
+  expect ask(edit score, "WRITE p0 2 piano C4:1/1")
     == "ERR pitch would sound outside C-1 to G9 in bar 2 for part p1"
-  expect score.ask("DOUBLE p0 1 p63 0") == "ERR loop of doublings in bar 1"
-  expect score.ask("PART p64 piano") == "ERR limit of 64 parts"
+  expect ask(edit score, "DOUBLE p0 1 p63 0") == "ERR loop of doublings in bar 1"
+  expect ask(edit score, "PART p64 piano") == "ERR limit of 64 parts"
 }
 
 test "a request may go right up to each limit" {
   var score = score_after(["PART a piano", "APPEND 4999", "INSERT 4999 1", "KEY 1-500 D"])
   expect score.lines("SCORE 1-50").size == 50
-  expect score.ask("SCORE 1-51") == "ERR limit of 50 bars at once"
+  expect ask(edit score, "SCORE 1-51") == "ERR limit of 50 bars at once"
 
   score.make(["WRITE a 1 piano C-1+G9:1/1", "WRITE a 2 piano{" C4:1/128".repeat(128)}"])
   score.make(["NOTE a 2 piano 128 D4", "TEMPO 3 10", "TEMPO 4 600", "METER 5 32/1"])
-  expect score.ask("TRANSPOSE 1 {each(-1, 1)}")
+  expect ask(edit score, "TRANSPOSE 1 {each(-1, 1)}")
     == "ERR pitch would sound outside C-1 to G9 in bar 1"
-  expect score.ask("METER 2 5/4") == "ERR limit of notes in bar 2"
+  expect ask(edit score, "METER 2 5/4") == "ERR limit of notes in bar 2"
 }
 
 test "a request with a word missing, added or malformed is refused" {
   var score = score_after(["PART a flute", "PART b flute", "APPEND 1"])
-  request = each(
-    "PARTS",
-    "SCORE 1",
-    "SHOW a",
-    "PART c oboe",
-    "APPEND 1",
-    "INSERT 1 1",
-    "CUT 1",
-    "RESTORE 1",
-    "DROP 1",
-    "KEY 1 D",
-    "METER 1 3/4",
-    "TEMPO 1 60",
-    "TRANSPOSE 1 2",
-    "WRITE a 1 flute C5:1/1",
-    "NOTE a 1 flute 1 C5",
-    "CLEAR a 1",
-    "DOUBLE a 1 b 0",
-    "UNDOUBLE a 1",
-    "SWAP a 1 oboe",
-    "UNMARK 1",
-    "REPEAT 1 2",
-    "VAMP 1",
-    "UNREPEAT 1",
-  )
-  expect score.ask("{request} ?").starts_with("ERR bad ")
+  request = each(sample_requests)
+  expect ask(edit score, "{request} ?").starts_with("ERR bad ")
   words = request.words().list()
   for at in 1..words.size {
-    expect score.ask(words[..at].join(" ")).starts_with("ERR bad ")
-    expect score.ask("{words[..at].join(" ")} ? {words[at + 1..].join(" ")}")
+    expect ask(edit score, words[..at].join(" ")).starts_with("ERR bad ")
+    expect ask(edit score, "{words[..at].join(" ")} ? {words[at + 1..].join(" ")}")
       .starts_with("ERR bad ")
   }
 
-  expect score.ask(request).starts_with("OK")
+  expect ask(edit score, request).starts_with("OK")
 }

@@ -2,32 +2,17 @@
 // so these tests put it straight into the table.
 import bytes
 import ./bar { Doubling }
-import ./commands
-import ./protocol
+import ./requests { ask }
 import ./sheet { Sheet }
-
-// Returns the reply. As in the server, a refused command's edits are discarded.
-fn Score.ask(edit self, request: Str) -> Text {
-  var draft = copy self
-  reply = {
-    :command(command) = protocol.parse(request) else panic("that isn't a command")
-    commands.run(edit draft, command)
-  } catch reason {
-    return reason.reply()
-  }
-
-  self = draft
-  reply
-}
 
 // In bar 1, b sounds C15, D15 and C9.
 fn older_score() -> Score {
   var score = Score.new()
   for request in ["PART a piano", "PART b piano", "PART c piano", "APPEND 2"] {
-    expect score.ask(request).starts_with("OK")
+    expect ask(edit score, request).starts_with("OK")
   }
 
-  expect score.ask("WRITE a 1 concert C5:1/4 D5:1/4 C-1:1/4 r:1/4") == "OK"
+  expect ask(edit score, "WRITE a 1 concert C5:1/4 D5:1/4 C-1:1/4 r:1/4") == "OK"
   label = Label { number: 1 }
   var bar = score.bar(label)
   bar.double("b", Doubling { source: "a", octaves: 10 })
@@ -63,7 +48,7 @@ test "it blocks no request that leaves its extreme pitches as they were" {
     "NOTE a 1 concert 3 D-1",
     "WRITE a 1 concert r:1/4 C5:1/8 D5:1/8 C-1:1/2",
   )
-  expect score.ask(request).starts_with("OK")
+  expect ask(edit score, request).starts_with("OK")
 }
 
 test "it can be mended all at once" {
@@ -76,17 +61,17 @@ test "it can be mended all at once" {
     "WRITE a 1 concert C-1:1/1",
     "WRITE b 1 concert C5:1/1",
   )
-  expect score.ask(request) == "OK"
-  expect score.ask("UNDOUBLE b 1") == "OK"
+  expect ask(edit score, request) == "OK"
+  expect ask(edit score, "UNDOUBLE b 1") == "OK"
 }
 
 test "it can be mended a note at a time, but its extreme notes can't become the part's own" {
   var score = older_score()
-  expect score.ask(each("UNDOUBLE b 1", "NOTE b 1 concert 1 C5"))
+  expect ask(edit score, each("UNDOUBLE b 1", "NOTE b 1 concert 1 C5"))
     == "ERR pitch would sound outside C-1 to G9 in bar 1"
-  expect score.ask("NOTE a 1 concert 1 C-1") == "OK"
-  expect score.ask(each("NOTE a 1 concert 2 r", "NOTE b 1 concert 2 D5")) == "OK"
-  expect score.ask("UNDOUBLE b 1") == "OK"
+  expect ask(edit score, "NOTE a 1 concert 1 C-1") == "OK"
+  expect ask(edit score, each("NOTE a 1 concert 2 r", "NOTE b 1 concert 2 D5")) == "OK"
+  expect ask(edit score, "UNDOUBLE b 1") == "OK"
 }
 
 test "it excuses no other extreme note, in its own part or another" {
@@ -99,25 +84,26 @@ test "it excuses no other extreme note, in its own part or another" {
     ("NOTE a 1 concert 3 C5", "b"),
     ("DOUBLE c 1 b 0", "c"),
   )
-  expect score.ask(request) == "ERR pitch would sound outside C-1 to G9 in bar 1 for part {name}"
+  expect ask(edit score, request)
+    == "ERR pitch would sound outside C-1 to G9 in bar 1 for part {name}"
 }
 
 test "the longest chain of such doublings adds up its octaves" {
   var score = Score.new()
   for request in ["APPEND 1", "PART p0 piano", "WRITE p0 1 piano C4:1/1"] {
-    expect score.ask(request).starts_with("OK")
+    expect ask(edit score, request).starts_with("OK")
   }
 
   (label, octaves) = (Label { number: 1 }, each(-10, 10))
   var bar = score.bar(label)
   for at in 1..64 {
-    expect score.ask("PART p{at} piano") == "OK"
+    expect ask(edit score, "PART p{at} piano") == "OK"
     bar.double("p{at}", Doubling { source: "p{at - 1}", octaves: i8(octaves) })
   }
 
   score.bars.put(label, bar)
   expect Sheet(score, "p63", :written).lines
     == ["1 play piano C 4/4 120 C{4 + 63 * octaves}:1/1", "1 warn range at note 1"]
-  expect score.ask("UNDOUBLE p63 1") == "ERR pitch would sound outside C-1 to G9 in bar 1"
-  expect score.ask("METER 1 5/4") == "OK"
+  expect ask(edit score, "UNDOUBLE p63 1") == "ERR pitch would sound outside C-1 to G9 in bar 1"
+  expect ask(edit score, "METER 1 5/4") == "OK"
 }

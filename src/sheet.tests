@@ -1,7 +1,6 @@
 // Edits a score at random beside the model in model.tests. After each edit, every line of every
 // part has to be the model's, and so does the word of each refusal.
 import random
-import ./commands
 import ./instrument { Instrument }
 import ./label { Passage }
 import ./model {
@@ -9,8 +8,7 @@ import ./model {
   players, score_lines, sorted_lines, tempos, without_bars,
 }
 import ./notation { Event, Signature, Tone, events_text, semibreve, shifted, tones_text }
-import ./protocol
-import ./queries
+import ./requests
 
 test "each instrument has the model's transposition, range, voices and handling" {
   instrument = each(Instrument.all)
@@ -31,20 +29,8 @@ type Trial {
 
 // Returns the reply, or just the first two words of a refusal.
 fn Trial.ask(edit self, request: Str) -> Text {
-  var draft = copy @score
-  reply = {
-    match protocol.parse(request) {
-      :command(command) => commands.run(edit draft, command)
-      :query(query) => queries.run(draft, query)
-      else => panic("that takes a connection")
-    }
-  } catch reason {
-    refusal = reason.reply()
-    return refusal.words().list()[..2].join(" ")
-  }
-
-  @score = draft
-  reply
+  reply = requests.ask(edit @score, request)
+  if reply.starts_with("ERR ") { reply.words().list()[..2].join(" ") } else { reply }
 }
 
 // ## Random music
