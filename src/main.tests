@@ -11,9 +11,26 @@ const flags: List<Text> = ["--listen", "127.0.0.1:8090"]
 
 fn with_server(scenario: fn()) { scenarios.run(main, settings: flags, scenario) }
 
-// Sends a request on the named connection, which stays open, and returns the lines that arrive.
+// Sends a request on the named connection, which stays open, and returns the text that arrives.
 fn send(connection: Str, request: Str) -> Text {
   write_bytes(connection, "{request}\n", 10s).bytes().utf8_lossy().trim_end()
+}
+
+fn split_lines(received: [u8]) -> List<Text> {
+  text = received.utf8_lossy()
+  text.lines().map(line => copy line)
+}
+
+fn reply_lines(connection: Str, request: Str) -> List<Text> {
+  split_lines(send(connection, request))
+}
+
+// Sends nothing, and returns the lines that arrive.
+fn receive(connection: Str) -> List<Text> { split_lines(write_bytes(connection, "", 1s).bytes()) }
+
+// A part's lines, without the flute's usual setting.
+fn outline(part: Str) -> Text {
+  reply_lines("reader", "SHOW {part}")[1..].join(", ").replace(" flute C 4/4 120", "")
 }
 
 fn make(commands: [Str]) {
@@ -121,11 +138,6 @@ test "a shutdown doesn't wait for an idle client" {
 }
 
 // ## Subscribers
-
-fn receive(connection: Str) -> List<Text> {
-  text = write_bytes(connection, "", 1s).bytes().utf8_lossy()
-  text.lines().map(line => copy line)
-}
 
 test "a subscriber is sent just the lines of their own part that changed" {
   with_server(() => {
@@ -326,11 +338,6 @@ fn mirror(received: [Text]) -> Set<Text> {
   lines
 }
 
-fn reply_lines(connection: Str, request: Str) -> List<Text> {
-  reply = send(connection, request)
-  reply.lines().map(line => copy line)
-}
-
 test "a client that subscribes while others edit ends up with the part as it is" {
   with_server(() => {
     make(["PART a clarinet", "PART b flute", "APPEND 4", "DOUBLE a 3 b 0"])
@@ -504,10 +511,6 @@ test "of two overlapping repeats that are sent at once, one is made, and a subsc
   })
 }
 
-fn outline(part: Str) -> Text {
-  reply_lines("reader", "SHOW {part}")[1..].join(", ").replace(" flute C 4/4 120", "")
-}
-
 test "a drop survives a power failure, and its labels still aren't given out" {
   with_server(() => {
     make(["PART a flute", "PART b clarinet", "APPEND 8", "CUT 3-5", "DROP 4"])
@@ -636,8 +639,7 @@ fn check_batch(steps: [Step], ending: Ending) {
   }
 
   batch = steps.map(step => "{step.request}\n").join("") + tail
-  text = write_bytes("editor", batch, 1s).bytes().utf8_lossy()
-  received = text.lines().map(line => copy line)
+  received = split_lines(write_bytes("editor", batch, 1s).bytes())
   var left = answers(received)
   for at, step in steps {
     expected = step.reply else continue
@@ -678,8 +680,7 @@ test "a subscriber who never stops sending is still sent changes" {
     set_disk_fault(:slow(50ms))
     batch = List.filled_by(100, at => "MARK 1 M{at}\n").join("")
     reply = write_bytes_until("editor", batch, 1m, so_far => so_far.bytes().contains("M99"))
-    text = reply.bytes().utf8_lossy()
-    received = text.lines().map(line => copy line)
+    received = split_lines(reply.bytes())
     expect mirror(first + received) == mirror(reply_lines("reader", "SHOW a"))
 
     runs = received.split_where(line => line.starts_with("CHANGE"))

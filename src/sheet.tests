@@ -8,6 +8,7 @@ import ./model {
   players, score_lines, sorted_lines, tempos, without_bars,
 }
 import ./notation { Event, Signature, Tone, events_text, semibreve, shifted, tones_text }
+import ./rejection { Rejection }
 import ./requests
 
 test "each instrument has the model's transposition, range, voices and handling" {
@@ -91,6 +92,12 @@ fn Trial.passage(self, span: Span) -> Text {
   if span.end == span.start + 1 { first } else { "{first}-{@model[span.end - 1].label}" }
 }
 
+// A span of one of these lengths, or less if the score ends first.
+fn Trial.some_span(edit self, lengths: [Int]) -> Span {
+  start = @rng.below(@model.size)
+  Span { start, end: min(start + @pick(lengths), @model.size) }
+}
+
 // Sends a request, and makes the same edit to all of these bars of the model, or to none.
 fn Trial.edit_both(edit self, request: Str, span: Span, change: fn(edit ModelBar) fails Refusal) {
   reply = @ask(request)
@@ -104,6 +111,14 @@ fn Trial.edit_both(edit self, request: Str, span: Span, change: fn(edit ModelBar
 
   expect (request, reply[..]) == (request, "OK")
   @model = draft
+}
+
+fn Trial.cut(edit self, span: Span) {
+  @edit_both("CUT {@passage(span)}", span, bar => { bar.is_cut = true })
+}
+
+fn Trial.restore(edit self, span: Span) {
+  @edit_both("RESTORE {@passage(span)}", span, bar => { bar.is_cut = false })
 }
 
 // The repeat that a new bar would fall in.
@@ -192,8 +207,8 @@ fn Trial.edit_bars(edit self, span: Span) {
   match @rng.below(10) {
     0 => @append(1 + @rng.below(2))
     1 => @insert(@rng.below(@model.size + 1), 1 + @rng.below(2))
-    2 => @edit_both("CUT {bars}", span, bar => { bar.is_cut = true })
-    3 | 4 => @edit_both("RESTORE {bars}", span, bar => { bar.is_cut = false })
+    2 => @cut(span)
+    3 | 4 => @restore(span)
     5 => {
       key = Signature { sharps: @rng.below(15) - 7, is_minor: @one_in(2) }
       @edit_both("KEY {bars} {key.text()}", span, bar => { bar.key = key })
@@ -338,13 +353,12 @@ fn compare_with_model(seed: u64, view: View, has_signs: Bool) {
   trial.append(6)
   var seen = players.map(name => Sheet(trial.score, name, view))
   for _ in 0..150 {
-    start = trial.rng.below(trial.model.size)
-    span = Span { start, end: min(start + trial.pick([1, 1, 2, 4]), trial.model.size) }
+    span = trial.some_span([1, 1, 2, 4])
     (signs, inner_cuts) = (trial.kept_signs(), trial.inner_cuts())
     match trial.rng.below(if has_signs { 4 } else { 3 }) {
       0 => trial.edit_bars(span)
       1 => trial.edit_part(span, trial.rng.below(3))
-      2 => trial.edit_notes(start, trial.rng.below(3))
+      2 => trial.edit_notes(span.start, trial.rng.below(3))
       else => if trial.one_in(3) { trial.edit_marks(span) } else { trial.edit_repeats(span) }
     }
 
@@ -369,7 +383,7 @@ fn compare_with_model(seed: u64, view: View, has_signs: Bool) {
 
     // A drop may have taken the span's last places away.
     end = min(span.end, trial.model.size)
-    shown = Span { start: min(start, end - 1), end }
+    shown = Span { start: min(span.start, end - 1), end }
     lines = List
       .filled_by(end - shown.start, at => shown.start + at)
       .flat_map(at => score_lines(trial.model, at))
@@ -441,28 +455,6 @@ fn Trial.write_figure(edit self, at: Int) {
   })
 }
 
-test "among many repeats, a player stays with the conductor and is warned of what each pass meets" {
-  set_time_limit(120s)
-  var trial = Trial { rng: random.new(u64(each(0..100))), main_kits: [:flute, :flute, :flute] }
-  expect trial.ask("PART a flute") == "OK"
-  trial.append(7)
-  trial.edit_both("TEMPO 1-7 240", Span { start: 0, end: 7 }, bar => { bar.tempo = 240 })
-  for _ in 0..120 {
-    start = trial.rng.below(trial.model.size)
-    span = Span { start, end: min(start + trial.pick([1, 1, 2, 3, 4]), trial.model.size) }
-    match trial.rng.below(24) {
-      0 => trial.insert(start, 1)
-      1 => trial.edit_marks(span)
-      2 => trial.edit_both("CUT {trial.passage(span)}", span, bar => { bar.is_cut = true })
-      3..=5 => trial.edit_both("RESTORE {trial.passage(span)}", span, bar => { bar.is_cut = false })
-      6..=11 => trial.edit_repeats(span)
-      else => trial.write_figure(start)
-    }
-
-    trial.compare_playing()
-  }
-}
-
 fn Trial.compare_playing(edit self) {
   lines = Sheet(@score, "a", :written).lines
   expect lines == part_lines(@model, 0, true)
@@ -470,37 +462,55 @@ fn Trial.compare_playing(edit self) {
   expect read_aloud(lines, passes) == conducted(@model, passes).map(at => copy @model[at].label)
 }
 
-test "among many signs and cuts, a drop changes nothing that a player plays or sees" {
-  set_time_limit(120s)
-  var trial = Trial { rng: random.new(u64(each(0..100))), main_kits: [:flute, :flute, :flute] }
+// Hidden signs have to be where the model keeps them, too.
+fn Trial.compare_kept_signs(self) {
+  (marks, repeats) = @kept_signs()
+  expect @score.marks.all().map(row => "{row.key()} {row.value()}") == marks
+  expect @score.repeats.all().map(row => "{Passage { first: row.key(), last: row.value().last }}")
+    == repeats.map(repeat => copy repeat.bars)
+}
+
+// Begins with seven bars for a flute, and compares its part with the model's after each edit.
+fn compare_solo(seed: u64, tempo: Int, make_edit: fn(edit Trial, Span) fails Rejection) {
+  var trial = Trial { rng: random.new(seed), main_kits: [:flute, :flute, :flute] }
   expect trial.ask("PART a flute") == "OK"
   trial.append(7)
+  trial.edit_both("TEMPO 1-7 {tempo}", Span { start: 0, end: 7 }, bar => { bar.tempo = tempo })
   for _ in 0..120 {
     if trial.model.is_empty() { trial.append(2) }
-    start = trial.rng.below(trial.model.size)
-    span = Span { start, end: min(start + trial.pick([1, 1, 2, 3, 4]), trial.model.size) }
-    match trial.rng.below(20) {
-      0 | 1 => trial.insert(start, 2)
-      2 => trial.append(2)
-      3..=5 => trial.edit_both("CUT {trial.passage(span)}", span, bar => { bar.is_cut = true })
-      6 | 7 => trial.edit_both("RESTORE {trial.passage(span)}", span, bar => { bar.is_cut = false })
-      8..=10 => trial.edit_marks(span)
-      11..=13 => trial.edit_repeats(span)
-      14..=16 => trial.write_figure(start)
-      else => {
-        played = read_aloud(Sheet(trial.score, "a", :written).lines, 2)
-        trial.drop(span)
-        expect read_aloud(Sheet(trial.score, "a", :written).lines, 2) == played
-      }
-    }
-
+    span = trial.some_span([1, 1, 2, 3, 4])
+    make_edit(edit trial, span)
     trial.compare_playing()
-
-    // Hidden signs have to be where the model keeps them, too.
-    (marks, repeats) = trial.kept_signs()
-    expect trial.score.marks.all().map(row => "{row.key()} {row.value()}") == marks
-    expect trial.score.repeats.all()
-        .map(row => "{Passage { first: row.key(), last: row.value().last }}")
-      == repeats.map(repeat => copy repeat.bars)
+    trial.compare_kept_signs()
   }
+}
+
+test "among many repeats, a player stays with the conductor and is warned of what each pass meets" {
+  set_time_limit(120s)
+  compare_solo(u64(each(0..100)), tempo: 240, (trial, span) => match trial.rng.below(24) {
+    0 => trial.insert(span.start, 1)
+    1 => trial.edit_marks(span)
+    2 => trial.cut(span)
+    3..=5 => trial.restore(span)
+    6..=11 => trial.edit_repeats(span)
+    else => trial.write_figure(span.start)
+  })
+}
+
+test "among many signs and cuts, a drop changes nothing that a player plays or sees" {
+  set_time_limit(120s)
+  compare_solo(u64(each(0..100)), tempo: 120, (trial, span) => match trial.rng.below(20) {
+    0 | 1 => trial.insert(span.start, 2)
+    2 => trial.append(2)
+    3..=5 => trial.cut(span)
+    6 | 7 => trial.restore(span)
+    8..=10 => trial.edit_marks(span)
+    11..=13 => trial.edit_repeats(span)
+    14..=16 => trial.write_figure(span.start)
+    else => {
+      played = read_aloud(Sheet(trial.score, "a", :written).lines, 2)
+      trial.drop(span)
+      expect read_aloud(Sheet(trial.score, "a", :written).lines, 2) == played
+    }
+  })
 }
