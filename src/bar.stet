@@ -194,7 +194,7 @@ pub spec fn Bar.keeps_own_notes_of(self, before: Bar) -> Bool {
 }
 
 // Whether the part is heard to play these notes, this many semitones lower.
-pub spec fn Bar.plays(self, part: PartName, notes: [Note], transposition: Int) -> Bool {
+pub spec fn Bar.sounds_as_written(self, part: PartName, notes: [Note], transposition: Int) -> Bool {
   sounds(notes) == raised(@heard(part), transposition)
 }
 
@@ -216,7 +216,7 @@ pub spec fn is_repitched(
 // Replaces a part's notes with ones that are written `transposition` semitones above their sound.
 pub fn Bar.write(edit self, part: PartName, notes: [Note], transposition: i16) {
   claim if succeeds { is_above(notes, @sounding(part), transposition) }
-  claim if succeeds { @plays(part, notes, transposition) }
+  claim if succeeds { @sounds_as_written(part, notes, transposition) }
   claim leaves_others_alone(old self, self, part)
 
   concert = transposed(notes, @interval_to_concert(transposition))
@@ -233,7 +233,7 @@ pub proof fn written_notes_read_back(
   notes: [Note],
   transposition: Int,
 ) {
-  require bar.plays(part, notes, transposition), not is_silence(sounds(notes))
+  require bar.sounds_as_written(part, notes, transposition), not is_silence(sounds(notes))
   claim if bar.measure(part, main) returns some(measure)
       and measure.in_view(:concert) returns shown {
     raised(sounds(shown.1), transposition) == sounds(notes)

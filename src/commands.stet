@@ -24,7 +24,7 @@ pub fn run(edit score: Score, command: Command) -> Text {
   }
 
   claim if succeeds { score.adds_no_extremes_to(old score) }
-  claim if succeeds { score.marks_changes_since(old score) }
+  claim if succeeds { score.is_revised_from(old score) }
 
   match command {
     :add_part(name, instrument) => score.add_part(name, instrument)

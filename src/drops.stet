@@ -88,7 +88,7 @@ pub fn Score.drop(edit self, passage: Passage) {
     @has_signs_on_bars()
   }
 
-  claim if succeeds { @marks_changes_since(old self) }
+  claim if succeeds { @is_revised_from(old self) }
 
   cut = @labels_in(passage, max_passage_bars).filter(label => not @is_played(label))
   if cut.is_empty() { return }
@@ -96,7 +96,7 @@ pub fn Score.drop(edit self, passage: Passage) {
   @remove_bars(cut)
   @pass_marks_on(cut)
   @shrink_repeats(repeats)
-  mark_changed(edit @parts, @parts.all().keys())
+  @revise_every_part()
 }
 
 fn Score.remove_bars(edit self, labels: [Label]) {
@@ -261,7 +261,7 @@ pub spec fn Score.is_left_by(self, before: Score) -> Bool {
 // A part has the same bars to play after a drop, with the same labels, music and signs.
 pub proof fn a_drop_changes_nothing_that_is_played(before: Score, after: Score, name: PartName) {
   require before.has_repeats_apart(), after.has_repeats_apart()
-  require after.is_left_by(before), after.marks_changes_since(before)
+  require after.is_left_by(before), after.is_revised_from(before)
   claim if before.bars_of(name) returns seen and after.bars_of(name) returns latest {
     uncut(latest) == uncut(seen)
   }
@@ -276,7 +276,7 @@ pub proof fn a_drop_changes_nothing_that_is_played(before: Score, after: Score, 
 // It has the same warnings too. Those of range and chords go by nothing but the bar's own music.
 pub proof fn a_drop_changes_no_warning(before: Score, after: Score, name: PartName) {
   require before.has_repeats_apart(), after.has_repeats_apart()
-  require after.is_left_by(before), after.marks_changes_since(before)
+  require after.is_left_by(before), after.is_revised_from(before)
   claim if before.bars_of(name) returns seen
       and after.bars_of(name) returns latest
       and rushed_swaps(seen) returns was

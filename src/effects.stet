@@ -106,8 +106,8 @@ spec fn has_effect(command: Command, score: Score, was: Bar, now: Bar) -> Bool {
       and (7 * (now.setting.key.sharps - was.setting.key.sharps) - semitones) % 12 == 0
       and now.has_players_of(was)
       and now.sounds_above(was, semitones)
-    :write(target, notes) =>
-      is_edit_for(target, score, was, now) and now.plays(target.part, notes, transposition(target))
+    :write(target, notes) => is_edit_for(target, score, was, now)
+      and now.sounds_as_written(target.part, notes, transposition(target))
     :repitch(target, at, pitches) => is_edit_for(target, score, was, now)
       and is_repitched(
         was.heard(target.part),

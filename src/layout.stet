@@ -14,11 +14,11 @@ pub data Entry { bars: Passage, count: Size, measure: Measure?, signs: Signs }
 
 // What a player gets by counting the entries out, bar by bar.
 spec fn counted_out(entries: [Entry]) -> [Measure?] {
-  entries.flat_map(entry => repeated(entry.count, entry.measure))
+  entries.flat_map(entry => bars_alike(entry.count, entry.measure))
 }
 
-spec fn repeated(count: Int, measure: Measure?) -> [Measure?] {
-  if count <= 0 { [] } else { repeated(count - 1, measure) + [measure] }
+spec fn bars_alike(count: Int, measure: Measure?) -> [Measure?] {
+  if count <= 0 { [] } else { bars_alike(count - 1, measure) + [measure] }
 }
 
 // A player goes by the notes and rests on the page, and the conductor goes by the meter.

@@ -421,8 +421,8 @@ test "whatever fails, a cut is made whole or not at all, and a confirmed one is 
     shown = reply_lines("reader", "SHOW a")
     expect shown[1..3] == ["1 play clarinet D 4/4 120 G#4:1/1~", "1 warn tie at note 1"]
     was_saved = shown[3..] == ["1A-2 cut"]
-    was_dropped = shown[3..] == ["1A rest 1 flute C 4/4 120", "2 rest 1 flute C 4/4 120"]
-    expect was_saved or (was_dropped and reply != "OK")
+    was_lost = shown[3..] == ["1A rest 1 flute C 4/4 120", "2 rest 1 flute C 4/4 120"]
+    expect was_saved or (was_lost and reply != "OK")
   })
 }
 
@@ -434,14 +434,14 @@ test "whatever fails, inserted bars are added whole, and a confirmed label isn't
     shown = reply_lines("reader", "SHOW a")
     was_saved = shown[1..]
       == ["1 rest 1 flute C 4/4 120", "1A-1B rest 2 flute C 4/4 120", "2 rest 1 flute C 4/4 120"]
-    was_dropped = shown[1..] == ["1-2 rest 2 flute C 4/4 120"]
+    was_lost = shown[1..] == ["1-2 rest 2 flute C 4/4 120"]
     expect if reply.starts_with("OK") {
       reply == "OK 1A 1B" and was_saved
     } else {
-      was_saved or was_dropped
+      was_saved or was_lost
     }
 
-    if reply.starts_with("ERR unsaved") { expect was_dropped }
+    if reply.starts_with("ERR unsaved") { expect was_lost }
   })
 }
 

@@ -31,12 +31,12 @@ fn Score.mark_shown_on(self, label: Label) -> Label? {
 }
 
 pub fn Score.mark(edit self, label: Label, words: MarkWords) {
-  claim if succeeds { @marks_changes_since(old self) }
+  claim if succeeds { @is_revised_from(old self) }
 
   if @bar(label).is_cut { fail Rejection.bar_is_cut(label) }
   if @marks.get(label) == words { return }
   @marks.put(label, words)
-  mark_changed(edit @parts, @parts.all().keys())
+  @revise_every_part()
 }
 
 // The marks are all found first, since removing one can bring an earlier one into view.
@@ -48,7 +48,7 @@ pub fn Score.unmark(edit self, passage: Passage) {
     }
   }
 
-  claim if succeeds { @marks_changes_since(old self) }
+  claim if succeeds { @is_revised_from(old self) }
 
   shown = @labels_in(passage, max_passage_bars).filter_map(label => @mark_shown_on(label))
   prove every put: Label {
@@ -70,5 +70,5 @@ pub fn Score.unmark(edit self, passage: Passage) {
   }
 
   prove @marks.row(marked[0]) != (old @marks).row(marked[0])
-  mark_changed(edit @parts, @parts.all().keys())
+  @revise_every_part()
 }

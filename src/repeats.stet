@@ -101,7 +101,7 @@ pub fn Score.repeat(edit self, passage: Passage, passes: Passes) {
   require passage.first <= passage.last
   claim if succeeds and (old self).has_repeats_apart() { @has_repeats_apart() }
   claim if succeeds and (old self).has_signs_on_bars() { @has_signs_on_bars() }
-  claim if succeeds { @marks_changes_since(old self) }
+  claim if succeeds { @is_revised_from(old self) }
 
   if @repeats_in(passage).first() is some(first) {
     other = Passage { first, last: @repeat_under(first).last }
@@ -111,7 +111,7 @@ pub fn Score.repeat(edit self, passage: Passage, passes: Passes) {
   repeat = Repeat { last: passage.last, passes }
   if @repeats.get(passage.first) == repeat { return }
   @repeats.put(passage.first, repeat)
-  mark_changed(edit @parts, @parts.all().keys())
+  @revise_every_part()
 }
 
 pub fn Score.unrepeat(edit self, passage: Passage) {
@@ -122,7 +122,7 @@ pub fn Score.unrepeat(edit self, passage: Passage) {
     }
   }
 
-  claim if succeeds { @marks_changes_since(old self) }
+  claim if succeeds { @is_revised_from(old self) }
 
   firsts = @repeats_in(passage)
   if firsts.is_empty() { return }
@@ -136,7 +136,7 @@ pub fn Score.unrepeat(edit self, passage: Passage) {
   }
 
   prove @repeats.row(firsts[0]) != (old @repeats).row(firsts[0])
-  mark_changed(edit @parts, @parts.all().keys())
+  @revise_every_part()
 }
 
 // ## Where the signs are shown

@@ -97,7 +97,7 @@ pub spec fn Score.keeps_signs_of(self, other: Score) -> Bool {
 
 // Each part stays, with its instrument. Its revision rises if its bars look different or the marks
 // or repeats have changed, and only then.
-pub spec fn Score.marks_changes_since(self, before: Score) -> Bool {
+pub spec fn Score.is_revised_from(self, before: Score) -> Bool {
   every name: PartName {
     if before.parts.row(name) is some(was) {
       @parts.row(name) is some(now)
@@ -114,8 +114,8 @@ pub fn Score.has_changed(self, name: PartName, since: Int) -> Bool {
 }
 
 // A subscriber who isn't told that their part has changed still has every bar of it as it is.
-pub proof fn an_unmarked_part_is_as_it_was(before: Score, after: Score, name: PartName) {
-  require after.marks_changes_since(before)
+pub proof fn an_unrevised_part_is_as_it_was(before: Score, after: Score, name: PartName) {
+  require after.is_revised_from(before)
   claim if before.parts.row(name) is some(part)
       and not after.has_changed(name, part.revision)
       and before.bars_of(name) returns seen
@@ -138,7 +138,8 @@ pub proof fn an_unmarked_part_is_as_it_was(before: Score, after: Score, name: Pa
   }
 }
 
-fn mark_changed(edit parts: store.Table<PartName, Part>, names: [PartName]) {
+// Raises these parts' revisions, which wakes their subscribers.
+fn revise(edit parts: store.Table<PartName, Part>, names: [PartName]) {
   claim every name: PartName {
     if (old parts).row(name) is some(was) {
       parts.row(name) is some(now)
@@ -152,6 +153,9 @@ fn mark_changed(edit parts: store.Table<PartName, Part>, names: [PartName]) {
     if not parts.update(name, part => { part.revision += 1 }) { panic("parts are never removed") }
   }
 }
+
+// A bar that comes or goes is in every part, and so is a mark or a repeat.
+fn Score.revise_every_part(edit self) { revise(edit @parts, @parts.all().keys()) }
 
 // Whether these are all of the score's bars in order, each with what it gives this part.
 pub spec fn Score.is_listed_as(self, name: PartName, bars: [PartBar]) -> Bool {
@@ -320,7 +324,7 @@ pub fn Score.append(edit self, count: BarCount) -> List<Label> {
   }
 
   claim if succeeds and (old self).has_signs_on_bars() { @brings_back_no_repeat_of(old self) }
-  claim if succeeds { @marks_changes_since(old self) }
+  claim if succeeds { @is_revised_from(old self) }
 
   @check_room_for(count)
   last_number = max(highest_number(@bars), highest_number(@dropped))
@@ -344,7 +348,7 @@ pub fn Score.insert(edit self, after: Label, count: BarCount) -> List<Label> {
     @brings_back_no_repeat_of(old self)
   }
 
-  claim if succeeds { @marks_changes_since(old self) }
+  claim if succeeds { @is_revised_from(old self) }
 
   @check_room_for(count)
   if after != (Label { number: 0 }) and @bar(after).is_cut { fail Rejection.bar_is_cut(after) }
@@ -447,11 +451,11 @@ fn Score.add_bars(edit self, labels: [Label]) {
     every label in labels { @bars.row(label) is some(bar) and bar.doubles_nothing() }
   }
 
-  claim @marks_changes_since(old self)
+  claim @is_revised_from(old self)
 
   blank = @blank_bar_at(labels[0])
   for label in labels { @bars.insert(label, blank) }
-  mark_changed(edit @parts, @parts.all().keys())
+  @revise_every_part()
 }
 
 // A new bar takes after the one that's played before it, or at the very start, the one after it.
@@ -557,7 +561,7 @@ pub fn Score.edit_bars(edit self, passage: Passage, make_edit: fn(edit Bar) fail
   }
 
   claim if succeeds { @adds_no_extremes_to(old self) }
-  claim if succeeds { @marks_changes_since(old self) }
+  claim if succeeds { @is_revised_from(old self) }
 
   parts = @parts.all().to_list()
   var changed = Set<PartName>()
@@ -596,7 +600,7 @@ pub fn Score.edit_bars(edit self, passage: Passage, make_edit: fn(edit Bar) fail
 
   names = changed.keys()
   prove every name: PartName { names.has(name) == changed.has(name) }
-  mark_changed(edit @parts, names)
+  revise(edit @parts, names)
 }
 
 fn add_changed_parts(
