@@ -1,5 +1,6 @@
 // The one score, which is all that the server saves.
-part drops, marks, proofs/drops, proofs/score, repeats
+part proofs/drops, proofs/score
+part score/cuts, score/drops, score/listing, score/marks, score/repeats, score/revisions
 
 import server/saved_state
 import server/store
@@ -20,6 +21,8 @@ import ./warnings { are_same_swaps, are_same_ties, broken_ties, rushed_swaps }
 const max_parts = 64
 const max_bars = 5_000
 const max_passage_bars = 500  // Other writers wait while one change goes through this many.
+
+type Bars = store.Table<Label, Bar>
 
 pub type Score {
   pub readonly parts: store.Table<PartName, Part> = store.Table(max_rows: max_parts),
@@ -72,197 +75,6 @@ pub fn Score.add_part(edit self, name: PartName, instrument: Instrument) {
   if @parts.has(name) { fail Rejection.part_exists }
   if @parts.size() >= max_parts { fail Rejection.over_limit(max_parts, "parts") }
   @parts.insert(name, Part { instrument })
-}
-
-type Bars = store.Table<Label, Bar>
-
-// Whether a part has the same bars in both, with the same in each.
-spec fn all_look_same(bars: Bars, others: Bars, name: PartName, instrument: Instrument) -> Bool {
-  every label: Label {
-    look_same(bars.row(label), others.row(label), name, instrument)
-  }
-}
-
-spec fn look_same(bar: Bar?, other: Bar?, name: PartName, instrument: Instrument) -> Bool {
-  first = bar else return other is none
-  second = other else return false
-  first.measure(name, instrument) == second.measure(name, instrument)
-}
-
-pub spec fn Score.keeps_signs_of(self, other: Score) -> Bool {
-  every label: Label {
-    @marks.row(label) == other.marks.row(label) and @repeats.row(label) == other.repeats.row(label)
-  }
-}
-
-// Each part stays, with its instrument. Its revision rises if its bars look different or the marks
-// or repeats have changed, and only then.
-pub spec fn Score.is_revised_from(self, before: Score) -> Bool {
-  every name: PartName {
-    if before.parts.row(name) is some(was) {
-      @parts.row(name) is some(now)
-        and now.instrument == was.instrument
-        and now.revision >= was.revision
-        and (now.revision == was.revision)
-          == (all_look_same(@bars, before.bars, name, was.instrument) and @keeps_signs_of(before))
-    }
-  }
-}
-
-pub fn Score.has_changed(self, name: PartName, since: Int) -> Bool {
-  @parts.get(name)?.revision != since
-}
-
-// A subscriber who isn't told that their part has changed still has every bar of it as it is.
-pub proof fn an_unrevised_part_is_as_it_was(before: Score, after: Score, name: PartName) {
-  require after.is_revised_from(before)
-  claim if before.parts.row(name) is some(part)
-      and not after.has_changed(name, part.revision)
-      and before.bars_of(name) returns seen
-      and after.bars_of(name) returns latest {
-    latest == seen
-  }
-
-  if before.parts.row(name) is some(part) and not after.has_changed(name, part.revision) {
-    same_labels_are_listed_alike(before.bars, after.bars)
-    if before.bars_of(name) returns seen and after.bars_of(name) returns latest {
-      prove every at in 0..seen.size {
-        latest[at].label == seen[at].label and latest[at].measure == seen[at].measure
-      }
-
-      prove every (label, _) in before.bars.entries() { after.plays(label) == before.plays(label) }
-      prove every at in 0..seen.size { latest[at].signs == seen[at].signs } by {
-        same_cuts_show_same_signs(before, after, seen[at].label, seen[at].signs, latest[at].signs)
-      }
-    }
-  }
-}
-
-// Raises these parts' revisions, which wakes their subscribers.
-fn revise(edit parts: store.Table<PartName, Part>, names: [PartName]) {
-  claim every name: PartName {
-    if (old parts).row(name) is some(was) {
-      parts.row(name) is some(now)
-        and now.instrument == was.instrument
-        and now.revision >= was.revision
-        and (now.revision > was.revision) == names.has(name)
-    }
-  }
-
-  for name in names {
-    if not parts.update(name, part => { part.revision += 1 }) { panic("parts are never removed") }
-  }
-}
-
-// A bar that comes or goes is in every part, and so is a mark or a repeat.
-fn Score.revise_every_part(edit self) { revise(edit @parts, @parts.all().keys()) }
-
-// Whether these are all of the score's bars in order, each with what it gives this part.
-pub spec fn Score.is_listed_as(self, name: PartName, bars: [PartBar]) -> Bool {
-  part = @parts.row(name) else return false
-  rows = @bars.entries()
-  bars.size == rows.size and every at in 0..rows.size {
-    bars[at].label == rows[at].0
-      and rows[at].1.gives(name, part.instrument, bars[at].measure)
-      and @shows(bars[at].label, bars[at].signs)
-  }
-}
-
-// Every bar of the score, as one part has it.
-pub fn Score.bars_of(self, name: PartName) -> List<PartBar> {
-  claim succeeds == @parts.has(name)
-  claim if succeeds { @is_listed_as(name, result) }
-  claim if succeeds { result.all_distinct(bar => bar.label) }
-  claim if succeeds { has_orderly_repeats(result) }
-  claim if succeeds {
-    every at, (_, bar) in @bars.entries() {
-      result[at].measure == bar.measure(name, @part(name).instrument)
-    }
-  }
-
-  claim if succeeds { result.sum(bar => conducted_ticks(bar.measure)) == @ticks() }
-
-  instrument = @part(name).instrument
-  spec rows = @bars.entries()
-  var bars = List<PartBar>()
-  for row in @bars.all() {
-    invariant bars.size <= rows.size
-    invariant every at in 0..rows.size { _rest.rows_left().has(rows[at].0) == (at >= bars.size) }
-    invariant every at, listed in bars {
-      listed.label == rows[at].0
-        and rows[at].1.gives(name, instrument, listed.measure)
-        and listed.measure == rows[at].1.measure(name, instrument)
-        and @shows(listed.label, listed.signs)
-    }
-
-    prove bars.size < rows.size and row.key() == rows[bars.size].0
-    measure = row.read(bar => bar.measure(name, instrument))
-    bars.push(PartBar { label: row.key(), measure, signs: @signs_on(row.key()) })
-  }
-
-  proof shown_repeats_are_orderly(self, bars)
-  bars
-}
-
-// How long the conductor takes over the bars that aren't cut.
-spec fn Score.ticks(self) -> Int {
-  @bars.entries().sum(((_, bar)) => if bar.is_cut { 0 } else { bar.setting.meter.ticks() })
-}
-
-// Every part, with its rests counted out, lasts exactly as long as the score.
-pub proof fn a_part_lasts_as_long_as_the_score(score: Score, name: PartName) {
-  claim if score.bars_of(name) returns bars {
-    gather(bars).sum(entry => entry.count * played_ticks(entry.measure)) == score.ticks()
-  }
-}
-
-// ## Signs
-
-pub spec fn Score.plays(self, label: Label) -> Bool {
-  @bars.row(label) is some(bar) and not bar.is_cut
-}
-
-// Whether every bar from `start` up to `label` is cut, and `label` isn't.
-pub spec fn Score.is_first_played_from(self, start: Label, label: Label) -> Bool {
-  start <= label and @plays(label) and every other: Label {
-    if start <= other < label { not @plays(other) }
-  }
-}
-
-// Whether these are the signs that are due on a bar.
-pub spec fn Score.shows(self, label: Label, signs: Signs) -> Bool {
-  opaque
-  @is_mark_due(label, signs.mark)
-    and @is_begin_due(label, signs.begin)
-    and @is_then_due(label, signs.back_to)
-}
-
-pub fn Score.signs_on(self, label: Label) -> Signs {
-  claim @shows(label, result)
-
-  // This spares a score with no signs three searches for each bar.
-  if @marks.size() == 0 and @repeats.size() == 0 { return Signs {} }
-  Signs {
-    begin: @begin_sign(label),
-    mark: if @mark_shown_on(label) is some(put) { @marks.get(put) } else { none },
-    back_to: @back_sign(label),
-  }
-}
-
-fn Score.is_played(self, label: Label) -> Bool { @bars.read(label, bar => bar.is_cut) == false }
-
-// Whether this is the first bar from `start` on that isn't cut. It looks backward, so that asking
-// it of every bar goes through each cut just once.
-fn Score.comes_first_from(self, start: Label, label: Label) -> Bool {
-  claim if start <= label { result == @is_first_played_from(start, label) }
-
-  if not @is_played(label) { return false }
-  for row in @bars.all().from(start).before(label).reversed() {
-    prove start <= row.key() < label and @plays(row.key()) != row.read(bar => bar.is_cut)
-    if not row.read(bar => bar.is_cut) { return false }
-  }
-
-  true
 }
 
 // ## Adding bars
