@@ -51,102 +51,141 @@ pub fn listing(heading: Str, lines: [Text]) -> Text {
   text
 }
 
+// ## Lines
+
+// A request's first word is one of these names, in capitals.
+type LookupVerb = parts | score | show | subscribe | unsubscribe
+
+type CommandVerb =
+  | part
+  | append
+  | insert
+  | cut
+  | restore
+  | drop
+  | key
+  | meter
+  | tempo
+  | transpose
+  | write
+  | note
+  | clear
+  | double
+  | undouble
+  | swap
+  | mark
+  | unmark
+  | repeat
+  | vamp
+  | unrepeat
+
+type Verb = lookup(LookupVerb) | command(CommandVerb)
+
+const verbs: Map<List<u8>, Verb> = Map.of_pairs(
+  LookupVerb.all.map(verb => (verb.name.upper_ascii().into_bytes(), Verb.lookup(verb)))
+    + CommandVerb.all.map(verb => (verb.name.upper_ascii().into_bytes(), Verb.command(verb)))
+)
+
+pub type Line {
+  verb: Verb?,        // none if the first word is unknown
+  words: List<Str>?,  // none if the line isn't UTF-8
+}
+
+// Returns none if the line is blank.
+pub fn split_line(bytes: [u8]) -> Line? {
+  text = bytes.utf8()
+  if text?.is_blank() == true { return none }
+  Line { verb: verbs.get(try bytes.words().first()), words: text?.words().list() }
+}
+
 // Whether a line's reply has to follow the changes from its client's earlier edits. This goes by
 // the first word alone, so a client can rely on it even if the request is refused.
-pub fn is_lookup(line: [u8]) -> Bool {
-  line.words().first() is some("PARTS" | "SCORE" | "SHOW" | "SUBSCRIBE" | "UNSUBSCRIBE")
-}
+pub fn Line.is_lookup(self) -> Bool { @verb is some(:lookup(_)) }
 
-pub fn parse(line: [u8]) -> Request {
-  if line.utf8() is some(text) { return parse_text(text) }
-
-  // This only finds out whether the first word is a command.
-  _ = parse_text(line.utf8_lossy()) catch reason {
-    if reason is :unknown_command { fail reason }
-  }
-
-  fail Rejection.bad("text in UTF-8")
-}
-
-fn parse_text(text: Str) -> Request {
-  words = text.words().list()
-  verb = words.first() else fail Rejection.unknown_command
-  arguments = words[1..]
+pub fn Line.parse(self) -> Request {
+  verb = @verb else fail Rejection.unknown_command
+  words = @words else fail Rejection.bad("text in UTF-8")
   match verb {
-    "PARTS" => {
+    :lookup(lookup) => parse_lookup(lookup, words[1..])
+    :command(command) => :command(parse_command(command, words[1..]))
+  }
+}
+
+fn parse_lookup(verb: LookupVerb, arguments: [Str]) -> Request {
+  match verb {
+    :parts => {
       if not arguments.is_empty() { fail Rejection.bad("PARTS") }
       :query(:parts)
     }
-    "SCORE" => {
+    :score => {
       [bars] = arguments else fail Rejection.bad("SCORE bars")
       :query(:score(parse_passage(bars)))
     }
-    "SHOW" => {
+    :show => {
       (part, view) = parse_part_and_view(verb, arguments)
       :query(:show(part, view))
     }
-    "SUBSCRIBE" => {
+    :subscribe => {
       (part, view) = parse_part_and_view(verb, arguments)
       :subscribe(part, view)
     }
-    "UNSUBSCRIBE" => {
+    :unsubscribe => {
       [part] = arguments else fail Rejection.bad("UNSUBSCRIBE part")
       :unsubscribe(parse_name(part))
     }
-    else => :command(parse_command(verb, arguments))
   }
 }
 
-fn parse_command(verb: Str, arguments: [Str]) -> Command {
+fn parse_command(verb: CommandVerb, arguments: [Str]) -> Command {
   match verb {
-    "PART" => {
+    :part => {
       [name, instrument] = arguments else fail Rejection.bad("PART name instrument")
       :add_part(parse_name(name), parse_instrument(instrument))
     }
-    "APPEND" => {
+    :append => {
       [count] = arguments else fail Rejection.bad("APPEND count")
       :append(parse_count(count))
     }
-    "INSERT" => {
+    :insert => {
       [after, count] = arguments else fail Rejection.bad("INSERT bar count")
       :insert(parse_label(after), parse_count(count))
     }
-    "CUT" => {
+    :cut => {
       [bars] = arguments else fail Rejection.bad("CUT bars")
       :cut(parse_passage(bars))
     }
-    "RESTORE" => {
+    :restore => {
       [bars] = arguments else fail Rejection.bad("RESTORE bars")
       :restore(parse_passage(bars))
     }
-    "DROP" => {
+    :drop => {
       [bars] = arguments else fail Rejection.bad("DROP bars")
       :drop(parse_passage(bars))
     }
-    "KEY" => {
+    :key => {
       [bars, word] = arguments else fail Rejection.bad("KEY bars key")
       key = Key.parse(word) else fail Rejection.bad("a key such as Bb or F#m")
       :set_key(parse_passage(bars), key)
     }
-    "METER" => {
+    :meter => {
       [bars, word] = arguments else fail Rejection.bad("METER bars meter")
       meter = Meter.parse(word) else fail Rejection.bad("a meter such as 6/8")
       :set_meter(parse_passage(bars), meter)
     }
-    "TEMPO" => {
+    :tempo => {
       [bars, tempo] = arguments else fail Rejection.bad("TEMPO bars tempo")
       :set_tempo(parse_passage(bars), parse_number(tempo, min_tempo, max_tempo))
     }
-    "TRANSPOSE" => {
+    :transpose => {
       [bars, semitones] = arguments else fail Rejection.bad("TRANSPOSE bars semitones")
       :transpose(parse_passage(bars), i16(parse_number(semitones, -127, 127)))
     }
-    "WRITE" => {
+    :write => {
       [part, bar, written_for, _, ..] =
         arguments else fail Rejection.bad("WRITE part bar for note...")
       :write(parse_target(part, bar, written_for), arguments[3..].map(word => parse_note(word)))
     }
-    "NOTE" => {
+    :note => {
       [part, bar, written_for, position, sound] =
         arguments else fail Rejection.bad("NOTE part bar for position pitch")
       pitches = parse_pitches(sound) else fail Rejection.bad("a pitch such as F#4")
@@ -156,11 +195,11 @@ fn parse_command(verb: Str, arguments: [Str]) -> Command {
         pitches,
       )
     }
-    "CLEAR" => {
+    :clear => {
       [part, bars] = arguments else fail Rejection.bad("CLEAR part bars")
       :clear(parse_name(part), parse_passage(bars))
     }
-    "DOUBLE" => {
+    :double => {
       [part, bars, source, octaves] =
         arguments else fail Rejection.bad("DOUBLE part bars source octaves")
       doubling = Doubling {
@@ -170,35 +209,34 @@ fn parse_command(verb: Str, arguments: [Str]) -> Command {
 
       :double(parse_name(part), parse_passage(bars), doubling)
     }
-    "UNDOUBLE" => {
+    :undouble => {
       [part, bars] = arguments else fail Rejection.bad("UNDOUBLE part bars")
       :undouble(parse_name(part), parse_passage(bars))
     }
-    "SWAP" => {
+    :swap => {
       [part, bars, instrument] = arguments else fail Rejection.bad("SWAP part bars instrument")
       :swap(parse_name(part), parse_passage(bars), parse_instrument(instrument))
     }
-    "MARK" => {
+    :mark => {
       [bar, _, ..] = arguments else fail Rejection.bad("MARK bar words...")
       :mark(parse_label(bar), parse_mark(arguments[1..]))
     }
-    "UNMARK" => {
+    :unmark => {
       [bars] = arguments else fail Rejection.bad("UNMARK bars")
       :unmark(parse_passage(bars))
     }
-    "REPEAT" => {
+    :repeat => {
       [bars, times] = arguments else fail Rejection.bad("REPEAT bars times")
       :repeat(parse_passage(bars), :times(parse_number(times, min_times, max_times)))
     }
-    "VAMP" => {
+    :vamp => {
       [bars] = arguments else fail Rejection.bad("VAMP bars")
       :repeat(parse_passage(bars), :vamp)
     }
-    "UNREPEAT" => {
+    :unrepeat => {
       [bars] = arguments else fail Rejection.bad("UNREPEAT bars")
       :unrepeat(parse_passage(bars))
     }
-    else => fail Rejection.unknown_command
   }
 }
 
@@ -251,10 +289,10 @@ fn parse_target(part: Str, bar: Str, written_for: Str) -> Target {
   }
 }
 
-fn parse_part_and_view(verb: Str, arguments: [Str]) -> (PartName, View) {
+fn parse_part_and_view(verb: LookupVerb, arguments: [Str]) -> (PartName, View) {
   match arguments {
     [part] => (parse_name(part), :written)
     [part, "concert"] => (parse_name(part), :concert)
-    else => fail Rejection.bad("{verb} part [concert]")
+    else => fail Rejection.bad("{verb.name.upper_ascii()} part [concert]")
   }
 }

@@ -4,8 +4,9 @@ const all_requests: List<Text> =
   sample_requests + ["SUBSCRIBE a concert", "UNSUBSCRIBE a", "MARK 1 Verse"]
 
 // The word that follows ERR.
-fn refusal(line: [u8]) -> Text? {
-  _ = parse(line) catch reason {
+fn refusal(bytes: [u8]) -> Text? {
+  line = split_line(bytes) else panic("a blank line gets no reply")
+  _ = line.parse() catch reason {
     reply = reason.reply()
     return reply.words().get(1)
   }

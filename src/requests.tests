@@ -6,9 +6,10 @@ import ./score { Score }
 
 // Returns the reply. As in the server, a refused command's edits are discarded.
 pub fn ask(edit score: Score, request: Str) -> Text {
+  line = protocol.split_line(request) else panic("a blank line gets no reply")
   var draft = copy score
   reply = {
-    match protocol.parse(request) {
+    match line.parse() {
       :query(query) => queries.run(draft, query)
       :command(command) => commands.run(edit draft, command)
       :subscribe(_, _) | :unsubscribe(_) => panic("that takes a connection")

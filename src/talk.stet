@@ -48,22 +48,23 @@ pub fn handle_connection(edit connection: listener.Connection) {
     // Working out a part takes far longer than an edit, so a batch of edits shares one change.
     batch_end = Clock.monotonic() + subscriptions.longest_batch()
     loop {
-      if not answer(edit connection, line, edit subscriptions) { return }
+      if not handle_line(edit connection, line, edit subscriptions) { return }
       if subscriptions.sheets.is_empty() or Clock.monotonic() >= batch_end { break }
       line = request_within(edit connection, subscriptions.longest_pause()) else break
     }
   }
 }
 
-// Returns false if the connection has to close.
-fn answer(
+// Sends the line's reply, after any changes that have to come first. Returns false if the
+// connection has to close.
+fn handle_line(
   edit connection: listener.Connection,
-  line: [u8],
+  bytes: [u8],
   edit subscriptions: Subscriptions,
 ) -> Bool {
-  if line.utf8() is some(text) and text.is_blank() { return true }
-  if protocol.is_lookup(line) { send_changes(edit connection, edit subscriptions) }
-  reply = respond(edit connection, line, edit subscriptions) catch Rejection(reason) {
+  line = protocol.split_line(bytes) else return true
+  if line.is_lookup() { send_changes(edit connection, edit subscriptions) }
+  reply = run_request(edit connection, line.parse(), edit subscriptions) catch Rejection(reason) {
     // The client may be speaking another protocol, so its later lines mustn't run as commands.
     if reason is :unknown_command {
       send_changes(edit connection, edit subscriptions)
@@ -106,7 +107,9 @@ fn send_changes(edit connection: listener.Connection, edit subscriptions: Subscr
   if cost > 0s { subscriptions.cost = cost }
 }
 
-const no_news = tasks.Notify.new()
+// `wait_for_more_input_or` needs a second thing to wait for, but a change to the score mustn't end
+// a batch.
+const never_notified = tasks.Notify.new()
 
 // Returns none unless a whole request arrives in time. An overlong line or the end of the input is
 // left for `wait_for_request` to meet, so that the batch's changes are sent first.
@@ -115,7 +118,7 @@ fn request_within(edit connection: listener.Connection, pause: Duration) -> List
   while not connection.buffered().first_items(max_line_size + 1).has('\n') {
     if connection.buffered_size() > max_line_size { return none }
     left = max(deadline - Clock.monotonic(), 0s)
-    waited = connection.wait_for_more_input_or(no_news, left, () => false) catch :closed
+    waited = connection.wait_for_more_input_or(never_notified, left, () => false) catch :closed
         | :draining {
       return none
     }
@@ -144,15 +147,16 @@ fn wait_for_request(
   connection.read_line_or(max_line_size, news.key, () => news.is_due())
 }
 
-fn respond(
+// Returns the reply.
+fn run_request(
   edit connection: listener.Connection,
-  line: [u8],
+  request: protocol.Request,
   edit subscriptions: Subscriptions,
 ) -> Text {
   claim before Sheet.new(_, _, _) { listener.Connection.reserve_memory returned _ }
   claim before queries.run(_, _) { listener.Connection.reserve_memory returned _ }
 
-  match protocol.parse(line) {
+  match request {
     :query(query) => {
       connection.reserve_memory(memory_for(query))
       read_score(score => queries.run(score, query))
