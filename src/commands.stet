@@ -15,11 +15,11 @@ pub fn run(edit score: Score, command: Command) -> Text {
     effects.has_repeats_as_asked(command, old score, score) and score.has_repeats_apart()
   }
 
-  claim if succeeds and (old score).has_repeats_apart() and (old score).has_signs_on_bars() {
-    score.has_signs_on_bars() and if command is :drop(_) { score.is_left_by(old score) }
+  claim if succeeds and (old score).is_well_formed() {
+    score.is_well_formed() and if command is :drop(_) { score.is_left_by(old score) }
   }
 
-  claim if succeeds and (old score).has_repeats_apart() and (old score).has_signs_on_bars() {
+  claim if succeeds and (old score).is_well_formed() {
     if command is :append(_) | :insert(_, _) { score.brings_back_no_repeat_of(old score) }
   }
 

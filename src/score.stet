@@ -59,9 +59,35 @@ pub Score is saved_state.Stored {
 pub const database = saved_state.Database<Score>.new()
 
 pub fn Score.new() -> Score {
-  claim result.has_repeats_apart() and result.has_signs_on_bars()
+  claim result.is_well_formed()
 
   Score {}
+}
+
+// ## What every score keeps true
+
+// A new score is well formed, and `commands.run` keeps it so.
+pub spec fn Score.is_well_formed(self) -> Bool { @has_repeats_apart() and @has_signs_on_bars() }
+
+// No two repeats share a bar.
+pub spec fn Score.has_repeats_apart(self) -> Bool {
+  every first: Label {
+    if @repeats.row(first) is some(repeat) {
+      first <= repeat.last and every other: Label {
+        if first < other <= repeat.last { @repeats.row(other) is none }
+      }
+    }
+  }
+}
+
+// Every mark is kept on a bar of the score, and every repeat begins and ends on one.
+pub spec fn Score.has_signs_on_bars(self) -> Bool {
+  every label: Label {
+    (@marks.row(label) is none or @bars.row(label) is not none)
+      and if @repeats.row(label) is some(repeat) {
+        @bars.row(label) is not none and @bars.row(repeat.last) is not none
+      }
+  }
 }
 
 // ## Parts

@@ -78,9 +78,7 @@ pub fn Score.insert(edit self, after: Label, count: BarCount) -> List<Label> {
     every label in result { (old self).is_played_next(after, label) }
   }
 
-  claim if succeeds and (old self).has_repeats_apart() and (old self).has_signs_on_bars() {
-    @brings_back_no_repeat_of(old self)
-  }
+  claim if succeeds and (old self).is_well_formed() { @brings_back_no_repeat_of(old self) }
 
   claim if succeeds { @is_revised_from(old self) }
 

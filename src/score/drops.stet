@@ -5,16 +5,6 @@ pub spec fn Score.has_cut(self, label: Label) -> Bool {
   @bars.row(label) is some(bar) and bar.is_cut
 }
 
-// Every mark is kept on a bar of the score, and every repeat begins and ends on one.
-pub spec fn Score.has_signs_on_bars(self) -> Bool {
-  every label: Label {
-    (@marks.row(label) is none or @bars.row(label) is not none)
-      and if @repeats.row(label) is some(repeat) {
-        @bars.row(label) is not none and @bars.row(repeat.last) is not none
-      }
-  }
-}
-
 // Whether this is the first bar that's left in the section of the mark that `before` had on `put`.
 pub spec fn Score.inherits_mark(self, before: Score, put: Label, label: Label) -> Bool {
   before.marks.row(put) is not none
@@ -79,14 +69,12 @@ pub fn Score.drop(edit self, passage: Passage) {
     every label: Label { @has_mark_left_by(old self, label) }
   }
 
-  claim if succeeds and (old self).has_signs_on_bars() and (old self).has_repeats_apart() {
+  claim if succeeds and (old self).is_well_formed() {
     every label: Label { @has_repeat_left_by(old self, label) }
   }
 
   claim if succeeds and (old self).has_repeats_apart() { @has_repeats_apart() }
-  claim if succeeds and (old self).has_repeats_apart() and (old self).has_signs_on_bars() {
-    @has_signs_on_bars()
-  }
+  claim if succeeds and (old self).is_well_formed() { @has_signs_on_bars() }
 
   claim if succeeds { @is_revised_from(old self) }
 

@@ -14,17 +14,6 @@ pub spec fn Score.holds_any_of(self, first: Label, passage: Passage) -> Bool {
   @repeats.row(first) is some(repeat) and first <= passage.last and passage.first <= repeat.last
 }
 
-// No two repeats share a bar.
-pub spec fn Score.has_repeats_apart(self) -> Bool {
-  every first: Label {
-    if @repeats.row(first) is some(repeat) {
-      first <= repeat.last and every other: Label {
-        if first < other <= repeat.last { @repeats.row(other) is none }
-      }
-    }
-  }
-}
-
 // The same as `holds`, given that repeats are apart. This is true of at most one, even if they
 // aren't.
 pub spec fn Score.is_in_repeat(self, first: Label, label: Label) -> Bool {
