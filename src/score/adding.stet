@@ -203,21 +203,13 @@ fn Score.blank_bar_at(self, label: Label) -> Bar {
 }
 
 fn Score.played_before(self, label: Label) -> Bar? {
-  for row in @bars.all().before(label).reversed() {
-    if not row.read(bar => bar.is_cut) { return row.value() }
-  }
-
-  none
+  @bars.get(try first_played(@bars.all().before(label).reversed()))
 }
 
 fn Score.played_after(self, label: Label) -> Bar? {
   claim if @ends_before(label) { result is none }
 
-  for row in @bars.all().after(label) {
-    if not row.read(bar => bar.is_cut) { return row.value() }
-  }
-
-  none
+  @bars.get(try first_played(@bars.all().after(label)))
 }
 
 fn Score.check_room_for(self, count: BarCount) {

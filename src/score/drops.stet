@@ -1,10 +1,6 @@
 // Takes cut bars out of the score for good. Only their labels are kept.
 part of score
 
-pub spec fn Score.has_cut(self, label: Label) -> Bool {
-  @bars.row(label) is some(bar) and bar.is_cut
-}
-
 // Whether this is the first bar that's left in the section of the mark that `before` had on `put`.
 pub spec fn Score.inherits_mark(self, before: Score, put: Label, label: Label) -> Bool {
   before.marks.row(put) is not none

@@ -54,11 +54,7 @@ fn Score.check_outside_cut_repeats(self, label: Label) {
 
   first = @repeat_holding(label) else return
   last = @repeat_under(first).last
-  for row in @bars.all().from(first).through(last) {
-    prove @holds(first, row.key()) and @plays(row.key()) != row.read(bar => bar.is_cut)
-    if not row.read(bar => bar.is_cut) { return }
-  }
-
+  if first_played(@bars.all().from(first).through(last)) is not none { return }
   prove @is_wholly_cut(first)
   fail Rejection.overlap(Passage { first, last })
 }
@@ -171,26 +167,13 @@ fn Score.back_sign(self, label: Label) -> Label? {
 
   first = try @repeat_holding(label)
   if not @is_played(label) { return none }
-  for row in @bars.all().after(label).through(@repeat_under(first).last) {
-    prove label < row.key()
-      and @holds(first, row.key())
-      and @plays(row.key()) != row.read(bar => bar.is_cut)
-    if not row.read(bar => bar.is_cut) { return none }
-  }
-
+  last = @repeat_under(first).last
+  if first_played(@bars.all().after(label).through(last)) is not none { return none }
   prove @ends_repeat(first, label)
 
-  for row in @bars.all().from(first).before(label) {
-    invariant every other: Label {
-      if first <= other < label and @plays(other) { _rest.rows_left().has(other) }
-    }
-
-    prove @plays(row.key()) == @is_first_played_from(first, row.key())
-    if not row.read(bar => bar.is_cut) { return row.key() }
-  }
-
-  prove @is_first_played_from(first, label)
-  label
+  target = first_played(@bars.all().from(first).before(label)) else label
+  prove @is_first_played_from(first, target)
+  target
 }
 
 // ## The order of playing
