@@ -148,7 +148,7 @@ pub fn Bar.instrument(self, part: PartName, main_instrument: Instrument) -> Inst
 
 pub fn Bar.notehead_count(self, part: PartName) -> Int {
   chain = @chain_from(part)
-  notes = @notes.get(chain.last()?.source else part) else return 1
+  notes = @notes.get(chain_end(part, chain)) else return 1
   count_noteheads(notes)
 }
 
@@ -161,8 +161,8 @@ fn Bar.sounding(self, part: PartName) -> List<Note> {
 
   if not @doublings.has(part) { return @own_notes(part) }
   chain = @chain_from(part)
-  (_, interval) = @setting.key.transposed(i16(12 * chain.sum(link => Int(link.octaves))))
-  transposed(@own_notes(chain[chain.size - 1].source), interval)
+  (_, interval) = @setting.key.transposed(i16(chain_semitones(chain)))
+  transposed(@own_notes(chain_end(part, chain)), interval)
 }
 
 fn Bar.own_notes(self, part: PartName) -> List<Note> {
@@ -389,6 +389,16 @@ fn Bar.chain_from(self, part: PartName) -> List<Doubling> {
   chain
 }
 
+// The part whose own notes are heard through `part`'s chain.
+fn chain_end(part: PartName, chain: [Doubling]) -> read PartName {
+  claim result == leader(part, chain)
+
+  chain.last()?.source else part
+}
+
+// How far a chain raises those notes.
+fn chain_semitones(chain: [Doubling]) -> Int { 12 * chain.sum(link => Int(link.octaves)) }
+
 // ## Pitches outside C-1 to G9
 
 // Whether no part sounds such a pitch more often than it did. Only a doubling in a score that an
@@ -457,8 +467,8 @@ fn Bar.extremes(self, part: PartName) -> List<Int> {
   claim are_extremes_of(result, @heard(part))
 
   chain = @chain_from(part)
-  notes = @notes.get(chain.last()?.source else part) else return []
-  extreme_heights(notes, 12 * chain.sum(link => Int(link.octaves)))
+  notes = @notes.get(chain_end(part, chain)) else return []
+  extreme_heights(notes, chain_semitones(chain))
 }
 
 fn extreme_heights(notes: [Note], semitones: Int) -> List<Int> {
