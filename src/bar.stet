@@ -5,7 +5,7 @@ part proofs/bar
 import bytes { Bytes }
 import ./instrument { Instrument }
 import ./measure { Measure, Setting, Tempo }
-import ./note { Meter, Note, are_pitches_above, is_above, transposed, with_final_rest }
+import ./note { Meter, Note, transposed, with_final_rest }
 import ./part { PartName }
 import ./pitch { Interval, Key, Pitch }
 import ./rejection { BarFault }
@@ -215,12 +215,11 @@ pub spec fn is_repitched(
 
 // Replaces a part's notes with ones that are written `transposition` semitones above their sound.
 pub fn Bar.write(edit self, part: PartName, notes: [Note], transposition: i16) {
-  claim if succeeds { is_above(notes, @sounding(part), transposition) }
   claim if succeeds { @sounds_as_written(part, notes, transposition) }
   claim leaves_others_alone(old self, self, part)
 
   concert = transposed(notes, @interval_to_concert(transposition))
-  proof sound.above_sounds_raised(notes, concert, transposition)
+  proof sound.raises_add_up(sounds(notes), -Int(transposition), transposition)
   @set_notes(part, concert)
 }
 
@@ -250,11 +249,6 @@ pub proof fn written_notes_read_back(
 
 // Changes the pitches of one note or rest, where the first is at 0.
 pub fn Bar.repitch(edit self, part: PartName, at: Size, pitches: [Pitch], transposition: i16) {
-  claim if succeeds {
-    at < @sounding(part).size
-      and are_pitches_above(pitches, @sounding(part)[at].pitches, transposition)
-  }
-
   claim if succeeds {
     is_repitched((old self).heard(part), @heard(part), at, pitches, transposition)
   }

@@ -1,7 +1,7 @@
 // One bar of one part.
 import bytes { Bytes }
 import ./instrument { Instrument }
-import ./note { Meter, Note, is_above, transposed }
+import ./note { Meter, Note, transposed }
 import ./pitch { Key }
 import ./sound { raised, sounds }
 
@@ -51,11 +51,6 @@ pub fn View.transposition(self, instrument: Instrument) -> i16 {
 
 // Returns the key and the notes that a view shows.
 pub fn Measure.in_view(self, view: View) -> (Key, List<Note>) {
-  claim match view {
-    :concert => is_above(result.1, @notes, 0)
-    :written => is_above(result.1, @notes, @instrument.transposition)
-  }
-
   claim result.1.sum(note => note.ticks) == @setting.meter.ticks()
 
   claim sounds(result.1) == match view {

@@ -126,24 +126,8 @@ pub fn with_final_rest(notes: [Note], ticks: Ticks) -> List<Note> {
 
 // ## Transposing
 
-// Whether `high` has the rhythm of `low`, with every pitch higher by this many semitones.
-pub spec fn is_above(high: [Note], low: [Note], semitones: Int) -> Bool {
-  high.size == low.size and every at in 0..low.size { is_note_above(high[at], low[at], semitones) }
-}
-
-pub spec fn is_note_above(high: Note, low: Note, semitones: Int) -> Bool {
-  high.ticks == low.ticks
-    and high.is_tied == low.is_tied
-    and are_pitches_above(high.pitches, low.pitches, semitones)
-}
-
-pub spec fn are_pitches_above(high: [Pitch], low: [Pitch], semitones: Int) -> Bool {
-  high.size == low.size
-    and every at in 0..low.size { high[at].height() == low[at].height() + semitones }
-}
-
 pub fn Note.transposed(self, interval: Interval) -> Note {
-  claim is_note_above(result, self, interval.semitones)
+  claim sounds([result]) == raised(sounds([self]), interval.semitones)
 
   Note {
     pitches: @pitches.map(pitch => pitch.transposed(interval)),
@@ -153,7 +137,6 @@ pub fn Note.transposed(self, interval: Interval) -> Note {
 }
 
 pub fn transposed(notes: [Note], interval: Interval) -> List<Note> {
-  claim is_above(result, notes, interval.semitones)
   claim sounds(result) == raised(sounds(notes), interval.semitones)
   claim result.sum(note => note.ticks) == notes.sum(note => note.ticks)
 

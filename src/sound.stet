@@ -1,5 +1,5 @@
 // What a listener hears of some notes, however they're spelled. Only claims use this.
-import ./note { Note, is_above }
+import ./note { Note }
 
 // The heights are MIDI numbers, and a rest has none.
 pub spec data Sound { heights: List<Int>, ticks: Int, is_tied: Bool }
@@ -35,11 +35,6 @@ pub spec fn without_final_rests(line: [Sound]) -> [Sound] {
 
 pub proof fn raising_keeps_final_rests(line: [Sound], semitones: Int) {
   claim without_final_rests(raised(line, semitones)) == raised(without_final_rests(line), semitones)
-}
-
-pub proof fn above_sounds_raised(high: [Note], low: [Note], semitones: Int) {
-  require is_above(high, low, semitones)
-  claim sounds(high) == raised(sounds(low), semitones)
 }
 
 pub proof fn raises_add_up(line: [Sound], first: Int, second: Int) {
