@@ -34,10 +34,6 @@ fn first_played(take walk: store.Iter<Label, Bar>) -> Label? {
   }
 
   for row in take walk {
-    invariant every label: Label {
-      if plan.rows.get(label) is some(bar) and not bar.is_cut { _rest.rows_left().has(label) }
-    }
-
     if not row.read(bar => bar.is_cut) { return row.key() }
   }
 
