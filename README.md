@@ -129,9 +129,9 @@ A score can have 64 parts and 5,000 bars, including cut ones but not dropped one
 `stet prove` checks the proofs, and `stet test --scripts` runs the tests.
 
 The proofs begin at a request that has been read, and end just before a part's lines are put into words. They don't rule out a crash, and they trust the library that stores the score. Within those bounds, they show the following.
-- **Bars keep their labels.** An edit changes only the bars that it names, a new bar gets a label that no bar has had, and only a cut bar can be dropped.
+- **Bars keep their labels.** An edit changes only the bars that it names, adding bars gives each a label that no bar has had, and only a cut bar can be dropped.
 - **A part lasts as long as the score.** No counted rest hides a note, a mark or a repeat sign. A player who follows their signs plays the conductor's bars in the conductor's order.
-- **Notes sound as they were given,** in either view and through any chain of doublings. DOUBLE erases none of a part's own, and no command gives a part a new one outside C-1 to G9, which is checked on every edit.
+- **A note sounds at the pitch that it was given,** in either view, and a doubling sounds it at the doubling's octave. DOUBLE erases no note of a part's own, and no command gives a part a new one outside C-1 to G9, which is checked on every edit.
 - **Cuts keep marks and repeats,** and new bars never bring back a repeat that's wholly cut. A drop changes nothing that's played, and no sign or warning.
 - **The warnings are exact.** Just the notes that are out of range, the chords that are too large, the broken ties and the rushed swaps are flagged, on any pass, with each rest rounded up to a nanosecond.
 - **A change holds just the lines that differ,** and a part that doesn't count as changed has every bar and sign as it was.
@@ -141,6 +141,7 @@ The proofs begin at a request that has been read, and end just before a part's l
 - that a valid request is accepted, that a refused one changes nothing, and which error it gets
 - the table of instruments, which pitch a name stands for, and how notes and keys are spelled
 - which letters, key, meter, tempo, instruments and doublings an inserted bar gets
+- that CLEAR ends the doubling of a silent bar, that SWAP keeps every doubling, and that NOTE keeps a note's tie
 - that subscribers are sent their changes, and when
 - the limits, memory, races between clients, opening older scores, and that confirmed changes survive a crash
 
